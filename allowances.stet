@@ -4,9 +4,19 @@ pub module
 
 must only panic explicitly
 
+import ./core/lots
 import ./core/uses
 
 pub type Units = uses.Units
 pub type Use = uses.Use
 pub type Condition = uses.Condition
 pub type Weekday = uses.Weekday
+
+pub type Allowance = lots.Allowance
+pub type Renewal = lots.Renewal
+pub type Interval = lots.Interval
+pub type Rollover = lots.Rollover
+pub type Count = lots.Count
+pub type Sharing = lots.Sharing
+pub type Holder = lots.Holder
+pub type Lot = lots.Lot
