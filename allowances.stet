@@ -5,6 +5,7 @@ pub module
 must only panic explicitly
 
 import ./core/lots
+import ./core/plans
 import ./core/uses
 
 pub type Units = uses.Units
@@ -20,3 +21,8 @@ pub type Count = lots.Count
 pub type Sharing = lots.Sharing
 pub type Holder = lots.Holder
 pub type Lot = lots.Lot
+
+pub type Plan = plans.Plan
+pub type Rule = plans.Rule
+pub type Source = plans.Source
+pub type PlanError = plans.PlanError
