@@ -4,6 +4,7 @@ pub module
 
 must only panic explicitly
 
+import ./core/coverage
 import ./core/lots
 import ./core/plans
 import ./core/uses
@@ -26,3 +27,10 @@ pub type Plan = plans.Plan
 pub type Rule = plans.Rule
 pub type Source = plans.Source
 pub type PlanError = plans.PlanError
+
+pub type Coverage = coverage.Coverage
+pub type Portion = coverage.Portion
+pub type Draw = coverage.Draw
+pub type PassedOver = coverage.PassedOver
+pub type Reason = coverage.Reason
+pub type Uncovered = coverage.Uncovered

@@ -1,0 +1,174 @@
+// Decides which rules cover a use. Nothing here changes the stock.
+
+import time { Date }
+import ./coverage { Coverage, Draw, PassedOver, Portion, Reason, Uncovered, drawn_from, taken_from }
+import ./lots { Allowance, Holder, Lot }
+import ./plans { CheckedPlan, Rule }
+import ./stock { Stock }
+import ./uses { Units, Use }
+
+type Offer = covers(Portion) | passes(Reason)
+
+internal fn cover(plan: CheckedPlan, stock: Stock, use: Use) -> Coverage fails Uncovered {
+  claim if succeeds {
+    result.portions.sum(portion => portion.quantity) == use.quantity
+  }
+
+  claim if succeeds and use.is_indivisible { result.portions.size == min(use.quantity, 1) }
+  claim if succeeds {
+    every portion in result.portions { is_allowed(portion, plan.rules, use) }
+  }
+
+  claim if succeeds {
+    every lot: Lot {
+      taken_from(lot, result.portions) <= stock.left_in(lot, use.date)
+    }
+  }
+
+  claim if any rule in plan.rules { rule.draws_on is :unlimited and matches(rule, use) } {
+    succeeds
+  }
+
+  var portions = List<Portion>(), passed_over = List<PassedOver>()
+  var wanted: Units = use.quantity
+
+  // A use only spills past an allowance by emptying it, which the stock doesn't show yet.
+  var emptied = Set<Text>()
+  for at, rule in plan.rules {
+    invariant portions.sum(portion => portion.quantity) + wanted == use.quantity
+    invariant if use.is_indivisible {
+      portions.size == if wanted == use.quantity { 0 } else { 1 }
+    }
+
+    invariant if use.is_indivisible { wanted == 0 or wanted == use.quantity }
+    invariant every portion in portions { is_allowed(portion, plan.rules, use) }
+    invariant every lot: Lot {
+      taken_from(lot, portions)
+        <= if emptied.has(lot.allowance) { stock.left_in(lot, use.date) } else { 0 }
+    }
+
+    invariant every tried in plan.rules[..at] {
+      if tried.draws_on is :unlimited and matches(tried, use) { wanted == 0 }
+    }
+
+    if wanted == 0 { break }
+    match take offer(plan, stock, use, rule, wanted, emptied) {
+      :passes(reason) => passed_over.push(PassedOver { rule: rule.name, reason })
+      :covers(portion) => {
+        if portion.source is :allowance(name) { emptied.add(name) }
+        wanted -= portion.quantity
+        portions.push(portion)
+      }
+    }
+  }
+
+  if wanted > 0 { fail Uncovered { shortfall: wanted, passed_over } }
+  Coverage { portions, passed_over }
+}
+
+// Returns what one rule does with the part of a use that's still wanted.
+fn offer(
+  plan: CheckedPlan,
+  stock: Stock,
+  use: Use,
+  rule: Rule,
+  wanted: Units,
+  emptied: Set<Text>,
+) -> Offer {
+  require wanted > 0
+  claim if result is :covers(portion) {
+    matches(rule, use)
+      and portion.rule == rule.name
+      and portion.source == rule.draws_on
+      and portion.is_backed()
+      and 0 < portion.quantity <= wanted
+      and if use.is_indivisible or rule.draws_on is :unlimited { portion.quantity == wanted }
+  }
+
+  claim if result is :covers(portion) {
+    every lot: Lot {
+      is_open =
+        rule.draws_on is :allowance(name) and name == lot.allowance and not emptied.has(name)
+      drawn_from(lot, portion.draws) <= if is_open { stock.left_in(lot, use.date) } else { 0 }
+    }
+  }
+
+  claim if rule.draws_on is :unlimited and matches(rule, use) { result is :covers(_) }
+
+  if mismatch(rule, use) is some(reason) { return :passes(reason) }
+  :allowance(name) = rule.draws_on else return :covers(Portion {
+    rule: rule.name,
+    source: :unlimited,
+    quantity: wanted,
+    draws: [],
+  })
+
+  allowance = plan.allowance(name) else panic("a checked plan has each rule's allowance")
+  if use.date < allowance.first_day { return :passes(:not_started(allowance.first_day)) }
+  if allowance.last_day is some(last) and use.date > last { return :passes(:expired(last)) }
+  holder = allowance.holder_for(use) else return :passes(:no_group)
+  if emptied.has(name) { return :passes(:used_up) }
+
+  (draws, quantity) = draw_oldest_first(stock, allowance, holder, use.date, wanted)
+  if quantity == 0 { return :passes(:used_up) }
+  if use.is_indivisible and quantity < wanted { return :passes(:too_little(quantity)) }
+  :covers(Portion { rule: rule.name, source: rule.draws_on, quantity, draws })
+}
+
+fn mismatch(rule: Rule, use: Use) -> Reason? {
+  claim (result is none) == matches(rule, use)
+
+  if rule.when.first_where(condition => not condition.is_met_by(use)) is some(condition) {
+    return :unmet(condition)
+  }
+
+  :excluded(try rule.unless.first_where(condition => condition.is_met_by(use)))
+}
+
+// Returns draws for as much of what's wanted as the holder has, and their total.
+fn draw_oldest_first(
+  stock: Stock,
+  allowance: Allowance,
+  holder: Holder,
+  date: Date,
+  wanted: Units,
+) -> (List<Draw>, Units) {
+  claim result.0.sum(draw => draw.units) == result.1 and result.1 <= wanted
+  claim every draw in result.0 { draw.lot.allowance == allowance.name }
+  claim every lot: Lot {
+    drawn_from(lot, result.0)
+      <= if lot.allowance == allowance.name { stock.left_in(lot, date) } else { 0 }
+  }
+
+  var draws = List<Draw>()
+  var total: Units = 0
+  periods = allowance.periods_on(date)
+  for period in periods.start..periods.end {
+    invariant draws.sum(draw => draw.units) == total and total <= wanted
+    invariant every draw in draws { draw.lot.allowance == allowance.name }
+    invariant every other: Lot {
+      is_seen = other.allowance == allowance.name and other.period < period
+      drawn_from(other, draws) <= if is_seen { stock.left_in(other, date) } else { 0 }
+    }
+
+    if total == wanted { break }
+    lot = allowance.lot(holder, period)
+    units = min(stock.left_in(lot, date), wanted - total)
+    if units > 0 { draws.push(Draw { lot, units }) }
+    total += units
+  }
+
+  (draws, total)
+}
+
+internal spec fn matches(rule: Rule, use: Use) -> Bool {
+  (every condition in rule.when { condition.is_met_by(use) })
+    and every condition in rule.unless { not condition.is_met_by(use) }
+}
+
+// Whether a portion has some units, and falls under a rule that matches the use.
+internal spec fn is_allowed(portion: Portion, rules: [Rule], use: Use) -> Bool {
+  portion.quantity > 0 and portion.is_backed() and any rule in rules {
+    rule.name == portion.rule and rule.draws_on == portion.source and matches(rule, use)
+  }
+}

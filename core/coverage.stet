@@ -1,0 +1,57 @@
+// The answer for a use: how much fell under each rule, and why other rules were passed over.
+
+import time { Date }
+import ./lots { Lot }
+import ./plans { Source }
+import ./uses { Condition, Units }
+
+pub data Draw { lot: Lot, units: Units }
+
+pub data Portion {
+  rule: Text,
+  source: Source,
+  quantity: Units,
+  // The lots that the units came from, oldest first. An unlimited rule has none.
+  draws: List<Draw>,
+}
+
+pub type Reason =
+  // The first of the rule's `when` conditions that the use doesn't meet.
+  | unmet(Condition)
+  // The first of the rule's `unless` conditions that the use meets.
+  | excluded(Condition)
+  | not_started(first_day: Date)
+  | expired(last_day: Date)
+  // The allowance is shared by groups, and the use lacks the attribute that names one.
+  | no_group
+  | used_up
+  // The use is indivisible, and is more than the allowance has left.
+  | too_little(left: Units)
+
+pub data PassedOver { rule: Text, reason: Reason }
+
+// Each rule that was tried is in one of these lists, which are both in the plan's order. No rule is
+// tried once the whole use is covered.
+pub data Coverage { portions: List<Portion>, passed_over: List<PassedOver> }
+
+// The rules ran out before the use was covered. The other rules could each have taken part of it.
+pub data Uncovered { shortfall: Units, passed_over: List<PassedOver> }
+
+// The units that some draws take from one lot.
+internal spec fn drawn_from(lot: Lot, draws: [Draw]) -> Int {
+  draws.sum(draw => if draw.lot == lot { draw.units } else { 0 })
+}
+
+// The units that some portions take from one lot.
+internal spec fn taken_from(lot: Lot, portions: [Portion]) -> Int {
+  portions.sum(portion => drawn_from(lot, portion.draws))
+}
+
+// Whether a portion's units all come from its own allowance, or from nowhere if it's unlimited.
+internal spec fn Portion.is_backed(self) -> Bool {
+  match @source {
+    :unlimited => @draws.size == 0
+    :allowance(name) => @draws.sum(draw => draw.units) == @quantity
+      and every draw in @draws { draw.lot.allowance == name }
+  }
+}
