@@ -5,6 +5,7 @@ pub module
 must only panic explicitly
 
 import ./core/coverage
+import ./core/ledger
 import ./core/lots
 import ./core/plans
 import ./core/uses
@@ -34,3 +35,7 @@ pub type Draw = coverage.Draw
 pub type PassedOver = coverage.PassedOver
 pub type Reason = coverage.Reason
 pub type Uncovered = coverage.Uncovered
+
+pub type Ledger = ledger.Ledger
+pub type Entry = ledger.Entry
+pub type AlreadyRecorded = ledger.AlreadyRecorded

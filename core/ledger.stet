@@ -1,0 +1,106 @@
+// A plan, and the uses that have been recorded under it.
+
+import time { Date }
+import ./cover { cover, is_allowed }
+import ./coverage { Coverage, Portion, Uncovered, drawn_from, taken_from }
+import ./lots { Lot }
+import ./plans { CheckedPlan, Plan, PlanError }
+import ./stock { Stock }
+import ./uses { Use }
+
+pub data Entry { use: Use, portions: List<Portion> }
+
+pub data AlreadyRecorded { id: Text }
+
+pub type Ledger { plan: CheckedPlan, stock: Stock, entries: Map<Text, Entry> }
+  // What's gone from a lot is exactly what the recorded uses took from it.
+  claim every lot: Lot {
+    @stock.spent_from(lot).total == @entries.values().sum(entry => entry.holds(lot))
+      and @stock.spent_from(lot).rolled_over
+        == @entries.values().sum(entry => entry.holds_rolled_over(lot))
+  }
+
+pub fn Ledger.new(plan: Plan) -> Ledger fails PlanError {
+  Ledger { plan: CheckedPlan.new(plan), stock: Stock.new(), entries: Map() }
+}
+
+// Returns or fails with just what `record` would.
+pub fn Ledger.preview(self, use: Use) -> Coverage fails AlreadyRecorded | Uncovered {
+  if @entries.has(use.id) { fail AlreadyRecorded { id: use.id } }
+  cover(@plan, @stock, use)
+}
+
+// Covers a use from what's left now, and spends those units. Uses needn't arrive in date order.
+pub fn Ledger.record(edit self, use: Use) -> Coverage fails AlreadyRecorded | Uncovered {
+  claim if fails { identical(self, old self) }
+  claim if (old @entries).has(use.id) { fails }
+  claim if succeeds {
+    result.portions.sum(portion => portion.quantity) == use.quantity
+      and (if use.is_indivisible { result.portions.size == min(use.quantity, 1) })
+      and every portion in result.portions { is_allowed(portion, @plan.rules, use) }
+  }
+
+  claim if succeeds {
+    every lot: Lot {
+      taken = taken_from(lot, result.portions)
+      @stock.spent_from(lot).total == (old @stock).spent_from(lot).total + taken
+        and (lot.is_usable_on(use.date) or taken == 0)
+    }
+  }
+
+  claim if succeeds {
+    identical(@entries.get(use.id), some(Entry { use, portions: result.portions }))
+  }
+
+  claim every id: Text {
+    id == use.id or identical(@entries.get(id), (old @entries).get(id))
+  }
+
+  coverage = @preview(use)
+  spend(edit @stock, coverage.portions, use.date)
+  @entries[use.id] = Entry { use, portions: coverage.portions }
+  coverage
+}
+
+// Returns the use that was recorded with this id, and what it took.
+pub fn Ledger.find(self, id: Str) -> read Entry? { @entries.get(id) }
+
+fn spend(edit stock: Stock, portions: [Portion], date: Date) {
+  proved require every lot: Lot { taken_from(lot, portions) <= stock.left_in(lot, date) }
+  claim every lot: Lot {
+    has_risen(old stock, stock, lot, date, taken_from(lot, portions))
+  }
+
+  for at, portion in portions {
+    invariant every lot: Lot {
+      has_risen(old stock, stock, lot, date, taken_from(lot, portions[..at]))
+    }
+
+    for done, draw in portion.draws {
+      invariant every lot: Lot {
+        has_risen(
+          old stock,
+          stock,
+          lot,
+          date,
+          taken_from(lot, portions[..at]) + drawn_from(lot, portion.draws[..done]),
+        )
+      }
+
+      stock.spend(draw.lot, date, draw.units)
+    }
+  }
+}
+
+// Whether what's spent from a lot went up by `units`, which were used on a date.
+spec fn has_risen(before: Stock, after: Stock, lot: Lot, date: Date, units: Int) -> Bool {
+  rolled_over = if lot.has_rolled_over_by(date) { units } else { 0 }
+  after.spent_from(lot).total == before.spent_from(lot).total + units
+    and after.spent_from(lot).rolled_over == before.spent_from(lot).rolled_over + rolled_over
+}
+
+spec fn Entry.holds(self, lot: Lot) -> Int { taken_from(lot, @portions) }
+
+spec fn Entry.holds_rolled_over(self, lot: Lot) -> Int {
+  if lot.has_rolled_over_by(@use.date) { @holds(lot) } else { 0 }
+}
