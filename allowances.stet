@@ -39,3 +39,4 @@ pub type Uncovered = coverage.Uncovered
 pub type Ledger = ledger.Ledger
 pub type Entry = ledger.Entry
 pub type AlreadyRecorded = ledger.AlreadyRecorded
+pub type ReversalError = ledger.ReversalError

@@ -8,12 +8,14 @@ import ./plans { CheckedPlan, Plan, PlanError }
 import ./stock { Stock }
 import ./uses { Use }
 
-pub data Entry { use: Use, portions: List<Portion> }
+pub data Entry { use: Use, portions: List<Portion>, is_reversed: Bool = false }
 
 pub data AlreadyRecorded { id: Text }
+pub type ReversalError = not_recorded(id: Text) | already_reversed(id: Text)
 
 pub type Ledger { plan: CheckedPlan, stock: Stock, entries: Map<Text, Entry> }
-  // What's gone from a lot is exactly what the recorded uses took from it.
+  // What's gone from a lot is exactly what the recorded uses took from it, unless they were
+  // reversed.
   claim every lot: Lot {
     @stock.spent_from(lot).total == @entries.values().sum(entry => entry.holds(lot))
       and @stock.spent_from(lot).rolled_over
@@ -62,6 +64,30 @@ pub fn Ledger.record(edit self, use: Use) -> Coverage fails AlreadyRecorded | Un
   coverage
 }
 
+// Gives a use's units back to the lots that they came from, and returns its portions. Units whose
+// lot has expired stay expired. Other uses keep their portions, and the id stays taken.
+pub fn Ledger.reverse(edit self, id: Str) -> List<Portion> fails ReversalError {
+  claim succeeds == ((old @entries).get(id) is some(entry) and not entry.is_reversed)
+  claim if fails { identical(self, old self) }
+  claim if succeeds and (old @entries).get(id) is some(entry) {
+    result == entry.portions
+      and identical(@entries.get(id), some(Entry { ..entry, is_reversed: true }))
+      and every lot: Lot {
+        has_risen(old @stock, @stock, lot, entry.use.date, -taken_from(lot, result))
+      }
+  }
+
+  claim every other: Text {
+    other == id or identical(@entries.get(other), (old @entries).get(other))
+  }
+
+  edit entry = @entries.get(id) else fail :not_recorded(id)
+  if entry.is_reversed { fail :already_reversed(id) }
+  give_back(edit @stock, entry.portions, entry.use.date)
+  entry.is_reversed = true
+  entry.portions
+}
+
 // Returns the use that was recorded with this id, and what it took.
 pub fn Ledger.find(self, id: Str) -> read Entry? { @entries.get(id) }
 
@@ -92,6 +118,33 @@ fn spend(edit stock: Stock, portions: [Portion], date: Date) {
   }
 }
 
+fn give_back(edit stock: Stock, portions: [Portion], date: Date) {
+  proved require every lot: Lot {
+    taken = taken_from(lot, portions)
+    taken <= stock.spent_from(lot).total
+      and if lot.has_rolled_over_by(date) { taken <= stock.spent_from(lot).rolled_over }
+  }
+
+  claim every lot: Lot {
+    has_risen(old stock, stock, lot, date, -taken_from(lot, portions))
+  }
+
+  for at, portion in portions {
+    invariant every lot: Lot {
+      has_risen(old stock, stock, lot, date, -taken_from(lot, portions[..at]))
+    }
+
+    for done, draw in portion.draws {
+      invariant every lot: Lot {
+        returned = taken_from(lot, portions[..at]) + drawn_from(lot, portion.draws[..done])
+        has_risen(old stock, stock, lot, date, -returned)
+      }
+
+      stock.give_back(draw.lot, date, draw.units)
+    }
+  }
+}
+
 // Whether what's spent from a lot went up by `units`, which were used on a date.
 spec fn has_risen(before: Stock, after: Stock, lot: Lot, date: Date, units: Int) -> Bool {
   rolled_over = if lot.has_rolled_over_by(date) { units } else { 0 }
@@ -99,7 +152,9 @@ spec fn has_risen(before: Stock, after: Stock, lot: Lot, date: Date, units: Int)
     and after.spent_from(lot).rolled_over == before.spent_from(lot).rolled_over + rolled_over
 }
 
-spec fn Entry.holds(self, lot: Lot) -> Int { taken_from(lot, @portions) }
+spec fn Entry.holds(self, lot: Lot) -> Int {
+  if @is_reversed { 0 } else { taken_from(lot, @portions) }
+}
 
 spec fn Entry.holds_rolled_over(self, lot: Lot) -> Int {
   if lot.has_rolled_over_by(@use.date) { @holds(lot) } else { 0 }
