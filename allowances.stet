@@ -40,3 +40,6 @@ pub type Ledger = ledger.Ledger
 pub type Entry = ledger.Entry
 pub type AlreadyRecorded = ledger.AlreadyRecorded
 pub type ReversalError = ledger.ReversalError
+pub type Balance = ledger.Balance
+pub type Remainder = ledger.Remainder
+pub type BalanceError = ledger.BalanceError

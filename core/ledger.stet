@@ -3,15 +3,21 @@
 import time { Date }
 import ./cover { cover, is_allowed }
 import ./coverage { Coverage, Portion, Uncovered, drawn_from, taken_from }
-import ./lots { Lot }
+import ./lots { Holder, Lot }
 import ./plans { CheckedPlan, Plan, PlanError }
 import ./stock { Stock }
-import ./uses { Use }
+import ./uses { Units, Use }
 
 pub data Entry { use: Use, portions: List<Portion>, is_reversed: Bool = false }
 
+pub data Remainder { lot: Lot, left: Units }
+
+// The total is an i128 because lots that roll over can add up to more than an Int holds.
+pub data Balance { total: i128, lots: List<Remainder> }
+
 pub data AlreadyRecorded { id: Text }
 pub type ReversalError = not_recorded(id: Text) | already_reversed(id: Text)
+pub type BalanceError = unknown_allowance(allowance: Text) | wrong_holder(allowance: Text)
 
 pub type Ledger { plan: CheckedPlan, stock: Stock, entries: Map<Text, Entry> }
   // What's gone from a lot is exactly what the recorded uses took from it, unless they were
@@ -90,6 +96,25 @@ pub fn Ledger.reverse(edit self, id: Str) -> List<Portion> fails ReversalError {
 
 // Returns the use that was recorded with this id, and what it took.
 pub fn Ledger.find(self, id: Str) -> read Entry? { @entries.get(id) }
+
+// Returns what a use on this date could still take from an allowance, with the oldest lot first.
+// That counts every use that's been recorded, even if it has a later date.
+pub fn Ledger.balance(self, name: Str, holder: Holder, date: Date) -> Balance fails BalanceError {
+  allowance = @plan.allowance(name) else fail :unknown_allowance(name)
+
+  // A holder of another kind can never spend anything, so its balance would always look full.
+  if not allowance.can_be_held_by(holder) { fail :wrong_holder(name) }
+
+  var lots = List<Remainder>()
+  periods = allowance.periods_on(date)
+  for period in periods.start..periods.end {
+    lot = allowance.lot(holder, period)
+    left = @stock.left_in(lot, date)
+    if left > 0 { lots.push(Remainder { lot, left }) }
+  }
+
+  Balance { total: lots.sum(remainder => i128(remainder.left)), lots }
+}
 
 fn spend(edit stock: Stock, portions: [Portion], date: Date) {
   proved require every lot: Lot { taken_from(lot, portions) <= stock.left_in(lot, date) }

@@ -66,6 +66,14 @@ internal fn Allowance.holder_for(self, use: Use) -> Holder? {
   }
 }
 
+internal fn Allowance.can_be_held_by(self, holder: Holder) -> Bool {
+  match @sharing {
+    :per_account => holder is :account(_)
+    :per_group(_) => holder is :group(_)
+    :everyone => holder is :everyone
+  }
+}
+
 // The periods from `start` up to, but not including, `end`.
 internal data Periods { start: Size, end: Size }
 

@@ -1,5 +1,5 @@
 import allowances { AlreadyRecorded, Ledger, Uncovered, Use }
-import ./helpers { call, phone_plan, split }
+import ./phone { call, phone_plan, split }
 
 test "each account has its own minutes, and a family has one pack" {
   var ledger = Ledger.new(phone_plan())

@@ -1,5 +1,5 @@
 import allowances { AlreadyRecorded, Ledger }
-import ./helpers { call, phone_plan, split }
+import ./phone { call, phone_plan, split }
 
 test "a reversal returns units to every allowance that they came from" {
   var ledger = Ledger.new(phone_plan())

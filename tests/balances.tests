@@ -1,0 +1,37 @@
+import allowances { Ledger, Renewal, Rollover }
+import ../core/helpers { day }
+import ./phone { call, phone_plan }
+
+test "a balance lists what's left in each lot, and when it expires" {
+  var ledger = Ledger.new(phone_plan())
+  _ = ledger.record(call("1", "ann", "2027-01-05", 80))
+  balance = ledger.balance("minutes", :account("ann"), day("2027-02-10"))
+  expect balance.total == 120
+  expect balance.lots.map(remainder => remainder.left) == [20, 100]
+  expect balance.lots[0].lot.last_day == day("2027-02-28")
+  expect ledger.balance("minutes", :account("bo"), day("2027-01-10")).total == 100
+}
+
+test "a lot that's empty or expired isn't listed" {
+  var ledger = Ledger.new(phone_plan())
+  _ = ledger.record(call("1", "ann", "2027-01-05", 110))
+  expect ledger.balance("minutes", :account("ann"), day("2027-01-05")).lots.is_empty()
+  expect ledger.balance("pack", :group("lee"), day("2027-01-31")).total == 40
+  expect ledger.balance("pack", :group("lee"), day("2027-02-01")).lots.is_empty()
+}
+
+test "a balance needs a real allowance, and its kind of holder" {
+  ledger = Ledger.new(phone_plan())
+  date = day("2027-01-05")
+  expect ledger.balance("gold", :everyone, date) fails :unknown_allowance("gold")
+  expect ledger.balance("pack", each(:account("lee"), :everyone), date) fails :wrong_holder("pack")
+  expect ledger.balance("minutes", :group("ann"), date) fails :wrong_holder("minutes")
+}
+
+test "a balance may be more than an Int holds" {
+  var plan = phone_plan()
+  plan.allowances[0].units = Int.max_value()
+  plan.allowances[0].renewal = Renewal { interval: :months(1), rollover: Rollover {} }
+  balance = Ledger.new(plan).balance("minutes", :account("ann"), day("2027-02-01"))
+  expect balance.total == i128(Int.max_value()) * 2
+}
