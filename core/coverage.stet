@@ -37,6 +37,36 @@ pub data Coverage { portions: List<Portion>, passed_over: List<PassedOver> }
 // The rules ran out before the use was covered. The other rules could each have taken part of it.
 pub data Uncovered { shortfall: Units, passed_over: List<PassedOver> }
 
+pub Reason is Shown {
+  fn text(self) -> Text {
+    match self {
+      :unmet(condition) => "it only applies if {condition}"
+      :excluded(condition) => "it doesn't apply if {condition}"
+      :not_started(first_day) => "its allowance starts on {first_day}"
+      :expired(last_day) => "its allowance ended on {last_day}"
+      :no_group => "its allowance is shared by groups, and the use names none"
+      :used_up => "its allowance is used up"
+      :too_little(left) => "its allowance has only {left} left, and the use can't be split"
+    }
+  }
+}
+
+pub PassedOver is Shown {
+  fn text(self) -> Text { "passed over {@rule}: {@reason}" }
+}
+
+pub Portion is Shown {
+  fn text(self) -> Text { "{@quantity} under {@rule}" }
+}
+
+pub Uncovered is Shown {
+  fn text(self) -> Text {
+    var message = "no rule covers {@shortfall.with_noun("unit", "units")} of the use"
+    for passed in @passed_over { message.add("; {passed}") }
+    message
+  }
+}
+
 // The units that some draws take from one lot.
 internal spec fn drawn_from(lot: Lot, draws: [Draw]) -> Int {
   draws.sum(draw => if draw.lot == lot { draw.units } else { 0 })

@@ -19,6 +19,28 @@ pub data AlreadyRecorded { id: Text }
 pub type ReversalError = not_recorded(id: Text) | already_reversed(id: Text)
 pub type BalanceError = unknown_allowance(allowance: Text) | wrong_holder(allowance: Text)
 
+pub AlreadyRecorded is Shown {
+  fn text(self) -> Text { "the use {@id} has already been recorded" }
+}
+
+pub ReversalError is Shown {
+  fn text(self) -> Text {
+    match self {
+      :not_recorded(id) => "the use {id} hasn't been recorded"
+      :already_reversed(id) => "the use {id} has already been reversed"
+    }
+  }
+}
+
+pub BalanceError is Shown {
+  fn text(self) -> Text {
+    match self {
+      :unknown_allowance(name) => "the plan has no allowance named {name}"
+      :wrong_holder(name) => "the allowance {name} belongs to another kind of holder"
+    }
+  }
+}
+
 pub type Ledger { plan: CheckedPlan, stock: Stock, entries: Map<Text, Entry> }
   // What's gone from a lot is exactly what the recorded uses took from it, unless they were
   // reversed.
