@@ -43,3 +43,4 @@ pub type ReversalError = ledger.ReversalError
 pub type Balance = ledger.Balance
 pub type Remainder = ledger.Remainder
 pub type BalanceError = ledger.BalanceError
+pub type RestoreError = ledger.RestoreError

@@ -1,9 +1,10 @@
 // The answer for a use: how much fell under each rule, and why other rules were passed over.
 
+import json { Json }
 import time { Date }
 import ./lots { Lot }
 import ./plans { Source }
-import ./uses { Condition, Units }
+import ./uses { Condition, Units, Use }
 
 pub data Draw { lot: Lot, units: Units }
 
@@ -55,6 +56,8 @@ pub PassedOver is Shown {
   fn text(self) -> Text { "passed over {@rule}: {@reason}" }
 }
 
+pub Portion is Json
+
 pub Portion is Shown {
   fn text(self) -> Text { "{@quantity} under {@rule}" }
 }
@@ -75,6 +78,13 @@ internal spec fn drawn_from(lot: Lot, draws: [Draw]) -> Int {
 // The units that some portions take from one lot.
 internal spec fn taken_from(lot: Lot, portions: [Portion]) -> Int {
   portions.sum(portion => drawn_from(lot, portion.draws))
+}
+
+// Whether some portions account for exactly a use's quantity, in one piece if it's indivisible.
+internal spec fn adds_up(use: Use, portions: [Portion]) -> Bool {
+  portions.sum(portion => portion.quantity) == use.quantity
+    and (if use.is_indivisible { portions.size == min(use.quantity, 1) })
+    and every portion in portions { portion.is_backed() }
 }
 
 // Whether a portion's units all come from its own allowance, or from nowhere if it's unlimited.

@@ -1,14 +1,17 @@
 // A plan, and the uses that have been recorded under it.
 
+import json { Json }
 import time { Date }
+import ./audit
 import ./cover { cover, is_allowed }
-import ./coverage { Coverage, Portion, Uncovered, drawn_from, taken_from }
+import ./coverage { Coverage, Portion, Uncovered, adds_up, drawn_from, taken_from }
 import ./lots { Holder, Lot }
 import ./plans { CheckedPlan, Plan, PlanError }
 import ./stock { Stock }
 import ./uses { Units, Use }
 
 pub data Entry { use: Use, portions: List<Portion>, is_reversed: Bool = false }
+pub Entry is Json
 
 pub data Remainder { lot: Lot, left: Units }
 
@@ -18,6 +21,9 @@ pub data Balance { total: i128, lots: List<Remainder> }
 pub data AlreadyRecorded { id: Text }
 pub type ReversalError = not_recorded(id: Text) | already_reversed(id: Text)
 pub type BalanceError = unknown_allowance(allowance: Text) | wrong_holder(allowance: Text)
+
+// Each case names the first entry that was refused.
+pub type RestoreError = does_not_add_up(id: Text) | unknown_lot(id: Text) | overdrawn(id: Text)
 
 pub AlreadyRecorded is Shown {
   fn text(self) -> Text { "the use {@id} has already been recorded" }
@@ -41,7 +47,19 @@ pub BalanceError is Shown {
   }
 }
 
+pub RestoreError is Shown {
+  fn text(self) -> Text {
+    match self {
+      :does_not_add_up(id) => "the portions of the use {id} don't add up"
+      :unknown_lot(id) => "the use {id} drew on units that this plan doesn't give it"
+      :overdrawn(id) => "the use {id} takes more than its allowance has left"
+    }
+  }
+}
+
 pub type Ledger { plan: CheckedPlan, stock: Stock, entries: Map<Text, Entry> }
+  claim every id, entry in @entries { entry.use.id == id and adds_up(entry.use, entry.portions) }
+
   // What's gone from a lot is exactly what the recorded uses took from it, unless they were
   // reversed.
   claim every lot: Lot {
@@ -51,7 +69,36 @@ pub type Ledger { plan: CheckedPlan, stock: Stock, entries: Map<Text, Entry> }
   }
 
 pub fn Ledger.new(plan: Plan) -> Ledger fails PlanError {
+  claim if succeeds { result.entries.is_empty() }
+
   Ledger { plan: CheckedPlan.new(plan), stock: Stock.new(), entries: Map() }
+}
+
+// Rebuilds a ledger from its entries, which may be in any order. The plan may have other rules and
+// more allowances than before, but has to give the same lots that the entries drew on.
+pub fn Ledger.restore(plan: Plan, entries: [Entry]) -> Ledger
+    fails PlanError | AlreadyRecorded | RestoreError {
+  var ledger = Ledger.new(plan)
+  for entry in entries { ledger.admit(entry) }
+  ledger
+}
+
+fn Ledger.admit(edit self, entry: Entry) fails AlreadyRecorded | RestoreError {
+  use = entry.use
+  if @entries.has(use.id) { fail AlreadyRecorded { id: use.id } }
+  if not audit.is_whole(use, entry.portions) { fail RestoreError.does_not_add_up(use.id) }
+  for portion in entry.portions {
+    if not portion.draws.all(draw => audit.is_granted(@plan, use, draw.lot)) {
+      fail RestoreError.unknown_lot(use.id)
+    }
+  }
+
+  if not entry.is_reversed {
+    if not audit.has_room(@stock, entry.portions, use.date) { fail RestoreError.overdrawn(use.id) }
+    spend(edit @stock, entry.portions, use.date)
+  }
+
+  @entries[use.id] = entry
 }
 
 // Returns or fails with just what `record` would.
@@ -65,8 +112,7 @@ pub fn Ledger.record(edit self, use: Use) -> Coverage fails AlreadyRecorded | Un
   claim if fails { identical(self, old self) }
   claim if (old @entries).has(use.id) { fails }
   claim if succeeds {
-    result.portions.sum(portion => portion.quantity) == use.quantity
-      and (if use.is_indivisible { result.portions.size == min(use.quantity, 1) })
+    adds_up(use, result.portions)
       and every portion in result.portions { is_allowed(portion, @plan.rules, use) }
   }
 
@@ -118,6 +164,9 @@ pub fn Ledger.reverse(edit self, id: Str) -> List<Portion> fails ReversalError {
 
 // Returns the use that was recorded with this id, and what it took.
 pub fn Ledger.find(self, id: Str) -> read Entry? { @entries.get(id) }
+
+// Returns a copy of every entry, in the order that they were recorded.
+pub fn Ledger.history(self) -> List<Entry> { @entries.values() }
 
 // Returns what a use on this date could still take from an allowance, with the oldest lot first.
 // That counts every use that's been recorded, even if it has a later date.

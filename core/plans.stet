@@ -1,5 +1,6 @@
 // A plan as its author writes it, and the checks that it has to pass.
 
+import json { Json }
 import ./lots { Allowance }
 import ./uses { Condition }
 
@@ -16,6 +17,7 @@ pub data Rule {
 
 // The rules are tried in order. Several of them may draw on one allowance.
 pub data Plan { allowances: List<Allowance>, rules: List<Rule> }
+pub Plan is Json
 
 pub type PlanError =
   | repeated_allowance(allowance: Text)

@@ -1,5 +1,6 @@
 // A use, and the conditions that a rule can put on one.
 
+import json { Json }
 import time { Date }
 
 // A count of the smallest unit that the caller cares about, such as seconds, bytes or cents.
@@ -41,6 +42,8 @@ pub fn Condition.is_met_by(self, use: Use) -> Bool {
     :at_most(quantity) => use.quantity <= quantity
   }
 }
+
+pub Condition is Json
 
 pub Condition is Shown {
   fn text(self) -> Text {

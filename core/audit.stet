@@ -1,0 +1,58 @@
+// Checks on portions that come back from the caller's storage. They aren't compared with the rules,
+// since those may have changed since.
+
+import time { Date }
+import ./coverage { Portion, adds_up, drawn_from, taken_from }
+import ./lots { Lot }
+import ./plans { CheckedPlan }
+import ./stock { Stock }
+import ./uses { Units, Use }
+
+// The sums are wide because nothing is known yet about what they add up.
+internal fn is_whole(use: Use, portions: [Portion]) -> Bool {
+  claim if result { adds_up(use, portions) }
+
+  portions.sum(portion => i128(portion.quantity)) == use.quantity
+    and (not use.is_indivisible or portions.size == min(use.quantity, 1))
+    and portions.all(portion => match portion.source {
+      :unlimited => portion.draws.is_empty()
+      :allowance(name) => portion.draws.sum(draw => i128(draw.units)) == portion.quantity
+        and portion.draws.all(draw => draw.lot.allowance == name)
+    })
+}
+
+// Whether the plan gives this very lot to a use. If an allowance had been changed under its old
+// uses, they'd count against lots that no longer exist, and their units could be spent again.
+internal fn is_granted(plan: CheckedPlan, use: Use, lot: Lot) -> Bool {
+  allowance = plan.allowance(lot.allowance) else return false
+  holder = allowance.holder_for(use) else return false
+  periods = allowance.periods_on(use.date)
+  periods.start <= lot.period < periods.end and lot == allowance.lot(holder, lot.period)
+}
+
+internal fn has_room(stock: Stock, portions: [Portion], date: Date) -> Bool {
+  claim if result {
+    every lot: Lot { taken_from(lot, portions) <= stock.left_in(lot, date) }
+  }
+
+  var taken = Map<Lot, Units>()
+  for at, portion in portions {
+    invariant every lot: Lot {
+      counted = taken_from(lot, portions[..at])
+      counted == (taken.get(lot) else 0) and counted <= stock.left_in(lot, date)
+    }
+
+    for done, draw in portion.draws {
+      invariant every lot: Lot {
+        counted = taken_from(lot, portions[..at]) + drawn_from(lot, portion.draws[..done])
+        counted == (taken.get(lot) else 0) and counted <= stock.left_in(lot, date)
+      }
+
+      so_far = taken.get(draw.lot) else 0
+      if draw.units > stock.left_in(draw.lot, date) - so_far { return false }
+      taken[draw.lot] = so_far + draw.units
+    }
+  }
+
+  true
+}

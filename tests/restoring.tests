@@ -1,0 +1,110 @@
+import allowances {
+  Allowance, AlreadyRecorded, Entry, Ledger, Plan, RestoreError, Rule, Uncovered, Use,
+}
+import json
+import random
+import ../core/helpers { day }
+import ./phone { call, phone_plan, split }
+import ./samples { sample_plan, sample_use }
+
+// It took 100 minutes, 50 from the pack, and 20 that were billed.
+fn saved_entry() -> Entry {
+  var ledger = Ledger.new(phone_plan())
+  _ = ledger.record(call("1", "ann", "2027-01-05", 170))
+  ledger.history()[0]
+}
+
+fn answer(edit ledger: Ledger, use: Use) -> Text {
+  coverage = ledger.record(use) catch Uncovered(refusal) { return "{refusal}" }
+  "{coverage.portions.map(portion => portion.draws)} {split(coverage)} {coverage.passed_over}"
+}
+
+test "a ledger that's saved and read back in any order carries on the same" (seed: u64) {
+  var rng = random.new(seed)
+  plan = sample_plan(edit rng)
+  var ledger = Ledger.new(plan)
+  for step in 0..20 {
+    _ = answer(edit ledger, sample_use(edit rng, "{step}"))
+    id = "{rng.below(40)}"
+    if ledger.find(id)?.is_reversed == false { _ = ledger.reverse(id) }
+  }
+
+  var entries = json.decode_strict<List<Entry>>(json.encode(ledger.history()))
+  expect entries == ledger.history()
+  rng.shuffle(edit entries)
+  var restored = Ledger.restore(json.decode_strict<Plan>(json.encode(plan)), entries)
+  for entry in entries {
+    id = entry.use.id
+    expect restored.find(id) == entry
+    if not entry.is_reversed and rng.below(2) == 0 {
+      expect restored.reverse(id) == ledger.reverse(id)
+    }
+
+    use = sample_use(edit rng, "after {id}")
+    expect answer(edit restored, use) == answer(edit ledger, use)
+  }
+}
+
+test "a plan can gain a pack and change its rules" {
+  var plan = phone_plan()
+  plan.allowances.push(Allowance { name: "top-up", units: 5, first_day: day("2027-01-06") })
+  plan.rules[1] = Rule { name: "top-up", draws_on: :allowance("top-up") }
+  ledger = Ledger.restore(plan, [saved_entry()])
+  expect split(ledger.preview(call("2", "ann", "2027-01-06", 8))) == "top-up=5 billed=3"
+}
+
+test "an allowance can't be changed under the uses that drew on it" {
+  var plan = phone_plan()
+  match each(0..4) {
+    0 => plan.allowances[0].units = 200
+    1 => plan.allowances[0].first_day = day("2027-01-02")
+    2 => plan.allowances[1].sharing = :everyone
+    else => plan = Plan { allowances: [], rules: [] }
+  }
+
+  expect Ledger.restore(plan, [saved_entry()]) fails RestoreError.unknown_lot("1")
+}
+
+test "an entry whose numbers don't add up is refused" {
+  var entry = saved_entry()
+  match each(0..5) {
+    0 => entry.use.quantity += 1
+    1 => entry.use.is_indivisible = true
+    2 => entry.portions[0].draws[0].units -= 1
+    3 => entry.portions[1].source = :unlimited
+    else => entry.portions[2].quantity = Int.max_value()
+  }
+
+  expect Ledger.restore(phone_plan(), [entry]) fails RestoreError.does_not_add_up("1")
+}
+
+test "an entry can't draw on another holder's lot, or another period's" {
+  var entry = saved_entry()
+  match each(0..3) {
+    0 => entry.use.account = "bo"
+    1 => entry.use.date = day("2027-02-01")
+    else => entry.portions[0].draws[0].lot.period = 1 << 50
+  }
+
+  expect Ledger.restore(phone_plan(), [entry]) fails RestoreError.unknown_lot("1")
+}
+
+test "entries can't spend the same units twice" {
+  var other = saved_entry()
+  expect Ledger.restore(phone_plan(), [saved_entry(), other]) fails AlreadyRecorded { id: "1" }
+  other.use.id = "2"
+  expect Ledger.restore(phone_plan(), [saved_entry(), other]) fails RestoreError.overdrawn("2")
+  other.is_reversed = true
+  expect Ledger.restore(phone_plan(), [saved_entry(), other]).history().size == 2
+
+  var doubled = saved_entry()
+  doubled.portions.push(doubled.portions[0])
+  doubled.use.quantity += 100
+  expect Ledger.restore(phone_plan(), [doubled]) fails RestoreError.overdrawn("1")
+}
+
+test "a plan in JSON can't have a negative allowance or an empty period" {
+  text = json.encode(phone_plan())
+  expect json.decode<Plan>(text.replace(`"units":100`, `"units":-1`)) fails json.Error { .. }
+  expect json.decode<Plan>(text.replace(`"months":1`, `"months":0`)) fails json.Error { .. }
+}
