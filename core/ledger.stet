@@ -3,11 +3,11 @@
 import json { Json }
 import time { Date }
 import ./audit
-import ./cover { cover, is_allowed }
+import ./cover { cover, is_allowed, matches }
 import ./coverage { Coverage, Portion, Uncovered, adds_up, drawn_from, taken_from }
 import ./lots { Holder, Lot }
 import ./plans { CheckedPlan, Plan, PlanError }
-import ./stock { Stock }
+import ./stock { Spent, Stock }
 import ./uses { Units, Use }
 
 pub data Entry { use: Use, portions: List<Portion>, is_reversed: Bool = false }
@@ -110,7 +110,13 @@ pub fn Ledger.preview(self, use: Use) -> Coverage fails AlreadyRecorded | Uncove
 // Covers a use from what's left now, and spends those units. Uses needn't arrive in date order.
 pub fn Ledger.record(edit self, use: Use) -> Coverage fails AlreadyRecorded | Uncovered {
   claim if fails { identical(self, old self) }
-  claim if (old @entries).has(use.id) { fails }
+  claim if (old @entries).has(use.id) {
+    fails
+  } else if any rule in @plan.rules { rule.draws_on is :unlimited and matches(rule, use) } {
+    succeeds
+  }
+
+  claim identical(@plan, old @plan)
   claim if succeeds {
     adds_up(use, result.portions)
       and every portion in result.portions { is_allowed(portion, @plan.rules, use) }
@@ -143,6 +149,7 @@ pub fn Ledger.record(edit self, use: Use) -> Coverage fails AlreadyRecorded | Un
 pub fn Ledger.reverse(edit self, id: Str) -> List<Portion> fails ReversalError {
   claim succeeds == ((old @entries).get(id) is some(entry) and not entry.is_reversed)
   claim if fails { identical(self, old self) }
+  claim identical(@plan, old @plan)
   claim if succeeds and (old @entries).get(id) is some(entry) {
     result == entry.portions
       and identical(@entries.get(id), some(Entry { ..entry, is_reversed: true }))
@@ -240,6 +247,9 @@ fn give_back(edit stock: Stock, portions: [Portion], date: Date) {
     }
   }
 }
+
+// Returns what's been spent from a lot in all, and after it rolled over.
+internal spec fn Ledger.spent_from(self, lot: Lot) -> Spent { @stock.spent_from(lot) }
 
 // Whether what's spent from a lot went up by `units`, which were used on a date.
 spec fn has_risen(before: Stock, after: Stock, lot: Lot, date: Date, units: Int) -> Bool {
