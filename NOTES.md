@@ -14,3 +14,19 @@
 5. A reversal returns exactly the units that the use took, to where they came from, with their original expiry.
 6. No use is counted twice or given back twice.
 7. A preview says what recording would do. Neither a preview nor a refusal changes anything.
+
+## Other rules that a user would notice
+- Uses are covered in the order that they're recorded. One that arrives late draws on the lots of its own date, less whatever later uses have already taken from them.
+- A balance for a past date also counts the uses that came after that date.
+- A use of 0 units is recorded with no portions, even if it's indivisible or no rule matches it.
+- An indivisible use may draw on several lots of its rule's allowance.
+- A reversal is of a whole use, and its id stays taken. To correct a use, reverse it and record another.
+- Reversed units roll over as if they'd never been used, within the same limit. If their lot has expired, only a late use can take them.
+- Periods are counted from the allowance's first day, for every holder alike, and none is prorated. So an account that's first seen in March has whatever rolled over from February.
+- Monthly periods that begin on a day which a month lacks begin on that month's last day, and then go back to their own day.
+- An allowance's last day also ends what had rolled over.
+- Text is compared exactly. A condition with an empty list is never met, and nor is one on an attribute that the use lacks.
+- `:at_least` and `:at_most` look at the whole use, and not at what earlier rules left of it.
+- A use that lacks a group's attribute passes over the rules that draw on that group's allowance.
+- A rule that takes part of a use has a portion, and isn't listed as passed over.
+- A plan is refused if two rules or two allowances have one name, a rule's allowance is missing, or an allowance ends before it starts.
