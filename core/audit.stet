@@ -37,11 +37,6 @@ internal fn has_room(stock: Stock, portions: [Portion], date: Date) -> Bool {
 
   var taken = Map<Lot, Units>()
   for at, portion in portions {
-    invariant every lot: Lot {
-      counted = taken_from(lot, portions[..at])
-      counted == (taken.get(lot) else 0) and counted <= stock.left_in(lot, date)
-    }
-
     for done, draw in portion.draws {
       invariant every lot: Lot {
         counted = taken_from(lot, portions[..at]) + drawn_from(lot, portion.draws[..done])

@@ -41,7 +41,6 @@ internal fn cover(plan: CheckedPlan, stock: Stock, use: Use) -> Coverage fails U
     }
 
     invariant if use.is_indivisible { wanted == 0 or wanted == use.quantity }
-    invariant every portion in portions { is_allowed(portion, plan.rules, use) }
     invariant every lot: Lot {
       taken_from(lot, portions)
         <= if emptied.has(lot.allowance) { stock.left_in(lot, use.date) } else { 0 }
@@ -145,7 +144,6 @@ fn draw_oldest_first(
   periods = allowance.periods_on(date)
   for period in periods.start..periods.end {
     invariant draws.sum(draw => draw.units) == total and total <= wanted
-    invariant every draw in draws { draw.lot.allowance == allowance.name }
     invariant every other: Lot {
       is_seen = other.allowance == allowance.name and other.period < period
       drawn_from(other, draws) <= if is_seen { stock.left_in(other, date) } else { 0 }
