@@ -1,5 +1,6 @@
 import allowances {
-  Allowance, AlreadyRecorded, Entry, Ledger, Plan, RestoreError, Rule, Uncovered, Use,
+  Allowance, AlreadyRecorded, Entry, Ledger, Plan, Renewal, RestoreError, Rollover, Rule, Uncovered,
+  Use,
 }
 import json
 import random
@@ -13,6 +14,8 @@ fn saved_entry() -> Entry {
   _ = ledger.record(call("1", "ann", "2027-01-05", 170))
   ledger.history()[0]
 }
+
+fn monthly(rollover: Rollover?) -> Renewal { Renewal { interval: :months(1), rollover } }
 
 fn answer(edit ledger: Ledger, use: Use) -> Text {
   coverage = ledger.record(use) catch Uncovered(refusal) { return "{refusal}" }
@@ -55,14 +58,61 @@ test "a plan can gain a pack and change its rules" {
 
 test "an allowance can't be changed under the uses that drew on it" {
   var plan = phone_plan()
-  match each(0..4) {
+  match each(0..10) {
     0 => plan.allowances[0].units = 200
     1 => plan.allowances[0].first_day = day("2027-01-02")
     2 => plan.allowances[1].sharing = :everyone
+    3 => plan.allowances[1].sharing = :per_group("team")
+    4 => plan.allowances[1].last_day = each(none, day("2027-01-30"), day("2027-02-01"))
+    5 => plan.allowances[0].renewal = monthly(Rollover { limit: each(none, 29, 31) })
+    6 => plan.allowances[0].renewal = monthly(Rollover { periods: each(none, 2), limit: 30 })
+    7 => plan.allowances[0].renewal = each(none, monthly(none))
+    8 => plan.allowances[0].renewal = Renewal {
+      interval: :days(30),
+      rollover: Rollover { limit: 30 },
+    }
     else => plan = Plan { allowances: [], rules: [] }
   }
 
   expect Ledger.restore(plan, [saved_entry()]) fails RestoreError.unknown_lot("1")
+}
+
+test "a changed lot is refused, even beside one that hasn't changed" {
+  var ledger = Ledger.new(phone_plan())
+  coverage = ledger.record(call("1", "ann", "2027-02-05", 130))
+  expect coverage.portions[0].draws.map(draw => draw.units) == [30, 100]
+
+  // January's minutes lapse on this day anyway, so only February's are cut short.
+  var plan = phone_plan()
+  plan.allowances[0].last_day = day("2027-02-28")
+  expect Ledger.restore(plan, ledger.history()) fails RestoreError.unknown_lot("1")
+}
+
+test "an allowance can be changed if the lots that were drawn on stay the same" {
+  var plan = phone_plan()
+  plan.allowances[0].last_day = day("2027-02-28")
+  ledger = Ledger.restore(plan, [saved_entry()])
+  expect split(ledger.preview(call("2", "ann", "2027-02-28", 101))) == "included=100 billed=1"
+}
+
+test "every part of every lot in an entry is checked, even if it was reversed" {
+  var ledger = Ledger.new(phone_plan())
+  _ = ledger.record(call("1", "ann", "2027-01-05", 80))
+  _ = ledger.record(call("2", "ann", "2027-02-05", 50))
+  var entries = ledger.history()
+  entries[1].is_reversed = each(false, true)
+  edit lot = entries[1].portions[0].draws[each(0, 1)].lot
+  match each(0..7) {
+    0 => lot.holder = each(:account("bo"), :group("ann"), :everyone)
+    1 => lot.period = 1 - lot.period
+    2 => lot.units += 1
+    3 => lot.first_day = day("2027-01-02")
+    4 => lot.renews_on = each(none, day("2027-02-06"))
+    5 => lot.rollover_limit += 1
+    else => lot.last_day = each(none, day("2027-04-01"))
+  }
+
+  expect Ledger.restore(phone_plan(), entries) fails RestoreError.unknown_lot("2")
 }
 
 test "an entry whose numbers don't add up is refused" {
@@ -80,9 +130,10 @@ test "an entry whose numbers don't add up is refused" {
 
 test "an entry can't draw on another holder's lot, or another period's" {
   var entry = saved_entry()
-  match each(0..3) {
+  match each(0..4) {
     0 => entry.use.account = "bo"
     1 => entry.use.date = day("2027-02-01")
+    2 => entry.use.date = day("2026-12-31")
     else => entry.portions[0].draws[0].lot.period = 1 << 50
   }
 
@@ -101,6 +152,14 @@ test "entries can't spend the same units twice" {
   doubled.portions.push(doubled.portions[0])
   doubled.use.quantity += 100
   expect Ledger.restore(phone_plan(), [doubled]) fails RestoreError.overdrawn("1")
+}
+
+test "entries can't carry more forward than the rollover limit" {
+  var ledger = Ledger.new(phone_plan())
+  _ = ledger.record(call("1", "ann", "2027-02-05", 16))
+  var other = ledger.history()[0]
+  other.use.id = "2"
+  expect Ledger.restore(phone_plan(), ledger.history() + [other]) fails RestoreError.overdrawn("2")
 }
 
 test "a plan in JSON can't have a negative allowance or an empty period" {
