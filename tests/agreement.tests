@@ -1,5 +1,5 @@
 import allowances {
-  Allowance, Coverage, Ledger, Plan, Renewal, Rollover, Rule, Uncovered, Units, Use,
+  Allowance, Coverage, Holder, Ledger, Plan, Renewal, Rollover, Rule, Uncovered, Units, Use,
 }
 import random
 import time { Date }
@@ -43,6 +43,35 @@ fn unit_by_unit(coverage: Coverage) -> List<(Text, Date?)> {
   }
 
   taken
+}
+
+test "a balance is what the model would let a use take" (seed: u64) {
+  var rng = random.new(seed)
+  plan = sample_plan(edit rng)
+  var ledger = Ledger.new(plan), model = Model.new(plan)
+  for step in 0..20 {
+    use = sample_use(edit rng, "{step}")
+    _ = model.record(use)
+    _ = ledger.record(use) catch Uncovered(_) { continue }
+    if rng.below(4) == 0 {
+      _ = ledger.reverse(use.id)
+      model.reverse(use.id)
+    }
+  }
+
+  asker = Use { ..sample_use(edit rng, "asker"), attributes: Map.of_pairs([("team", "red")]) }
+  for allowance in plan.allowances {
+    holder: Holder = match allowance.sharing {
+      :per_account => :account(asker.account)
+      :per_group(_) => :group("red")
+      :everyone => :everyone
+    }
+
+    balance = ledger.balance(allowance.name, holder, asker.date)
+    var units = List<Date?>()
+    for remainder in balance.lots { units.grow_by(remainder.left, remainder.lot.first_day) }
+    expect units == model.balance(allowance.name, asker) and balance.total == units.size
+  }
 }
 
 type Few = Int where 0 <= it <= 25

@@ -1,4 +1,4 @@
-import allowances { Ledger, Renewal, Rollover }
+import allowances { Holder, Ledger, Renewal, Rollover, Sharing }
 import ../core/helpers { day }
 import ./phone { call, phone_plan }
 
@@ -26,6 +26,23 @@ test "a balance needs a real allowance, and its kind of holder" {
   expect ledger.balance("gold", :everyone, date) fails :unknown_allowance("gold")
   expect ledger.balance("pack", each(:account("lee"), :everyone), date) fails :wrong_holder("pack")
   expect ledger.balance("minutes", :group("ann"), date) fails :wrong_holder("minutes")
+}
+
+test "each way of sharing has just one kind of holder" {
+  sharings: List<Sharing> = [:per_account, :per_group("family"), :everyone]
+  holders: List<Holder> = [:account("ann"), :group("lee"), :everyone]
+  sharing = each(0..3)
+  holder = each(0..3)
+  var plan = phone_plan()
+  plan.allowances[1].sharing = sharings[sharing]
+  var ledger = Ledger.new(plan)
+  _ = ledger.record(call("1", "ann", "2027-01-05", 110))
+  date = day("2027-01-05")
+  if holder == sharing {
+    expect ledger.balance("pack", holders[holder], date).total == 40
+  } else {
+    expect ledger.balance("pack", holders[holder], date) fails :wrong_holder("pack")
+  }
 }
 
 test "a balance may be more than an Int holds" {

@@ -29,6 +29,14 @@ pub fn Model.record(edit self, use: Use) -> Outcome {
   outcome
 }
 
+// What a use could take from one allowance, if it wanted all of it and no rule stood in its way.
+pub fn Model.balance(self, name: Str, use: Use) -> List<Date?> {
+  var trial = copy self, taken = List<(Text, Date?)>()
+  rule = Rule { name, draws_on: :allowance(name) }
+  _ = trial.apply(rule, Use { ..use, quantity: Int.max_value(), is_indivisible: false }, edit taken)
+  taken.map(((_, first_day)) => first_day)
+}
+
 fn Model.apply(edit self, rule: Rule, use: Use, edit taken: List<(Text, Date?)>) -> Reason? {
   for condition in rule.when {
     if not holds(condition, use) { return :unmet(condition) }
