@@ -1,4 +1,7 @@
-import allowances { Ledger, Reason, Use }
+import allowances {
+  AlreadyRecorded, BalanceError, Condition, Ledger, PlanError, Reason, RestoreError, ReversalError,
+  Use,
+}
 import ../core/helpers { day }
 import ./phone { call, phone_plan }
 
@@ -21,4 +24,34 @@ test "a refusal says what's missing, and why" {
 test "a reason gives its date or amount" {
   expect "{Reason.not_started(day("2027-03-01"))}" == "its allowance starts on 2027-03-01"
   expect "{Reason.too_little(4)}" == "its allowance has only 4 left, and the use can't be split"
+}
+
+test "the other reasons say what stood in the way" {
+  expect "{Reason.used_up}" == "its allowance is used up"
+  expect "{Reason.no_group}" == "its allowance is shared by groups, and the use names none"
+  expect "{Reason.excluded(:account(["ann"]))}" == "it doesn't apply if the account is ann"
+  expect "{Reason.unmet(:at_least(2))}" == "it only applies if the quantity is at least 2"
+  expect "{Reason.unmet(:at_most(2))}" == "it only applies if the quantity is at most 2"
+  expect "{Condition.on_or_before(day("2027-01-10"))}" == "the date is 2027-01-10 or earlier"
+}
+
+test "a plan's fault names the rule or the allowance" {
+  expect "{PlanError.repeated_allowance("a")}" == "two allowances are named a"
+  expect "{PlanError.repeated_rule("r")}" == "two rules are named r"
+  expect "{PlanError.ends_before_it_starts("a")}"
+    == "the allowance a has its last day before its first"
+  expect "{PlanError.unknown_allowance("r", "a")}"
+    == "the rule r draws on a, which isn't in the plan"
+}
+
+test "a ledger's failure names the use or the allowance" {
+  expect "{AlreadyRecorded { id: "1" }}" == "the use 1 has already been recorded"
+  expect "{ReversalError.not_recorded("1")}" == "the use 1 hasn't been recorded"
+  expect "{ReversalError.already_reversed("1")}" == "the use 1 has already been reversed"
+  expect "{BalanceError.unknown_allowance("a")}" == "the plan has no allowance named a"
+  expect "{BalanceError.wrong_holder("a")}" == "the allowance a belongs to another kind of holder"
+  expect "{RestoreError.does_not_add_up("1")}" == "the portions of the use 1 don't add up"
+  expect "{RestoreError.unknown_lot("1")}"
+    == "the use 1 drew on units that this plan doesn't give it"
+  expect "{RestoreError.overdrawn("1")}" == "the use 1 takes more than its allowance has left"
 }
