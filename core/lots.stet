@@ -79,6 +79,11 @@ internal data Periods { start: Size, end: Size }
 
 // Returns the periods whose lots can be used on a date. An earlier one never expires later.
 internal fn Allowance.periods_on(self, date: Date) -> Periods {
+  claim never panics
+  claim every period: Size {
+    (result.start <= period < result.end) == @is_open(period, date)
+  }
+
   if date < @first_day or (@last_day is some(last) and date > last) {
     return Periods { start: 0, end: 0 }
   }
@@ -90,9 +95,17 @@ internal fn Allowance.periods_on(self, date: Date) -> Periods {
   Periods { start, end: current + 1 }
 }
 
-// The period has to be one that `periods_on` gave.
 internal fn Allowance.lot(self, holder: Holder, period: Size) -> Lot {
-  claim result.allowance == @name and result.period == period and result.units == @units
+  proved require any date: Date { @has_begun(period, date) }
+  claim never panics
+  claim result.allowance == @name and result.holder == holder and result.period == period
+  claim result.units == @units
+  claim result.rollover_limit
+    == if @renewal?.rollover is some(rollover) { rollover.limit else @units } else { 0 }
+  claim every date: Date {
+    result.is_usable_on(date) == @is_open(period, date)
+      and result.has_rolled_over_by(date) == @has_begun(period + 1, date)
+  }
 
   var lot = Lot {
     allowance: @name,
@@ -123,12 +136,22 @@ fn Renewal.extra_periods(self) -> Units? {
 
 // Returns the last day of a period's rollover, or none if the calendar never reaches it.
 fn Renewal.lapses_after(self, first_day: Date, period: Size) -> Date? {
+  claim every date: Date {
+    (result is some(last) and date > last)
+      == (@extra_periods() is some(extra)
+        and @interval.have_passed(period + 1 + extra, first_day, date))
+  }
+
   first_without = try (period + 1).checked_add(try @extra_periods())
   (try start_of(@interval, first_day, first_without)).plus_days(-1)
 }
 
 // Returns none if the period starts after the calendar's last day.
-fn start_of(interval: Interval, first_day: Date, period: Int) -> Date? {
+fn start_of(interval: Interval, first_day: Date, period: Units) -> Date? {
+  claim every date: Date {
+    (result is some(start) and date >= start) == interval.have_passed(period, first_day, date)
+  }
+
   match interval {
     :days(days) => first_day.plus_days(try period.checked_mul(days))
     :months(months) => first_day.plus_months(try period.checked_mul(months))
@@ -136,6 +159,12 @@ fn start_of(interval: Interval, first_day: Date, period: Int) -> Date? {
 }
 
 fn period_of(interval: Interval, first_day: Date, date: Date) -> Int {
+  claim if date >= first_day {
+    every period: Int {
+      (period <= result) == interval.have_passed(period, first_day, date)
+    }
+  }
+
   match interval {
     :days(days) => time.days_between(first_day, date) / days
     :months(months) => {
@@ -143,6 +172,36 @@ fn period_of(interval: Interval, first_day: Date, date: Date) -> Int {
       elapsed = (date.year - first_day.year) * 12 + date.month - first_day.month
       is_whole = date.day >= date.with_day(first_day.day).day
       (if is_whole { elapsed } else { elapsed - 1 }) / months
+    }
+  }
+}
+
+// Whether a period's units can be used on a date.
+internal spec fn Allowance.is_open(self, period: Int, date: Date) -> Bool {
+  has_ended = @last_day is some(last) and date > last
+  has_lapsed = match @renewal?.rollover {
+    some(rollover) => rollover.periods is some(extra) and @has_begun(period + 1 + extra, date)
+    none => @has_begun(period + 1, date)
+  }
+
+  @has_begun(period, date) and not has_ended and not has_lapsed
+}
+
+// An allowance that doesn't renew has only period 0.
+internal spec fn Allowance.has_begun(self, period: Int, date: Date) -> Bool {
+  renewal = @renewal else return period == 0 and date >= @first_day
+  renewal.interval.have_passed(period, @first_day, date)
+}
+
+// Whether so many whole intervals lie between two dates.
+spec fn Interval.have_passed(self, count: Int, since: Date, date: Date) -> Bool {
+  match self {
+    :days(days) => time.epoch_day(date) - time.epoch_day(since) >= count * days
+    :months(months) => {
+      elapsed = (date.year * 12 + date.month) - (since.year * 12 + since.month)
+      is_month_end = date.day == time.month_length(date.year, date.month)
+      elapsed > count * months
+        or (elapsed == count * months and (date.day >= since.day or is_month_end))
     }
   }
 }
