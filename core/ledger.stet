@@ -69,7 +69,8 @@ pub type Ledger { plan: CheckedPlan, stock: Stock, entries: Map<Text, Entry> }
   }
 
 pub fn Ledger.new(plan: Plan) -> Ledger fails PlanError {
-  claim if succeeds { result.entries.is_empty() }
+  claim succeeds == plan.is_valid()
+  claim if succeeds { result.plan.is_from(plan) and result.entries.is_empty() }
 
   Ledger { plan: CheckedPlan.new(plan), stock: Stock.new(), entries: Map() }
 }

@@ -38,12 +38,25 @@ pub PlanError is Shown {
 
 internal type CheckedPlan { internal readonly rules: List<Rule>, allowances: Map<Text, Allowance> }
   claim every name, allowance in @allowances { allowance.name == name }
+  claim every rule in @rules {
+    if rule.draws_on is :allowance(name) { @allowances.has(name) }
+  }
+
+  // A portion names its rule, so that name mustn't stand for two.
+  claim every i, rule in @rules {
+    every earlier in @rules[..i] { earlier.name != rule.name }
+  }
 
 internal fn CheckedPlan.new(plan: Plan) -> CheckedPlan fails PlanError {
-  claim if succeeds { result.rules == plan.rules }
+  claim succeeds == plan.is_valid()
+  claim if succeeds { result.is_from(plan) }
 
   var allowances = Map<Text, Allowance>()
-  for allowance in plan.allowances {
+  for at, allowance in plan.allowances {
+    invariant every name: Text {
+      allowances.get(name) == plan.allowances[..at].first_where(it => it.name == name)
+    }
+
     if allowances.has(allowance.name) { fail :repeated_allowance(allowance.name) }
     if allowance.last_day is some(last) and last < allowance.first_day {
       fail :ends_before_it_starts(allowance.name)
@@ -53,7 +66,11 @@ internal fn CheckedPlan.new(plan: Plan) -> CheckedPlan fails PlanError {
   }
 
   var rule_names = Set<Text>()
-  for rule in plan.rules {
+  for at, rule in plan.rules {
+    invariant every name: Text {
+      rule_names.has(name) == plan.rules[..at].any(it => it.name == name)
+    }
+
     if rule_names.has(rule.name) { fail :repeated_rule(rule.name) }
     rule_names.add(rule.name)
     if rule.draws_on is :allowance(name) and not allowances.has(name) {
@@ -68,4 +85,22 @@ internal fn CheckedPlan.allowance(self, name: Str) -> read Allowance? {
   claim if result is some(allowance) { allowance.name == name }
 
   @allowances.get(name)
+}
+
+// Whether this has just the rules and the allowances that a plan's author wrote.
+internal spec fn CheckedPlan.is_from(self, plan: Plan) -> Bool {
+  @rules == plan.rules and every name: Text {
+    @allowance(name) == plan.allowances.first_where(it => it.name == name)
+  }
+}
+
+internal spec fn Plan.is_valid(self) -> Bool {
+  (every i, allowance in @allowances {
+    not @allowances[..i].any(it => it.name == allowance.name)
+      and if allowance.last_day is some(last) { allowance.first_day <= last }
+  })
+    and every i, rule in @rules {
+      not @rules[..i].any(it => it.name == rule.name)
+        and if rule.draws_on is :allowance(name) { @allowances.any(it => it.name == name) }
+    }
 }
