@@ -24,6 +24,8 @@ internal fn is_whole(use: Use, portions: [Portion]) -> Bool {
 // Whether the plan gives this very lot to a use. If an allowance had been changed under its old
 // uses, they'd count against lots that no longer exist, and their units could be spent again.
 internal fn is_granted(plan: CheckedPlan, use: Use, lot: Lot) -> Bool {
+  claim result == plan.grants(use, lot)
+
   allowance = plan.allowance(lot.allowance) else return false
   holder = allowance.holder_for(use) else return false
   periods = allowance.periods_on(use.date)

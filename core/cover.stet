@@ -16,7 +16,9 @@ internal fn cover(plan: CheckedPlan, stock: Stock, use: Use) -> Coverage fails U
 
   claim if succeeds and use.is_indivisible { result.portions.size == min(use.quantity, 1) }
   claim if succeeds {
-    every portion in result.portions { is_allowed(portion, plan.rules, use) }
+    every portion in result.portions {
+      is_allowed(portion, plan.rules, use) and portion.is_granted(plan, use)
+    }
   }
 
   claim if succeeds {
@@ -80,6 +82,7 @@ fn offer(
       and portion.rule == rule.name
       and portion.source == rule.draws_on
       and portion.is_backed()
+      and portion.is_granted(plan, use)
       and 0 < portion.quantity <= wanted
       and if use.is_indivisible or rule.draws_on is :unlimited { portion.quantity == wanted }
   }
@@ -133,7 +136,7 @@ fn draw_oldest_first(
   wanted: Units,
 ) -> (List<Draw>, Units) {
   claim result.0.sum(draw => draw.units) == result.1 and result.1 <= wanted
-  claim every draw in result.0 { draw.lot.allowance == allowance.name }
+  claim every draw in result.0 { allowance.grants(holder, date, draw.lot) }
   claim every lot: Lot {
     drawn_from(lot, result.0)
       <= if lot.allowance == allowance.name { stock.left_in(lot, date) } else { 0 }

@@ -3,7 +3,7 @@
 import json { Json }
 import time { Date }
 import ./lots { Lot }
-import ./plans { Source }
+import ./plans { CheckedPlan, Source }
 import ./uses { Condition, Units, Use }
 
 pub data Draw { lot: Lot, units: Units }
@@ -94,4 +94,9 @@ internal spec fn Portion.is_backed(self) -> Bool {
     :allowance(name) => @draws.sum(draw => draw.units) == @quantity
       and every draw in @draws { draw.lot.allowance == name }
   }
+}
+
+// Whether a portion draws only on lots that the plan gives to a use.
+internal spec fn Portion.is_granted(self, plan: CheckedPlan, use: Use) -> Bool {
+  every draw in @draws { plan.grants(use, draw.lot) }
 }

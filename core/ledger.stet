@@ -57,8 +57,17 @@ pub RestoreError is Shown {
   }
 }
 
-pub type Ledger { plan: CheckedPlan, stock: Stock, entries: Map<Text, Entry> }
+pub type Ledger {
+  internal readonly plan: CheckedPlan,
+  stock: Stock,
+  internal readonly entries: Map<Text, Entry>,
+}
   claim every id, entry in @entries { entry.use.id == id and adds_up(entry.use, entry.portions) }
+
+  // Each use drew only on its own holder's lots, just as the plan gives them on its date.
+  claim every _, entry in @entries {
+    every portion in entry.portions { portion.is_granted(@plan, entry.use) }
+  }
 
   // What's gone from a lot is exactly what the recorded uses took from it, unless they were
   // reversed.
@@ -259,10 +268,10 @@ spec fn has_risen(before: Stock, after: Stock, lot: Lot, date: Date, units: Int)
     and after.spent_from(lot).rolled_over == before.spent_from(lot).rolled_over + rolled_over
 }
 
-spec fn Entry.holds(self, lot: Lot) -> Int {
+internal spec fn Entry.holds(self, lot: Lot) -> Int {
   if @is_reversed { 0 } else { taken_from(lot, @portions) }
 }
 
-spec fn Entry.holds_rolled_over(self, lot: Lot) -> Int {
+internal spec fn Entry.holds_rolled_over(self, lot: Lot) -> Int {
   if lot.has_rolled_over_by(@use.date) { @holds(lot) } else { 0 }
 }

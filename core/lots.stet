@@ -59,6 +59,8 @@ internal fn Lot.has_rolled_over_by(self, date: Date) -> Bool {
 
 // Returns none if the allowance is shared by groups, and the use doesn't name one.
 internal fn Allowance.holder_for(self, use: Use) -> Holder? {
+  claim every holder: Holder { (result == holder) == @is_own(holder, use) }
+
   match @sharing {
     :per_account => :account(use.account)
     :per_group(attribute) => :group(try use.attributes.get(attribute))
@@ -173,6 +175,20 @@ fn period_of(interval: Interval, first_day: Date, date: Date) -> Int {
       is_whole = date.day >= date.with_day(first_day.day).day
       (if is_whole { elapsed } else { elapsed - 1 }) / months
     }
+  }
+}
+
+// Whether this very lot is one that the allowance gives to a holder, for use on a date.
+internal spec fn Allowance.grants(self, holder: Holder, date: Date, lot: Lot) -> Bool {
+  @is_open(lot.period, date) and lot == @lot(holder, lot.period)
+}
+
+// Whether a use may spend a holder's units.
+internal spec fn Allowance.is_own(self, holder: Holder, use: Use) -> Bool {
+  match holder {
+    :account(account) => @sharing is :per_account and use.account == account
+    :group(group) => @sharing is :per_group(attribute) and use.attributes.get(attribute) == group
+    :everyone => @sharing is :everyone
   }
 }
 

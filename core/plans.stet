@@ -1,8 +1,8 @@
 // A plan as its author writes it, and the checks that it has to pass.
 
 import json { Json }
-import ./lots { Allowance }
-import ./uses { Condition }
+import ./lots { Allowance, Lot }
+import ./uses { Condition, Use }
 
 pub type Source = allowance(name: Text) | unlimited
 
@@ -85,6 +85,13 @@ internal fn CheckedPlan.allowance(self, name: Str) -> read Allowance? {
   claim if result is some(allowance) { allowance.name == name }
 
   @allowances.get(name)
+}
+
+// Whether the plan gives this very lot to a use's own holder, for use on its date.
+internal spec fn CheckedPlan.grants(self, use: Use, lot: Lot) -> Bool {
+  @allowance(lot.allowance) is some(allowance)
+    and allowance.is_own(lot.holder, use)
+    and allowance.grants(lot.holder, use.date, lot)
 }
 
 // Whether this has just the rules and the allowances that a plan's author wrote.

@@ -1,0 +1,98 @@
+// No holder gets more than the plan allows. This file is only here for its proofs.
+//
+// The stock limits each Lot value, which would be worthless if one period could have two of them.
+// So these rules count by what a person would: whose use it was, the allowance and the period.
+
+import time { Date }
+import ./coverage { Portion, drawn_from, taken_from }
+import ./ledger { Entry, Ledger }
+import ./lots { Allowance, Holder, Lot }
+import ./plans { CheckedPlan }
+import ./uses { Use }
+
+pub proof fn one_lot_for_each_period(plan: CheckedPlan, uses: (Use, Use), lots: (Lot, Lot)) {
+  require plan.grants(uses.0, lots.0) and plan.grants(uses.1, lots.1)
+  require lots.0.allowance == lots.1.allowance and lots.0.holder == lots.1.holder
+  require lots.0.period == lots.1.period
+
+  claim lots.0 == lots.1
+}
+
+pub proof fn no_period_is_overspent(
+  ledger: Ledger,
+  allowance: Allowance,
+  holder: Holder,
+  period: Size,
+) {
+  require ledger.plan.allowance(allowance.name) == allowance
+
+  spec entries = ledger.entries.values()
+
+  claim entries.sum(entry => used(entry, allowance, holder, period)) <= allowance.units
+  claim entries.sum(entry => carried(entry, allowance, holder, period))
+    <= if allowance.renewal?.rollover is some(rollover) {
+      rollover.limit else allowance.units
+    } else {
+      0
+    }
+
+  if any date: Date { allowance.has_begun(period, date) } {
+    lot = allowance.lot(holder, period)
+    prove every entry in entries { used(entry, allowance, holder, period) == entry.holds(lot) } by {
+      counts_one_lot(ledger.plan, entry, allowance, holder, period)
+    }
+
+    sum_same(entries, entry => used(entry, allowance, holder, period), entry => entry.holds(lot))
+    sum_same(
+      entries,
+      entry => carried(entry, allowance, holder, period),
+      entry => entry.holds_rolled_over(lot),
+    )
+    prove ledger.spent_from(lot).total <= lot.units
+  } else {
+    prove every entry in entries { used(entry, allowance, holder, period) == 0 }
+  }
+}
+
+// What an entry took from one period of an allowance, if its use was the holder's and still stands.
+spec fn used(entry: Entry, allowance: Allowance, holder: Holder, period: Int) -> Int {
+  if entry.is_reversed or not allowance.is_own(holder, entry.use) { return 0 }
+  entry.portions.sum(portion => from_period(portion, allowance.name, period))
+}
+
+// The same, if the use came after that period was over.
+spec fn carried(entry: Entry, allowance: Allowance, holder: Holder, period: Int) -> Int {
+  is_later = allowance.has_begun(period + 1, entry.use.date)
+  if is_later { used(entry, allowance, holder, period) } else { 0 }
+}
+
+spec fn from_period(portion: Portion, name: Text, period: Int) -> Int {
+  portion.draws.sum(draw => {
+    if draw.lot.allowance == name and draw.lot.period == period { draw.units } else { 0 }
+  })
+}
+
+proof fn counts_one_lot(
+  plan: CheckedPlan,
+  entry: Entry,
+  allowance: Allowance,
+  holder: Holder,
+  period: Size,
+) {
+  require plan.allowance(allowance.name) == allowance
+  require every portion in entry.portions { portion.is_granted(plan, entry.use) }
+  require any date: Date { allowance.has_begun(period, date) }
+
+  spec lot = allowance.lot(holder, period)
+
+  claim used(entry, allowance, holder, period) == entry.holds(lot)
+
+  prove every portion in entry.portions {
+    drawn_from(lot, portion.draws)
+      == if allowance.is_own(holder, entry.use) {
+        from_period(portion, allowance.name, period)
+      } else {
+        0
+      }
+  }
+}
