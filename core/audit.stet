@@ -10,7 +10,7 @@ import ./uses { Units, Use }
 
 // The sums are wide because nothing is known yet about what they add up.
 internal fn is_whole(use: Use, portions: [Portion]) -> Bool {
-  claim if result { adds_up(use, portions) }
+  claim result == adds_up(use, portions)
 
   portions.sum(portion => i128(portion.quantity)) == use.quantity
     and (not use.is_indivisible or portions.size == min(use.quantity, 1))
@@ -33,9 +33,7 @@ internal fn is_granted(plan: CheckedPlan, use: Use, lot: Lot) -> Bool {
 }
 
 internal fn has_room(stock: Stock, portions: [Portion], date: Date) -> Bool {
-  claim if result {
-    every lot: Lot { taken_from(lot, portions) <= stock.left_in(lot, date) }
-  }
+  claim result == every lot: Lot { taken_from(lot, portions) <= stock.left_in(lot, date) }
 
   var taken = Map<Lot, Units>()
   for at, portion in portions {
@@ -46,6 +44,7 @@ internal fn has_room(stock: Stock, portions: [Portion], date: Date) -> Bool {
       }
 
       so_far = taken.get(draw.lot) else 0
+      prove so_far + draw.units <= taken_from(draw.lot, portions)
       if draw.units > stock.left_in(draw.lot, date) - so_far { return false }
       taken[draw.lot] = so_far + draw.units
     }

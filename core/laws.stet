@@ -1,7 +1,8 @@
 // Rules about several calls. This file is only here for its proofs.
 
-import ./ledger { Ledger }
+import ./ledger { Entry, Ledger, are_sound }
 import ./lots { Lot }
+import ./plans { CheckedPlan, Plan }
 import ./uses { Use }
 
 // Recording a use gives the answer that was previewed, and is refused if the preview was.
@@ -20,4 +21,25 @@ internal fn record_then_reverse(edit ledger: Ledger, use: Use) {
 
   _ = ledger.record(use) catch _ { return }
   _ = ledger.reverse(use.id)
+}
+
+// A ledger's own entries are accepted in any order, and leave every lot as it was.
+internal fn restore_own(ledger: Ledger, plan: Plan, entries: [Entry]) -> Ledger {
+  proved require plan.is_valid() and ledger.plan.is_from(plan)
+  proved require is_permutation(entries, ledger.entries.values())
+  claim succeeds and every lot: Lot { result.spent_from(lot) == ledger.spent_from(lot) }
+
+  prove every lot: Lot {
+    entries.sum(entry => entry.holds(lot)) == ledger.spent_from(lot).total
+      and entries.sum(entry => entry.holds_rolled_over(lot)) == ledger.spent_from(lot).rolled_over
+  } by {
+    permutation_sum(entries, ledger.entries.values(), entry => entry.holds(lot))
+    permutation_sum(entries, ledger.entries.values(), entry => entry.holds_rolled_over(lot))
+  }
+
+  proof permutation_distinct(entries, ledger.entries.values(), entry => entry.use.id)
+  proof permutation_has_same_items(entries, ledger.entries.values())
+  prove are_sound(ledger.plan, entries)
+  prove if CheckedPlan.new(plan) returns checked { are_sound(checked, entries) }
+  Ledger.restore(plan, entries)
 }

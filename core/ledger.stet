@@ -88,12 +88,38 @@ pub fn Ledger.new(plan: Plan) -> Ledger fails PlanError {
 // more allowances than before, but has to give the same lots that the entries drew on.
 pub fn Ledger.restore(plan: Plan, entries: [Entry]) -> Ledger
     fails PlanError | AlreadyRecorded | RestoreError {
+  claim if succeeds {
+    result.plan.is_from(plan) and identical(result.entries.values(), entries)
+  }
+
+  claim if CheckedPlan.new(plan) returns checked {
+    succeeds == are_sound(checked, entries)
+  } else {
+    fails
+  }
+
   var ledger = Ledger.new(plan)
-  for entry in entries { ledger.admit(entry) }
+  spec checked = ledger.plan
+  for at, entry in entries {
+    invariant identical(ledger.plan, checked)
+    invariant identical(ledger.entries.values(), entries[..at])
+
+    proof first_are_sound(checked, entries, at + 1)
+    prove identical(entries[..at + 1], ledger.entries.values() + [entry])
+    ledger.admit(entry)
+  }
+
   ledger
 }
 
 fn Ledger.admit(edit self, entry: Entry) fails AlreadyRecorded | RestoreError {
+  claim identical(@plan, old @plan)
+  claim if succeeds {
+    identical(@entries.values(), (old @entries).values() + [entry])
+  }
+
+  claim if fails { not are_sound(@plan, (old @entries).values() + [entry]) }
+
   use = entry.use
   if @entries.has(use.id) { fail AlreadyRecorded { id: use.id } }
   if not audit.is_whole(use, entry.portions) { fail RestoreError.does_not_add_up(use.id) }
@@ -260,6 +286,24 @@ fn give_back(edit stock: Stock, portions: [Portion], date: Date) {
 
 // Returns what's been spent from a lot in all, and after it rolled over.
 internal spec fn Ledger.spent_from(self, lot: Lot) -> Spent { @stock.spent_from(lot) }
+
+// Whether some entries could stand together under a plan.
+internal spec fn are_sound(plan: CheckedPlan, entries: [Entry]) -> Bool {
+  entries.all_distinct(entry => entry.use.id)
+    and (every entry in entries {
+      adds_up(entry.use, entry.portions)
+        and every portion in entry.portions { portion.is_granted(plan, entry.use) }
+    })
+    and every lot: Lot {
+      entries.sum(entry => entry.holds(lot)) <= lot.units
+        and entries.sum(entry => entry.holds_rolled_over(lot)) <= lot.rollover_limit
+    }
+}
+
+proof fn first_are_sound(plan: CheckedPlan, entries: [Entry], count: Int) {
+  require 0 <= count <= entries.size
+  claim if are_sound(plan, entries) { are_sound(plan, entries[..count]) }
+}
 
 // Whether what's spent from a lot went up by `units`, which were used on a date.
 spec fn has_risen(before: Stock, after: Stock, lot: Lot, date: Date, units: Int) -> Bool {
