@@ -214,6 +214,17 @@ pub fn Ledger.history(self) -> List<Entry> { @entries.values() }
 // Returns what a use on this date could still take from an allowance, with the oldest lot first.
 // That counts every use that's been recorded, even if it has a later date.
 pub fn Ledger.balance(self, name: Str, holder: Holder, date: Date) -> Balance fails BalanceError {
+  claim succeeds == (@plan.allowance(name) is some(allowance) and allowance.can_be_held_by(holder))
+  claim if succeeds and @plan.allowance(name) is some(allowance) {
+    result.total == @stock.left_for(allowance, holder, date)
+      and result.total == result.lots.sum(remainder => remainder.left)
+      and every at, remainder in result.lots {
+        allowance.grants(holder, date, remainder.lot)
+          and 0 < remainder.left == @stock.left_in(remainder.lot, date)
+          and every earlier in result.lots[..at] { earlier.lot.period < remainder.lot.period }
+      }
+  }
+
   allowance = @plan.allowance(name) else fail :unknown_allowance(name)
 
   // A holder of another kind can never spend anything, so its balance would always look full.
@@ -222,6 +233,10 @@ pub fn Ledger.balance(self, name: Str, holder: Holder, date: Date) -> Balance fa
   var lots = List<Remainder>()
   periods = allowance.periods_on(date)
   for period in periods.start..periods.end {
+    invariant lots.sum(remainder => remainder.left)
+      == @stock.left_before(period, allowance, holder, date)
+    invariant every remainder in lots { remainder.lot.period < period }
+
     lot = allowance.lot(holder, period)
     left = @stock.left_in(lot, date)
     if left > 0 { lots.push(Remainder { lot, left }) }

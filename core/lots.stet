@@ -69,6 +69,12 @@ internal fn Allowance.holder_for(self, use: Use) -> Holder? {
 }
 
 internal fn Allowance.can_be_held_by(self, holder: Holder) -> Bool {
+  claim result == match holder {
+    :account(_) => @sharing is :per_account
+    :group(_) => @sharing is :per_group(_)
+    :everyone => @sharing is :everyone
+  }
+
   match @sharing {
     :per_account => holder is :account(_)
     :per_group(_) => holder is :group(_)

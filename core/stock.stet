@@ -6,7 +6,7 @@
 // be reversed in any order.
 
 import time { Date }
-import ./lots { Lot }
+import ./lots { Allowance, Count, Holder, Lot }
 import ./uses { Units }
 
 internal data Spent { total: Units = 0, rolled_over: Units = 0 }
@@ -31,6 +31,8 @@ internal fn Stock.spent_from(self, lot: Lot) -> Spent {
 
 // Returns how many of a lot's units a use on this date could take.
 internal fn Stock.left_in(self, lot: Lot, date: Date) -> Units {
+  claim every units: Count { (units <= result) == @has_room_for(units, lot, date) }
+
   if not lot.is_usable_on(date) { return 0 }
   spent = @spent_from(lot)
   unspent = lot.units - spent.total
@@ -61,6 +63,40 @@ internal fn Stock.give_back(edit self, lot: Lot, date: Date, units: Units) {
   spent.total -= units
   if lot.has_rolled_over_by(date) { spent.rolled_over -= units }
   @spent[lot] = spent
+}
+
+spec fn Stock.has_room_for(self, units: Int, lot: Lot, date: Date) -> Bool {
+  spent = @spent_from(lot)
+  lot.is_usable_on(date)
+    and spent.total + units <= lot.units
+    and if lot.has_rolled_over_by(date) { spent.rolled_over + units <= lot.rollover_limit }
+}
+
+// What a holder could take from an allowance on a date.
+internal spec fn Stock.left_for(self, allowance: Allowance, holder: Holder, date: Date) -> Int {
+  periods = allowance.periods_on(date)
+  @left_before(periods.end, allowance, holder, date)
+}
+
+// The part of that which is in the periods before this one.
+internal spec fn Stock.left_before(
+  self,
+  period: Size,
+  allowance: Allowance,
+  holder: Holder,
+  date: Date,
+) -> Int {
+  claim result >= 0
+
+  if period == 0 { return 0 }
+  previous = period - 1
+  left = if allowance.is_open(previous, date) {
+    @left_in(allowance.lot(holder, previous), date)
+  } else {
+    0
+  }
+
+  @left_before(previous, allowance, holder, date) + left
 }
 
 // Whether one lot's counts went up by `units` on a date, and every other lot was left alone.
