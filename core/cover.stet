@@ -3,6 +3,10 @@
 import time { Date }
 import ./coverage { Coverage, Draw, PassedOver, Portion, Reason, Uncovered, drawn_from, taken_from }
 import ./lots { Allowance, Holder, Lot }
+import ./order {
+  Pass, are_shares, can_cover, explains, is_right_coverage, is_right_refusal, is_true, left_under,
+  matches, outcome_after, share_of, stays_covered, taken_under,
+}
 import ./plans { CheckedPlan, Rule }
 import ./stock { Stock }
 import ./uses { Units, Use }
@@ -10,6 +14,9 @@ import ./uses { Units, Use }
 type Offer = covers(Portion) | passes(Reason)
 
 internal fn cover(plan: CheckedPlan, stock: Stock, use: Use) -> Coverage fails Uncovered {
+  claim succeeds == can_cover(plan, stock, use)
+  claim if succeeds { is_right_coverage(result, plan, stock, use) }
+  claim if fails refusal { is_right_refusal(refusal, plan, stock, use) }
   claim if succeeds {
     result.portions.sum(portion => portion.quantity) == use.quantity
   }
@@ -37,6 +44,17 @@ internal fn cover(plan: CheckedPlan, stock: Stock, use: Use) -> Coverage fails U
   // A use only spills past an allowance by emptying it, which the stock doesn't show yet.
   var emptied = Set<Text>()
   for at, rule in plan.rules {
+    spec so_far = outcome_after(at, plan, stock, use)
+
+    invariant wanted == so_far.wanted and are_shares(portions, so_far.shares)
+    invariant explains(passed_over, so_far.passes, plan, use)
+    invariant if wanted > 0 {
+      every name: Text {
+        taken_under(:allowance(name), so_far.shares)
+          == if emptied.has(name) { left_under(:allowance(name), plan, stock, use) } else { 0 }
+      }
+    }
+
     invariant portions.sum(portion => portion.quantity) + wanted == use.quantity
     invariant if use.is_indivisible {
       portions.size == if wanted == use.quantity { 0 } else { 1 }
@@ -52,7 +70,11 @@ internal fn cover(plan: CheckedPlan, stock: Stock, use: Use) -> Coverage fails U
       if tried.draws_on is :unlimited and matches(tried, use) { wanted == 0 }
     }
 
-    if wanted == 0 { break }
+    if wanted == 0 {
+      proof stays_covered(at, plan, stock, use)
+      break
+    }
+
     match take offer(plan, stock, use, rule, wanted, emptied) {
       :passes(reason) => passed_over.push(PassedOver { rule: rule.name, reason })
       :covers(portion) => {
@@ -77,6 +99,17 @@ fn offer(
   emptied: Set<Text>,
 ) -> Offer {
   require wanted > 0
+  proved require if rule.draws_on is :allowance(name) { plan.allowance(name) is not none }
+  proved require if use.is_indivisible { wanted == use.quantity }
+  spec is_emptied = rule.draws_on is :allowance(name) and emptied.has(name)
+  spec left = if is_emptied { 0 } else { left_under(rule.draws_on, plan, stock, use) }
+
+  claim match result {
+    :covers(portion) => portion.quantity == share_of(wanted, rule, left, use)
+    :passes(reason) =>
+      share_of(wanted, rule, left, use) == 0 and is_true(reason, Pass { rule, left }, plan, use)
+  }
+
   claim if result is :covers(portion) {
     matches(rule, use)
       and portion.rule == rule.name
@@ -135,7 +168,8 @@ fn draw_oldest_first(
   date: Date,
   wanted: Units,
 ) -> (List<Draw>, Units) {
-  claim result.0.sum(draw => draw.units) == result.1 and result.1 <= wanted
+  claim result.0.sum(draw => draw.units) == result.1
+  claim result.1 == min(wanted, stock.left_for(allowance, holder, date))
   claim every draw in result.0 { allowance.grants(holder, date, draw.lot) }
   claim every lot: Lot {
     drawn_from(lot, result.0)
@@ -146,7 +180,8 @@ fn draw_oldest_first(
   var total: Units = 0
   periods = allowance.periods_on(date)
   for period in periods.start..periods.end {
-    invariant draws.sum(draw => draw.units) == total and total <= wanted
+    invariant draws.sum(draw => draw.units) == total
+    invariant total == min(wanted, stock.left_before(period, allowance, holder, date))
     invariant every other: Lot {
       is_seen = other.allowance == allowance.name and other.period < period
       drawn_from(other, draws) <= if is_seen { stock.left_in(other, date) } else { 0 }
@@ -160,11 +195,6 @@ fn draw_oldest_first(
   }
 
   (draws, total)
-}
-
-internal spec fn matches(rule: Rule, use: Use) -> Bool {
-  (every condition in rule.when { condition.is_met_by(use) })
-    and every condition in rule.unless { not condition.is_met_by(use) }
 }
 
 // Whether a portion has some units, and falls under a rule that matches the use.

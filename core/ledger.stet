@@ -3,9 +3,10 @@
 import json { Json }
 import time { Date }
 import ./audit
-import ./cover { cover, is_allowed, matches }
+import ./cover { cover, is_allowed }
 import ./coverage { Coverage, Portion, Uncovered, adds_up, drawn_from, taken_from }
 import ./lots { Holder, Lot }
+import ./order { can_cover, is_right_coverage, is_right_refusal, matches }
 import ./plans { CheckedPlan, Plan, PlanError }
 import ./stock { Spent, Stock }
 import ./uses { Units, Use }
@@ -139,12 +140,20 @@ fn Ledger.admit(edit self, entry: Entry) fails AlreadyRecorded | RestoreError {
 
 // Returns or fails with just what `record` would.
 pub fn Ledger.preview(self, use: Use) -> Coverage fails AlreadyRecorded | Uncovered {
+  claim succeeds == (not @entries.has(use.id) and can_cover(@plan, @stock, use))
+  claim if succeeds { is_right_coverage(result, @plan, @stock, use) }
+  claim if fails Uncovered(refusal) { is_right_refusal(refusal, @plan, @stock, use) }
+  claim if @entries.has(use.id) { fails AlreadyRecorded(_) } else { never fails AlreadyRecorded(_) }
+
   if @entries.has(use.id) { fail AlreadyRecorded { id: use.id } }
   cover(@plan, @stock, use)
 }
 
 // Covers a use from what's left now, and spends those units. Uses needn't arrive in date order.
 pub fn Ledger.record(edit self, use: Use) -> Coverage fails AlreadyRecorded | Uncovered {
+  claim succeeds == (not (old @entries).has(use.id) and can_cover(@plan, old @stock, use))
+  claim if succeeds { is_right_coverage(result, @plan, old @stock, use) }
+  claim if fails Uncovered(refusal) { is_right_refusal(refusal, @plan, old @stock, use) }
   claim if fails { identical(self, old self) }
   claim if (old @entries).has(use.id) {
     fails

@@ -1,0 +1,140 @@
+// The main rule, for claims to use: a use falls under the first matching rules that still have
+// allowance. None of this is built, and it mustn't call cover.stet, which it judges.
+
+import ./coverage { Coverage, PassedOver, Portion, Reason, Uncovered }
+import ./plans { CheckedPlan, Rule, Source }
+import ./stock { Stock }
+import ./uses { Use }
+
+// A rule that takes some of a use, and how much.
+internal spec data Share { rule: Rule, units: Int }
+
+// A rule that takes none of it, and what its allowance had left by then.
+internal spec data Pass { rule: Rule, left: Int }
+
+internal spec data Outcome { shares: List<Share>, passes: List<Pass>, wanted: Int }
+
+// How a use stands once the first `count` rules have had their turn.
+internal spec fn outcome_after(count: Int, plan: CheckedPlan, stock: Stock, use: Use) -> Outcome {
+  if count <= 0 {
+    return Outcome { shares: [], passes: [], wanted: use.quantity }
+  }
+
+  so_far = outcome_after(count - 1, plan, stock, use)
+  if so_far.wanted == 0 or count > plan.rules.size { return so_far }
+
+  rule = plan.rules[count - 1]
+  left = left_under(rule.draws_on, plan, stock, use) - taken_under(rule.draws_on, so_far.shares)
+  units = share_of(so_far.wanted, rule, left, use)
+  if units == 0 {
+    return Outcome { ..so_far, passes: so_far.passes + [Pass { rule, left }] }
+  }
+
+  Outcome {
+    ..so_far,
+    shares: so_far.shares + [Share { rule, units }],
+    wanted: so_far.wanted - units,
+  }
+}
+
+// How much of what's wanted a rule takes, if its allowance has so much left.
+internal spec fn share_of(wanted: Int, rule: Rule, left: Int, use: Use) -> Int {
+  if not matches(rule, use) { return 0 }
+  if rule.draws_on is :unlimited or left >= wanted { return wanted }
+  if use.is_indivisible { 0 } else { left }
+}
+
+internal spec fn matches(rule: Rule, use: Use) -> Bool {
+  (every condition in rule.when { condition.is_met_by(use) })
+    and every condition in rule.unless { not condition.is_met_by(use) }
+}
+
+// What the use's own holder had left of an allowance, before this use.
+internal spec fn left_under(source: Source, plan: CheckedPlan, stock: Stock, use: Use) -> Int {
+  :allowance(name) = source else return 0
+  allowance = plan.allowance(name) else return 0
+  holder = allowance.holder_for(use) else return 0
+  stock.left_for(allowance, holder, use.date)
+}
+
+internal spec fn taken_under(source: Source, shares: [Share]) -> Int {
+  shares.sum(share => if share.rule.draws_on == source { share.units } else { 0 })
+}
+
+internal spec fn are_shares(portions: [Portion], shares: [Share]) -> Bool {
+  portions.size == shares.size and every at, portion in portions {
+    portion.rule == shares[at].rule.name
+      and portion.source == shares[at].rule.draws_on
+      and portion.quantity == shares[at].units
+  }
+}
+
+// Whether the rules have enough for all of a use.
+internal spec fn can_cover(plan: CheckedPlan, stock: Stock, use: Use) -> Bool {
+  outcome_after(plan.rules.size, plan, stock, use).wanted == 0
+}
+
+internal spec fn is_right_coverage(
+  coverage: Coverage,
+  plan: CheckedPlan,
+  stock: Stock,
+  use: Use,
+) -> Bool {
+  outcome = outcome_after(plan.rules.size, plan, stock, use)
+  are_shares(coverage.portions, outcome.shares)
+    and explains(coverage.passed_over, outcome.passes, plan, use)
+}
+
+internal spec fn is_right_refusal(
+  refusal: Uncovered,
+  plan: CheckedPlan,
+  stock: Stock,
+  use: Use,
+) -> Bool {
+  outcome = outcome_after(plan.rules.size, plan, stock, use)
+  refusal.shortfall == outcome.wanted and explains(refusal.passed_over, outcome.passes, plan, use)
+}
+
+internal spec fn explains(
+  passed_over: [PassedOver],
+  passes: [Pass],
+  plan: CheckedPlan,
+  use: Use,
+) -> Bool {
+  passed_over.size == passes.size and every at, passed in passed_over {
+    passed.rule == passes[at].rule.name and is_true(passed.reason, passes[at], plan, use)
+  }
+}
+
+internal spec fn is_true(reason: Reason, pass: Pass, plan: CheckedPlan, use: Use) -> Bool {
+  rule = pass.rule
+  if rule.when.first_where(condition => not condition.is_met_by(use)) is some(condition) {
+    return reason == :unmet(condition)
+  }
+
+  if rule.unless.first_where(condition => condition.is_met_by(use)) is some(condition) {
+    return reason == :excluded(condition)
+  }
+
+  :allowance(name) = rule.draws_on else return false
+  allowance = plan.allowance(name) else return false
+  is_in_force =
+    use.date >= allowance.first_day and not (allowance.last_day is some(last) and use.date > last)
+  match reason {
+    :unmet(_) | :excluded(_) => false
+    :not_started(first_day) => first_day == allowance.first_day and use.date < first_day
+    :expired(last_day) => last_day == allowance.last_day and use.date > last_day
+    :no_group => allowance.sharing is :per_group(attribute) and not use.attributes.has(attribute)
+    :used_up => is_in_force and allowance.holder_for(use) is not none and pass.left == 0
+    :too_little(left) => use.is_indivisible and left == pass.left and 0 < left < use.quantity
+  }
+}
+
+// No rule is tried once the whole use is covered.
+internal proof fn stays_covered(count: Int, plan: CheckedPlan, stock: Stock, use: Use) {
+  require 0 <= count <= plan.rules.size and outcome_after(count, plan, stock, use).wanted == 0
+  decreases plan.rules.size - count
+  claim outcome_after(plan.rules.size, plan, stock, use) == outcome_after(count, plan, stock, use)
+
+  if count < plan.rules.size { stays_covered(count + 1, plan, stock, use) }
+}
