@@ -4,8 +4,9 @@ import time { Date }
 import ./coverage { Coverage, Draw, PassedOver, Portion, Reason, Uncovered, drawn_from, taken_from }
 import ./lots { Allowance, Holder, Lot }
 import ./order {
-  Pass, are_shares, can_cover, explains, is_right_coverage, is_right_refusal, is_true, left_under,
-  matches, outcome_after, share_of, stays_covered, taken_under,
+  Pass, are_shares, can_cover, explains, is_drained, is_oldest_first, is_right_coverage,
+  is_right_refusal, wastes_no_rule, is_true, left_under, matches, outcome_after, share_of,
+  stays_covered, taken_under,
 }
 import ./plans { CheckedPlan, Rule }
 import ./stock { Stock }
@@ -17,6 +18,7 @@ internal fn cover(plan: CheckedPlan, stock: Stock, use: Use) -> Coverage fails U
   claim succeeds == can_cover(plan, stock, use)
   claim if succeeds { is_right_coverage(result, plan, stock, use) }
   claim if fails refusal { is_right_refusal(refusal, plan, stock, use) }
+  claim if succeeds and not use.is_indivisible { wastes_no_rule(result.portions, plan, stock, use) }
   claim if succeeds {
     result.portions.sum(portion => portion.quantity) == use.quantity
   }
@@ -24,7 +26,9 @@ internal fn cover(plan: CheckedPlan, stock: Stock, use: Use) -> Coverage fails U
   claim if succeeds and use.is_indivisible { result.portions.size == min(use.quantity, 1) }
   claim if succeeds {
     every portion in result.portions {
-      is_allowed(portion, plan.rules, use) and portion.is_granted(plan, use)
+      is_allowed(portion, plan.rules, use)
+        and portion.is_granted(plan, use)
+        and is_oldest_first(portion, plan, stock, use)
     }
   }
 
@@ -52,6 +56,21 @@ internal fn cover(plan: CheckedPlan, stock: Stock, use: Use) -> Coverage fails U
       every name: Text {
         taken_under(:allowance(name), so_far.shares)
           == if emptied.has(name) { left_under(:allowance(name), plan, stock, use) } else { 0 }
+      }
+    }
+
+    invariant every portion in portions {
+      plan.rules[..at].any(tried => tried.name == portion.rule)
+    }
+
+    invariant if not use.is_indivisible { wastes_no_rule(portions, plan, stock, use) }
+    invariant if wanted > 0 {
+      every name in emptied { is_drained(:allowance(name), portions, plan, stock, use) }
+    }
+
+    invariant if wanted > 0 and not use.is_indivisible {
+      every tried in plan.rules[..at] {
+        if matches(tried, use) { is_drained(tried.draws_on, portions, plan, stock, use) }
       }
     }
 
@@ -116,6 +135,7 @@ fn offer(
       and portion.source == rule.draws_on
       and portion.is_backed()
       and portion.is_granted(plan, use)
+      and is_oldest_first(portion, plan, stock, use)
       and 0 < portion.quantity <= wanted
       and if use.is_indivisible or rule.draws_on is :unlimited { portion.quantity == wanted }
   }
@@ -125,6 +145,14 @@ fn offer(
       is_open =
         rule.draws_on is :allowance(name) and name == lot.allowance and not emptied.has(name)
       drawn_from(lot, portion.draws) <= if is_open { stock.left_in(lot, use.date) } else { 0 }
+    }
+  }
+
+  claim if matches(rule, use) and not use.is_indivisible and not is_emptied {
+    match result {
+      :covers(portion) =>
+        portion.quantity == wanted or is_drained(rule.draws_on, [portion], plan, stock, use)
+      :passes(_) => is_drained(rule.draws_on, [], plan, stock, use)
     }
   }
 
@@ -170,7 +198,19 @@ fn draw_oldest_first(
 ) -> (List<Draw>, Units) {
   claim result.0.sum(draw => draw.units) == result.1
   claim result.1 == min(wanted, stock.left_for(allowance, holder, date))
-  claim every draw in result.0 { allowance.grants(holder, date, draw.lot) }
+  claim every at, draw in result.0 {
+    allowance.grants(holder, date, draw.lot)
+      and draw.units > 0
+      and every earlier in result.0[..at] { earlier.lot.period < draw.lot.period }
+  }
+
+  claim every lot: Lot {
+    is_passed = result.1 < wanted or result.0.any(draw => lot.period < draw.lot.period)
+    if is_passed and allowance.grants(holder, date, lot) {
+      drawn_from(lot, result.0) == stock.left_in(lot, date)
+    }
+  }
+
   claim every lot: Lot {
     drawn_from(lot, result.0)
       <= if lot.allowance == allowance.name { stock.left_in(lot, date) } else { 0 }
@@ -182,6 +222,15 @@ fn draw_oldest_first(
   for period in periods.start..periods.end {
     invariant draws.sum(draw => draw.units) == total
     invariant total == min(wanted, stock.left_before(period, allowance, holder, date))
+    invariant every draw in draws { draw.lot.period < period }
+    invariant every other: Lot {
+      is_passed = (total < wanted and other.period < period)
+        or draws.any(draw => other.period < draw.lot.period)
+      if is_passed and allowance.grants(holder, date, other) {
+        drawn_from(other, draws) == stock.left_in(other, date)
+      }
+    }
+
     invariant every other: Lot {
       is_seen = other.allowance == allowance.name and other.period < period
       drawn_from(other, draws) <= if is_seen { stock.left_in(other, date) } else { 0 }

@@ -6,7 +6,9 @@ import ./audit
 import ./cover { cover, is_allowed }
 import ./coverage { Coverage, Portion, Uncovered, adds_up, drawn_from, taken_from }
 import ./lots { Holder, Lot }
-import ./order { can_cover, is_right_coverage, is_right_refusal, matches }
+import ./order {
+  can_cover, is_right_coverage, is_oldest_first, is_right_refusal, matches, wastes_no_rule,
+}
 import ./plans { CheckedPlan, Plan, PlanError }
 import ./stock { Spent, Stock }
 import ./uses { Units, Use }
@@ -154,6 +156,11 @@ pub fn Ledger.record(edit self, use: Use) -> Coverage fails AlreadyRecorded | Un
   claim succeeds == (not (old @entries).has(use.id) and can_cover(@plan, old @stock, use))
   claim if succeeds { is_right_coverage(result, @plan, old @stock, use) }
   claim if fails Uncovered(refusal) { is_right_refusal(refusal, @plan, old @stock, use) }
+  claim if succeeds {
+    (use.is_indivisible or wastes_no_rule(result.portions, @plan, old @stock, use))
+      and every portion in result.portions { is_oldest_first(portion, @plan, old @stock, use) }
+  }
+
   claim if fails { identical(self, old self) }
   claim if (old @entries).has(use.id) {
     fails

@@ -1,7 +1,8 @@
 // The main rule, for claims to use: a use falls under the first matching rules that still have
 // allowance. None of this is built, and it mustn't call cover.stet, which it judges.
 
-import ./coverage { Coverage, PassedOver, Portion, Reason, Uncovered }
+import ./coverage { Coverage, PassedOver, Portion, Reason, Uncovered, drawn_from, taken_from }
+import ./lots { Lot }
 import ./plans { CheckedPlan, Rule, Source }
 import ./stock { Stock }
 import ./uses { Use }
@@ -137,4 +138,56 @@ internal proof fn stays_covered(count: Int, plan: CheckedPlan, stock: Stock, use
   claim outcome_after(plan.rules.size, plan, stock, use) == outcome_after(count, plan, stock, use)
 
   if count < plan.rules.size { stays_covered(count + 1, plan, stock, use) }
+}
+
+// The harm that the order of rules is there to prevent: a use is charged to a later rule, while an
+// earlier one that matches could still have taken a unit of it.
+internal spec fn wastes_no_rule(
+  portions: [Portion],
+  plan: CheckedPlan,
+  stock: Stock,
+  use: Use,
+) -> Bool {
+  every at, later in plan.rules {
+    if portions.any(portion => portion.rule == later.name) {
+      every earlier in plan.rules[..at] {
+        if matches(earlier, use) { is_drained(earlier.draws_on, portions, plan, stock, use) }
+      }
+    }
+  }
+}
+
+// Whether some portions take all that a use could have had from a source.
+internal spec fn is_drained(
+  source: Source,
+  portions: [Portion],
+  plan: CheckedPlan,
+  stock: Stock,
+  use: Use,
+) -> Bool {
+  :allowance(name) = source else return false
+  every lot: Lot {
+    if lot.allowance == name and plan.grants(use, lot) {
+      taken_from(lot, portions) >= stock.left_in(lot, use.date)
+    }
+  }
+}
+
+// Whether a portion lists its lots oldest first, and only draws on one once the older are empty.
+internal spec fn is_oldest_first(
+  portion: Portion,
+  plan: CheckedPlan,
+  stock: Stock,
+  use: Use,
+) -> Bool {
+  every at, draw in portion.draws {
+    draw.units > 0
+      and (every earlier in portion.draws[..at] { earlier.lot.period < draw.lot.period })
+      and every older: Lot {
+        is_older = older.allowance == draw.lot.allowance and older.period < draw.lot.period
+        if is_older and plan.grants(use, older) {
+          drawn_from(older, portion.draws) == stock.left_in(older, use.date)
+        }
+      }
+  }
 }
