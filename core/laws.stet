@@ -1,16 +1,31 @@
 // Rules about several calls. This file is only here for its proofs.
 
-import ./ledger { Entry, Ledger, are_sound }
+import ./coverage { Coverage, Uncovered }
+import ./ledger { AlreadyRecorded, Entry, Ledger, are_sound }
 import ./lots { Lot }
 import ./plans { CheckedPlan, Plan }
 import ./uses { Use }
 
-// Recording a use gives the answer that was previewed, and is refused if the preview was.
+type Answer = covered(Coverage) | uncovered(Uncovered) | repeated(AlreadyRecorded)
+
+// Recording a use gives the answer that was previewed, or the very same refusal.
 internal fn preview_then_record(edit ledger: Ledger, use: Use) -> Bool {
   claim result
 
-  previewed = some(ledger.preview(use)) catch _ { none }
-  recorded = some(ledger.record(use)) catch _ { none }
+  previewed = Answer.covered(ledger.preview(use)) catch e {
+    match e {
+      Uncovered(refusal) => :uncovered(refusal)
+      AlreadyRecorded(id) => :repeated(id)
+    }
+  }
+
+  recorded = Answer.covered(ledger.record(use)) catch e {
+    match e {
+      Uncovered(refusal) => :uncovered(refusal)
+      AlreadyRecorded(id) => :repeated(id)
+    }
+  }
+
   previewed == recorded
 }
 

@@ -186,6 +186,7 @@ pub fn Ledger.record(edit self, use: Use) -> Coverage fails AlreadyRecorded | Un
     identical(@entries.get(use.id), some(Entry { use, portions: result.portions }))
   }
 
+  claim if succeeds { @entries.keys() == (old @entries).keys() + [use.id] }
   claim every id: Text {
     id == use.id or identical(@entries.get(id), (old @entries).get(id))
   }
@@ -210,6 +211,7 @@ pub fn Ledger.reverse(edit self, id: Str) -> List<Portion> fails ReversalError {
       }
   }
 
+  claim @entries.keys() == (old @entries).keys()
   claim every other: Text {
     other == id or identical(@entries.get(other), (old @entries).get(other))
   }
@@ -222,10 +224,18 @@ pub fn Ledger.reverse(edit self, id: Str) -> List<Portion> fails ReversalError {
 }
 
 // Returns the use that was recorded with this id, and what it took.
-pub fn Ledger.find(self, id: Str) -> read Entry? { @entries.get(id) }
+pub fn Ledger.find(self, id: Str) -> read Entry? {
+  claim identical(result, @entries.get(id))
+
+  @entries.get(id)
+}
 
 // Returns a copy of every entry, in the order that they were recorded.
-pub fn Ledger.history(self) -> List<Entry> { @entries.values() }
+pub fn Ledger.history(self) -> List<Entry> {
+  claim identical(result, @entries.values())
+
+  @entries.values()
+}
 
 // Returns what a use on this date could still take from an allowance, with the oldest lot first.
 // That counts every use that's been recorded, even if it has a later date.
