@@ -2,7 +2,7 @@
 
 pub module
 
-must only panic explicitly
+must not panic
 
 import ./core/coverage
 import ./core/ledger
