@@ -42,13 +42,11 @@ pub proof fn no_period_is_overspent(
       counts_one_lot(ledger.plan, entry, allowance, holder, period)
     }
 
-    sum_same(entries, entry => used(entry, allowance, holder, period), entry => entry.holds(lot))
     sum_same(
       entries,
       entry => carried(entry, allowance, holder, period),
       entry => entry.holds_rolled_over(lot),
     )
-    prove ledger.spent_from(lot).total <= lot.units
   } else {
     prove every entry in entries { used(entry, allowance, holder, period) == 0 }
   }
