@@ -5,8 +5,8 @@ import ./coverage { Coverage, Draw, PassedOver, Portion, Reason, Uncovered, draw
 import ./lots { Allowance, Holder, Lot }
 import ./order {
   Pass, are_shares, can_cover, explains, is_drained, is_oldest_first, is_right_coverage,
-  is_right_refusal, wastes_no_rule, is_true, left_under, matches, outcome_after, share_of,
-  stays_covered, taken_under,
+  is_right_refusal, is_true, left_under, matches, outcome_after, share_of, stays_covered,
+  taken_under, wastes_no_rule,
 }
 import ./plans { CheckedPlan, Rule }
 import ./stock { Stock }
@@ -50,6 +50,7 @@ internal fn cover(plan: CheckedPlan, stock: Stock, use: Use) -> Coverage fails U
   for at, rule in plan.rules {
     spec so_far = outcome_after(at, plan, stock, use)
 
+    // The answer so far is the one that order.stet asks for.
     invariant wanted == so_far.wanted and are_shares(portions, so_far.shares)
     invariant explains(passed_over, so_far.passes, plan, use)
     invariant if wanted > 0 {
@@ -59,6 +60,7 @@ internal fn cover(plan: CheckedPlan, stock: Stock, use: Use) -> Coverage fails U
       }
     }
 
+    // A divisible use has drained every matching rule that it went past.
     invariant every portion in portions {
       plan.rules[..at].any(tried => tried.name == portion.rule)
     }
@@ -74,6 +76,7 @@ internal fn cover(plan: CheckedPlan, stock: Stock, use: Use) -> Coverage fails U
       }
     }
 
+    // The portions add up, and take no more than each lot has.
     invariant portions.sum(portion => portion.quantity) + wanted == use.quantity
     invariant if use.is_indivisible {
       portions.size == if wanted == use.quantity { 0 } else { 1 }

@@ -10,6 +10,7 @@ import ./lots { Allowance, Holder, Lot }
 import ./plans { CheckedPlan }
 import ./uses { Use }
 
+// Every lot in a ledger is granted by its plan, so this holds of any two of them.
 pub proof fn one_lot_for_each_period(plan: CheckedPlan, uses: (Use, Use), lots: (Lot, Lot)) {
   require plan.grants(uses.0, lots.0) and plan.grants(uses.1, lots.1)
   require lots.0.allowance == lots.1.allowance and lots.0.holder == lots.1.holder
@@ -18,6 +19,7 @@ pub proof fn one_lot_for_each_period(plan: CheckedPlan, uses: (Use, Use), lots: 
   claim lots.0 == lots.1
 }
 
+// A holder's uses take at most a period's units, and at most its rollover limit once it's over.
 pub proof fn no_period_is_overspent(
   ledger: Ledger,
   allowance: Allowance,

@@ -107,6 +107,8 @@ internal spec fn explains(
   }
 }
 
+// Whether a reason is true of a rule that was passed over. An unmet condition comes before any
+// other.
 internal spec fn is_true(reason: Reason, pass: Pass, plan: CheckedPlan, use: Use) -> Bool {
   rule = pass.rule
   if rule.when.first_where(condition => not condition.is_met_by(use)) is some(condition) {
