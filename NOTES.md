@@ -8,12 +8,13 @@
 
 ## Rules that always hold
 1. The portions of a use add up exactly to its quantity.
-2. No allowance goes below zero, and no more rolls over than the plan allows.
-3. A use falls under the first matching rules that have units left, and an indivisible use falls under just one.
+2. No allowance goes below zero, no more rolls over than the plan allows, and a use spends only its own holder's units.
+3. A use falls under the first matching rules that have units left, and an indivisible use falls under just one. Each reason for passing over a rule is true.
 4. Units are never spent before their period begins or after they expire.
 5. A reversal returns exactly the units that the use took, to where they came from, with their original expiry.
 6. No use is counted twice or given back twice.
 7. A preview says what recording would do. Neither a preview nor a refusal changes anything.
+8. A restored ledger has just the entries that it was given, and only lots that its plan grants, so a changed plan can't free units that were spent.
 
 ## Other rules that a user would notice
 - Uses are covered in the order that they're recorded. One that arrives late draws on the lots of its own date, less whatever later uses have already taken from them.
@@ -30,3 +31,4 @@
 - A use that lacks a group's attribute passes over the rules that draw on that group's allowance.
 - A rule that takes part of a use has a portion, and isn't listed as passed over.
 - A plan is refused if two rules or two allowances have one name, a rule's allowance is missing, or an allowance ends before it starts.
+- Restoring checks a reversed use's lots too, so reversing a use doesn't let its allowance be changed.

@@ -54,18 +54,35 @@ You can restore under a plan with other rules or more allowances, which is how t
 A ledger is a plain value in memory, so tasks that share one have to take turns. In [bench/main.stet](bench/main.stet), a million uses over 10,000 accounts are recorded in about 2.5 s, and the peak is 1.8 GB with a second ledger being restored. A use looks at each lot that hasn't expired, so with ten years of daily lots that never lapse, it averages 0.15 ms.
 
 ## What's proved
-For every plan and every series of calls:
-- The portions of a use add up exactly to its quantity. An indivisible use has one portion, or none if its quantity is 0.
-- No lot goes below zero, or gives more than its rollover limit after its own period. What's gone from a lot is exactly what the uses that still stand took from it.
-- A recorded portion falls under a rule that matches the use, and comes from that rule's allowance, out of lots whose dates include the use's.
-- A use with a new id is never refused if an unlimited rule matches it.
+These hold for every plan and every series of calls.
+
+**Covering a use** ([core/order.stet](core/order.stet))
+- The rules take their turns in order. Each one that matches takes all that it can of what's still wanted, from what the use's own holder has left. An indivisible use goes whole to the first that has enough.
+- A divisible use never reaches a later rule while an earlier one that matches has a unit left for it. No lot is drawn on while an older one of that allowance has a unit left for it.
+- The portions add up exactly to the quantity. An indivisible use has one portion, or none if its quantity is 0.
+- Each rule that was tried and took nothing is listed, in order, with a reason that's true.
+- A use with a new id is refused just when the rules can't cover it, so never if an unlimited rule matches it. The refusal has the exact shortfall, and true reasons.
+
+**Allowances** ([core/lots.stet](core/lots.stet), [core/limits.stet](core/limits.stet))
+- A use draws only on its own holder's lots, and only from the start of their period until they lapse or the allowance ends. That includes short months, leap days and the end of the calendar.
+- An allowance has one lot for each holder and period. That holder's uses never take more than its units, or more than its rollover limit after its own period.
+- What's gone from a lot is exactly what the uses that still stand took from it.
+- A balance lists just the lots that have units left on its date, oldest first, with what a use could take from each and in all. It's refused just for an unknown allowance or the wrong kind of holder.
+
+**The ledger** ([core/ledger.stet](core/ledger.stet), [core/laws.stet](core/laws.stet))
+- A plan is kept as it was written, and is refused just for the faults that NOTES.md lists.
 - A reversal gives each lot back just what the use took from it. A use can be reversed once, and no id is recorded twice.
-- Recording gives the answer that was previewed. A call that's refused changes nothing.
+- Recording gives the answer or the refusal that was previewed. A call that's refused changes nothing.
+- A restored ledger has exactly the entries that it was given, in their order, and all of the rules on allowances above hold for it under its new plan.
+- Under a valid plan, entries are refused just if an id is repeated, portions don't add up, the plan doesn't give a use the very lot that it drew on, or a lot would be overdrawn. So a ledger's own entries can be restored under its own plan in any order, and leave every lot as it was.
+- No call panics, unless memory runs out.
 
 ## What's only tested
-These are compared with a slow model on random plans, with late uses and reversals, and have examples too:
-- Working out the lots: their holders, dates and limits, across short months and leap days.
-- What each condition means.
-- That earlier rules and older lots are emptied first, that a use is refused only if it has to be, and the reasons that are given.
+- What each condition means. The proofs take the code's word for whether a condition is met.
+- Which failure is reported, and the name in it, when a plan, a reversal, a balance or a restore is refused. When they're refused is proved.
+- The wording of messages, and writing and reading JSON.
 
-Balances, messages, and that a restored ledger carries on as the saved one would, have tests of their own. The package has three checks at run time, for its own bugs: two on the arithmetic of periods, and one that a rule's allowance exists.
+Recording, reversing and balances are also compared with a slow model on random plans, with late uses, as a check on the claims themselves.
+
+## What's checked at run time
+`Ledger.new` checks its plan, and `Ledger.restore` checks every entry. Restoring doesn't compare portions with the rules, which may have changed, so the rules on covering a use are proved only as it's recorded. Nor can it tell that an entry is missing, or is an old copy. A missing entry's units can be spent again, so save every entry.
