@@ -14,7 +14,8 @@ test "the demo tells its story" {
       passed over family pack: its allowance has only 20 left, and the use can't be split
     Ann's call is reversed, so in February she has
       30 from 2027-01-01, until 2027-02-28
-      100 from 2027-02-01, until 2027-03-31
+      70 from 2027-02-01, until 2027-02-28
+      30 from 2027-02-01, until 2027-03-31
     If she talked for 140 then
       130 under included
       10 under billed

@@ -12,6 +12,32 @@ test "a balance lists what's left in each lot, and when it expires" {
   expect ledger.balance("minutes", :account("bo"), day("2027-01-10")).total == 100
 }
 
+fn ledger_with(rollover: Rollover?) -> Ledger {
+  var plan = phone_plan()
+  plan.allowances[0].renewal = Renewal { interval: :months(1), rollover }
+  Ledger.new(plan)
+}
+
+// When Ann's minutes will expire, as her balance on a date has it.
+fn expiries(ledger: Ledger, date: Str) -> List<Text> {
+  ledger.balance("minutes", :account("ann"), day(date)).lots.map(remainder => {
+    if remainder.lot.last_day is some(last) {
+      "{remainder.left} until {last}"
+    } else {
+      "{remainder.left} for good"
+    }
+  })
+}
+
+test "units over the rollover limit expire with their own period" {
+  date = each("2027-01-01", "2027-01-31")
+  expect expiries(ledger_with(Rollover { limit: 30 }), date)
+    == ["70 until 2027-01-31", "30 until 2027-02-28"]
+  expect expiries(ledger_with(Rollover { periods: none, limit: 30 }), date)
+    == ["70 until 2027-01-31", "30 for good"]
+  expect expiries(ledger_with(Rollover { limit: 0 }), date) == ["100 until 2027-01-31"]
+}
+
 test "a lot that's empty or expired isn't listed" {
   var ledger = Ledger.new(phone_plan())
   _ = ledger.record(call("1", "ann", "2027-01-05", 110))
