@@ -251,6 +251,17 @@ pub fn Ledger.balance(self, name: Str, holder: Holder, date: Date) -> Balance fa
       }
   }
 
+  // If nothing more is spent, what's said to last until a later day is just what's there then.
+  claim if succeeds {
+    every remainder in result.lots {
+      every later: Date {
+        if later >= date {
+          remainder.lasting_until(later) == @stock.left_in(remainder.lot, later)
+        }
+      }
+    }
+  }
+
   allowance = @plan.allowance(name) else fail :unknown_allowance(name)
 
   // A holder of another kind can never spend anything, so its balance would always look full.
@@ -323,6 +334,11 @@ fn give_back(edit stock: Stock, portions: [Portion], date: Date) {
       stock.give_back(draw.lot, date, draw.units)
     }
   }
+}
+
+// How many units a balance says will still be good on a date.
+spec fn Remainder.lasting_until(self, date: Date) -> Int {
+  if @lot.last_day is some(last) and date > last { 0 } else { @left }
 }
 
 // Returns what's been spent from a lot in all, and after it rolled over.
