@@ -36,14 +36,14 @@ That prints `100 under included, 50 under shared pack, 20 under billed`. [demo/m
 | `record(use)` | Spends the units. It returns each rule's `portions`, and the rules that were `passed_over`, each with its reason. It fails with `Uncovered` if the rules can't cover all of the use, and with `AlreadyRecorded` if its id is taken. |
 | `preview(use)` | Gives the same answer, and spends nothing. To preview a series, record it in a copy of the ledger. |
 | `reverse(id)` | Gives all of a use's units back, with their original expiry. |
-| `balance(allowance, holder, date)` | Says what's left, and when each part expires. |
+| `balance(allowance, holder, date)` | Says what's left in each lot, and in its `expiries`, when those units expire. |
 | `find(id)`, `history()` | Return one entry, or all of them. |
 | `Ledger.restore(plan, entries)` | Checks saved entries, and rebuilds the ledger from them. |
 
 ## Plans
 - **A rule** matches a use that meets all of its `when` conditions and none of its `unless`. They are `:kind`, `:account`, `:attribute`, `:weekday`, `:on_or_after`, `:on_or_before`, `:at_least` and `:at_most`. It draws on an allowance, which other rules may draw on too, or is `:unlimited`.
 - **An allowance** gives its `units` once, or in each period of so many `:days` or `:months`. It runs from its `first_day` through its `last_day`, if it has one. Its `sharing` is `:per_account`, `:everyone`, or `:per_group("family")` for uses that have the same value of that attribute.
-- **A lot** is one period's units for one holder. With a `Rollover`, what's unused lasts for further `periods` (`none` is for good), and `limit` is the most that each lot carries forward. The oldest lot is spent first, and each portion lists the lots that it drew on.
+- **A lot** is one period's units for one holder. With a `Rollover`, what's unused lasts for further `periods` (`none` is for good), and `limit` is the most that each lot carries forward. The rest expires with its own period, before the lot's `last_day`. The oldest lot is spent first, and each portion lists the lots that it drew on.
 - **Quantities** are whole numbers from 0 up, so count in your smallest unit. `Units.of(n)` checks a number from outside.
 
 ## Saving
@@ -68,6 +68,7 @@ These hold for every plan and every series of calls.
 - An allowance has one lot for each holder and period. That holder's uses never take more than its units, or more than its rollover limit after its own period.
 - What's gone from a lot is exactly what the uses that still stand took from it.
 - A balance lists just the lots that have units left on its date, oldest first, with what a use could take from each and in all. It's refused just for an unknown allowance or the wrong kind of holder.
+- A balance's expiry dates come true: if nothing more is recorded or reversed, what it says will last until a later day is just what those lots have then.
 
 **The ledger** ([core/ledger.stet](core/ledger.stet), [core/laws.stet](core/laws.stet))
 - A plan is kept as it was written, and is refused just for the faults that NOTES.md lists.

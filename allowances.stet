@@ -8,6 +8,7 @@ import ./core/coverage
 import ./core/ledger
 import ./core/lots
 import ./core/plans
+import ./core/stock
 import ./core/uses
 
 pub type Units = uses.Units
@@ -42,5 +43,6 @@ pub type AlreadyRecorded = ledger.AlreadyRecorded
 pub type ReversalError = ledger.ReversalError
 pub type Balance = ledger.Balance
 pub type Remainder = ledger.Remainder
+pub type Expiry = stock.Expiry
 pub type BalanceError = ledger.BalanceError
 pub type RestoreError = ledger.RestoreError

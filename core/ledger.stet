@@ -10,13 +10,18 @@ import ./order {
   can_cover, is_right_coverage, is_oldest_first, is_right_refusal, matches, wastes_no_rule,
 }
 import ./plans { CheckedPlan, Plan, PlanError }
-import ./stock { Spent, Stock }
+import ./stock { Expiry, Spent, Stock }
 import ./uses { Units, Use }
 
 pub data Entry { use: Use, portions: List<Portion>, is_reversed: Bool = false }
 pub Entry is Json
 
-pub data Remainder { lot: Lot, left: Units }
+pub data Remainder {
+  lot: Lot,
+  left: Units,
+  // When those units expire, soonest first. Any over the rollover limit go before the lot does.
+  expiries: List<Expiry>,
+}
 
 // The total is an i128 because lots that roll over can add up to more than an Int holds.
 pub data Balance { total: i128, lots: List<Remainder> }
@@ -251,15 +256,8 @@ pub fn Ledger.balance(self, name: Str, holder: Holder, date: Date) -> Balance fa
       }
   }
 
-  // If nothing more is spent, what's said to last until a later day is just what's there then.
   claim if succeeds {
-    every remainder in result.lots {
-      every later: Date {
-        if later >= date {
-          remainder.lasting_until(later) == @stock.left_in(remainder.lot, later)
-        }
-      }
-    }
+    every remainder in result.lots { @stock.are_expiries(remainder.expiries, remainder.lot, date) }
   }
 
   allowance = @plan.allowance(name) else fail :unknown_allowance(name)
@@ -276,7 +274,9 @@ pub fn Ledger.balance(self, name: Str, holder: Holder, date: Date) -> Balance fa
 
     lot = allowance.lot(holder, period)
     left = @stock.left_in(lot, date)
-    if left > 0 { lots.push(Remainder { lot, left }) }
+    if left > 0 {
+      lots.push(Remainder { lot, left, expiries: @stock.expiries(lot, date) })
+    }
   }
 
   Balance { total: lots.sum(remainder => i128(remainder.left)), lots }
@@ -334,11 +334,6 @@ fn give_back(edit stock: Stock, portions: [Portion], date: Date) {
       stock.give_back(draw.lot, date, draw.units)
     }
   }
-}
-
-// How many units a balance says will still be good on a date.
-spec fn Remainder.lasting_until(self, date: Date) -> Int {
-  if @lot.last_day is some(last) and date > last { 0 } else { @left }
 }
 
 // Returns what's been spent from a lot in all, and after it rolled over.

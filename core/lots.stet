@@ -45,7 +45,8 @@ pub data Lot {
   // The day when the next period starts. From then on, at most `rollover_limit` units can be used.
   renews_on: Date?,
   rollover_limit: Units,
-  // The last day on which these units can be used, or none if they never expire.
+  // No units can be used after this day, or it's none if the lot never lapses. Those over the
+  // rollover limit expire sooner, so to tell someone when theirs do, use a balance's `expiries`.
   last_day: Date?,
 }
 

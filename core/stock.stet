@@ -11,6 +11,9 @@ import ./uses { Units }
 
 internal data Spent { total: Units = 0, rolled_over: Units = 0 }
 
+// Some units, and the last day on which they can be used, or none if they never expire.
+pub data Expiry { units: Units, last_day: Date? }
+
 // A lot that has never been drawn on has no entry.
 internal type Stock { spent: Map<Lot, Spent> }
   claim every lot, spent in @spent {
@@ -43,6 +46,31 @@ internal fn Stock.left_in(self, lot: Lot, date: Date) -> Units {
   }
 }
 
+// Splits what's left in a lot on a date by when it expires, soonest first. What can't roll over
+// expires with its own period, and the rest with the lot.
+internal fn Stock.expiries(self, lot: Lot, date: Date) -> List<Expiry> {
+  proved require lot.is_usable_on(date)
+  claim never panics
+  claim @are_expiries(result, lot, date)
+
+  var expiries = List<Expiry>()
+  var left = @left_in(lot, date)
+  if lot.renews_on is some(next) and date < next and lot.is_usable_on(next) {
+    carried = @left_in(lot, next)
+    if carried < left {
+      last_day = next.plus_days(-1) else panic("there's an earlier date")
+      expiries.push(Expiry { units: left - carried, last_day })
+      left = carried
+    }
+  }
+
+  if left > 0 {
+    expiries.push(Expiry { units: left, last_day: lot.last_day })
+  }
+
+  expiries
+}
+
 internal fn Stock.spend(edit self, lot: Lot, date: Date, units: Units) {
   proved require units <= @left_in(lot, date)
   claim has_moved(old self, self, lot, date, units)
@@ -70,6 +98,20 @@ spec fn Stock.has_room_for(self, units: Int, lot: Lot, date: Date) -> Bool {
   lot.is_usable_on(date)
     and spent.total + units <= lot.units
     and if lot.has_rolled_over_by(date) { spent.rolled_over + units <= lot.rollover_limit }
+}
+
+// Whether some expiries account for what's left in a lot on a date, and come true: if nothing more
+// is spent, what's said to last until a later day is just what's there then.
+internal spec fn Stock.are_expiries(self, expiries: [Expiry], lot: Lot, date: Date) -> Bool {
+  expiries.sum(expiry => expiry.units) == @left_in(lot, date) and every later: Date {
+    if later >= date {
+      expiries.sum(expiry => expiry.lasting_until(later)) == @left_in(lot, later)
+    }
+  }
+}
+
+spec fn Expiry.lasting_until(self, date: Date) -> Int {
+  if @last_day is some(last) and date > last { 0 } else { @units }
 }
 
 // What a holder could take from an allowance on a date.

@@ -50,8 +50,10 @@ fn main() {
   _ = ledger.reverse("a1")
   Console.print("Ann's call is reversed, so in February she has")
   for remainder in ledger.balance("minutes", :account("ann"), mid_february).lots {
-    expiry = if remainder.lot.last_day is some(last) { "until {last}" } else { "for good" }
-    Console.print("  {remainder.left} from {remainder.lot.first_day}, {expiry}")
+    for expiry in remainder.expiries {
+      how_long = if expiry.last_day is some(last) { "until {last}" } else { "for good" }
+      Console.print("  {expiry.units} from {remainder.lot.first_day}, {how_long}")
+    }
   }
 
   saved = json.encode(ledger.history())
