@@ -67,12 +67,12 @@ These hold for every plan and every series of calls.
 - A use draws only on its own holder's lots, and only from the start of their period until they lapse or the allowance ends. That includes short months, leap days and the end of the calendar.
 - An allowance has one lot for each holder and period. That holder's uses never take more than its units, or more than its rollover limit after its own period.
 - What's gone from a lot is exactly what the uses that still stand took from it.
-- A balance lists just the lots that have units left on its date, oldest first, with what a use could take from each and in all. It's refused just for an unknown allowance or the wrong kind of holder.
+- A balance lists just the lots that have units left on its date, oldest first, with what a use could take from each and in all. It's refused just for an unknown allowance or the wrong kind of holder, and says which.
 - A balance's expiry dates come true: if nothing more is recorded or reversed, what it says will last until a later day is just what those lots have then.
 
 **The ledger** ([core/ledger.stet](core/ledger.stet), [core/laws.stet](core/laws.stet))
 - A plan is kept as it was written, and is refused just for the faults that NOTES.md lists.
-- A reversal gives each lot back just what the use took from it. A use can be reversed once, and no id is recorded twice.
+- A reversal gives each lot back just what the use took from it. A use can be reversed once, and no id is recorded twice. A refused reversal says truly whether the use is unknown or was already reversed.
 - Recording gives the answer or the refusal that was previewed. A call that's refused changes nothing.
 - A restored ledger has exactly the entries that it was given, in their order, and all of the rules on allowances above hold for it under its new plan.
 - Under a valid plan, entries are refused just if an id is repeated, portions don't add up, the plan doesn't give a use the very lot that it drew on, or a lot would be overdrawn. So a ledger's own entries can be restored under its own plan in any order, and leave every lot as it was.
@@ -80,7 +80,7 @@ These hold for every plan and every series of calls.
 
 ## What's only tested
 - What each condition means. The proofs take the code's word for whether a condition is met.
-- Which failure is reported, and the name in it, when a plan, a reversal, a balance or a restore is refused. When they're refused is proved.
+- Which failure is reported, and the name in it, when a plan or a restore is refused. When they're refused is proved.
 - The wording of messages, and writing and reading JSON.
 
 Recording, reversing and balances are also compared with a slow model on random plans, with late uses, as a check on the claims themselves.

@@ -206,6 +206,10 @@ pub fn Ledger.record(edit self, use: Use) -> Coverage fails AlreadyRecorded | Un
 // lot has expired stay expired. Other uses keep their portions, and the id stays taken.
 pub fn Ledger.reverse(edit self, id: Str) -> List<Portion> fails ReversalError {
   claim succeeds == ((old @entries).get(id) is some(entry) and not entry.is_reversed)
+  claim if fails refusal {
+    refusal == if (old @entries).has(id) { :already_reversed(id) } else { :not_recorded(id) }
+  }
+
   claim if fails { identical(self, old self) }
   claim identical(@plan, old @plan)
   claim if succeeds and (old @entries).get(id) is some(entry) {
@@ -246,6 +250,11 @@ pub fn Ledger.history(self) -> List<Entry> {
 // That counts every use that's been recorded, even if it has a later date.
 pub fn Ledger.balance(self, name: Str, holder: Holder, date: Date) -> Balance fails BalanceError {
   claim succeeds == (@plan.allowance(name) is some(allowance) and allowance.can_be_held_by(holder))
+  claim if fails refusal {
+    refusal
+      == if @plan.allowance(name) is none { :unknown_allowance(name) } else { :wrong_holder(name) }
+  }
+
   claim if succeeds and @plan.allowance(name) is some(allowance) {
     result.total == @stock.left_for(allowance, holder, date)
       and result.total == result.lots.sum(remainder => remainder.left)
