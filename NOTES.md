@@ -23,6 +23,7 @@
 - An indivisible use may draw on several lots of its rule's allowance.
 - A reversal is of a whole use, and its id stays taken. To correct a use, reverse it and record another.
 - Reversed units roll over as if they'd never been used, within the same limit. If their lot has expired, only a late use can take them.
+- A balance doesn't look at the rules, so it counts units that no rule would let a use take.
 - Periods are counted from the allowance's first day, for every holder alike, and none is prorated. So an account that's first seen in March has whatever rolled over from February.
 - Monthly periods that begin on a day which a month lacks begin on that month's last day, and then go back to their own day.
 - An allowance's last day also ends what had rolled over.

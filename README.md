@@ -47,9 +47,9 @@ That prints `100 under included, 50 under shared pack, 20 under billed`. [demo/m
 - **Quantities** are whole numbers from 0 up, so count in your smallest unit. `Units.of(n)` checks a number from outside.
 
 ## Saving
-A `Plan` and an `Entry` can be written as JSON. Save `find(id)` after each `record` or `reverse`, or all of `history()`. Read them with `json.decode_strict`, so that a misspelled field isn't skipped. An entry keeps a use's portions, but not the reasons that rules were passed over.
+A `Plan` and an `Entry` can be written as JSON. Save `find(id)` after each `record` or `reverse`, in place of any earlier copy with that id, or save all of `history()`. Read them with `json.decode_strict`, so that a misspelled field isn't skipped. An entry keeps a use's portions, but not the reasons that rules were passed over.
 
-You can restore under a plan with other rules or more allowances, which is how to add a pack. A plan that changes a lot which has been drawn on is refused, so add a new allowance and point the rule at that.
+You can restore under a plan with other rules or more allowances, which is how to add a pack. A plan that changes a lot which has been drawn on is refused, even if it only moves the lot's last day. To replace an allowance, add a new one that starts at the next renewal, with a rule of its own, and end the old rule with `:on_or_before`. The new allowance starts full, and takes over neither what was spent nor what would have rolled over.
 
 A ledger is a plain value in memory, so tasks that share one have to take turns. In [bench/main.stet](bench/main.stet), a million uses over 10,000 accounts are recorded in about 2.5 s, and the peak is 1.8 GB with a second ledger being restored. A use looks at each lot that hasn't expired, so with ten years of daily lots that never lapse, it averages 0.15 ms.
 

@@ -56,6 +56,29 @@ test "a plan can gain a pack and change its rules" {
   expect split(ledger.preview(call("2", "ann", "2027-01-06", 8))) == "top-up=5 billed=3"
 }
 
+test "an allowance can be replaced at its next renewal, without its rollover" {
+  var ledger = Ledger.new(phone_plan())
+  _ = ledger.record(call("1", "ann", "2027-01-05", 80))
+
+  var plan = phone_plan()
+  larger = Allowance {
+    ..plan.allowances[0],
+    name: "more",
+    units: 200,
+    first_day: day("2027-02-01"),
+  }
+
+  plan.allowances.push(larger)
+  plan.rules[0].when.push(:on_or_before(day("2027-01-31")))
+  plan.rules[1] = Rule { name: "more", draws_on: :allowance("more") }
+  ledger = Ledger.restore(plan, ledger.history())
+  expect split(ledger.preview(call("2", "ann", "2027-01-31", 300))) == "included=20 billed=280"
+  expect split(ledger.preview(call("2", "ann", "2027-02-01", 300))) == "more=200 billed=100"
+
+  // A balance doesn't look at the rules, so the old allowance still has one.
+  expect ledger.balance("minutes", :account("ann"), day("2027-02-01")).total == 120
+}
+
 test "an allowance can't be changed under the uses that drew on it" {
   var plan = phone_plan()
   match each(0..10) {
