@@ -5,12 +5,18 @@
 - **Shared by whom?** Both readings work: several rules may point to one allowance, and an allowance may belong to each account, to each group or to everyone.
 - **What does a limit on rollover limit?** What each period carries forward, and not the total that has been saved up. The two are the same when units roll over for one period.
 - **Does a reversal move later uses into the room that it frees?** No. An answer that was given never changes.
+- **Should restoring notice a lost or outdated entry?** It doesn't. A lost entry's units can be spent again, and a use whose reversal wasn't saved can be reversed again. To notice, callers would have to save something more, such as a count of changes.
+- **Should an allowance in use be able to end early, be extended or grow?** Not if that changes a lot that was drawn on, even by a use that was reversed. It has to be replaced, and its rollover is lost. The alternative is an allowance whose terms change from a date.
+- **Who may read a reason?** It's written for the plan's owner, and quotes the whole condition. So a use that misses an `:account` list is told every account on it. The alternative is to say only that this account isn't listed.
+- **Is a blank group a group?** Yes, so all uses whose attribute is empty share one allowance, even if they're strangers. The alternative is to treat it as missing.
+- **Should a late use get back what rolled over?** No. If February has spent 20 of January's 100, a late January use of 90 gets 80, though in date order both would have fitted.
+- **How many lots may pile up?** There's no limit, and a use or a balance looks at each one that hasn't lapsed. With daily lots that never lapse, a date mistyped as 9999 can take a second and a gigabyte.
 
 ## Rules that always hold
 1. The portions of a use add up exactly to its quantity.
 2. No allowance goes below zero, no more rolls over than the plan allows, and a use spends only its own holder's units.
 3. A use falls under the first matching rules that have units left, and an indivisible use falls under just one. Each reason for passing over a rule is true.
-4. Units are never spent before their period begins or after they expire.
+4. Units are never spent before their period begins or after they expire, and they expire when a balance says that they will.
 5. A reversal returns exactly the units that the use took, to where they came from, with their original expiry.
 6. No use is counted twice or given back twice.
 7. A preview says what recording would do. Neither a preview nor a refusal changes anything.
@@ -20,7 +26,7 @@
 - Uses are covered in the order that they're recorded. One that arrives late draws on the lots of its own date, less whatever later uses have already taken from them.
 - A balance for a past date also counts the uses that came after that date.
 - A use of 0 units is recorded with no portions, even if it's indivisible or no rule matches it.
-- An indivisible use may draw on several lots of its rule's allowance.
+- An indivisible use may draw on several lots of its rule's allowance. If it's refused, its shortfall is its whole quantity.
 - A reversal is of a whole use, and its id stays taken. To correct a use, reverse it and record another.
 - Reversed units roll over as if they'd never been used, within the same limit. If their lot has expired, only a late use can take them.
 - A balance doesn't look at the rules, so it counts units that no rule would let a use take.

@@ -41,8 +41,8 @@ That prints `100 under included, 50 under shared pack, 20 under billed`. [demo/m
 | `Ledger.restore(plan, entries)` | Checks saved entries, and rebuilds the ledger from them. |
 
 ## Plans
-- **A rule** matches a use that meets all of its `when` conditions and none of its `unless`. They are `:kind`, `:account`, `:attribute`, `:weekday`, `:on_or_after`, `:on_or_before`, `:at_least` and `:at_most`. It draws on an allowance, which other rules may draw on too, or is `:unlimited`.
-- **An allowance** gives its `units` once, or in each period of so many `:days` or `:months`. It runs from its `first_day` through its `last_day`, if it has one. Its `sharing` is `:per_account`, `:everyone`, or `:per_group("family")` for uses that have the same value of that attribute.
+- **A rule** matches a use that meets all of its `when` conditions and none of its `unless`. They are `:kind`, `:account`, `:attribute`, `:weekday`, `:on_or_after`, `:on_or_before`, `:at_least` and `:at_most`. It draws on an allowance, which other rules may draw on too, or is `:unlimited`. A reason for passing over a rule quotes the whole condition, so one for `:account` names other customers. If customers will read it, match on an attribute instead.
+- **An allowance** gives its `units` once, or in each period of so many `:days` or `:months`. It runs from its `first_day` through its `last_day`, if it has one. Its `sharing` is `:per_account`, `:everyone`, or `:per_group("family")` for uses that have the same value of that attribute. An empty value is a group too, so leave the attribute out of a use that has none.
 - **A lot** is one period's units for one holder. With a `Rollover`, what's unused lasts for further `periods` (`none` is for good), and `limit` is the most that each lot carries forward. The rest expires with its own period, before the lot's `last_day`. The oldest lot is spent first, and each portion lists the lots that it drew on.
 - **Quantities** are whole numbers from 0 up, so count in your smallest unit. `Units.of(n)` checks a number from outside.
 
@@ -54,7 +54,7 @@ You can restore under a plan with other rules or more allowances, which is how t
 A ledger is a plain value in memory, so tasks that share one have to take turns. In [bench/main.stet](bench/main.stet), a million uses over 10,000 accounts are recorded in about 2.5 s, and the peak is 1.8 GB with a second ledger being restored. A use looks at each lot that hasn't expired, so with ten years of daily lots that never lapse, it averages 0.15 ms.
 
 ## What's proved
-These hold for every plan and every series of calls.
+These hold for every plan and every series of calls. Across a restore, they rely on your having saved every change.
 
 **Covering a use** ([core/order.stet](core/order.stet))
 - The rules take their turns in order. Each one that matches takes all that it can of what's still wanted, from what the use's own holder has left. An indivisible use goes whole to the first that has enough.
@@ -86,4 +86,4 @@ These hold for every plan and every series of calls.
 Recording, reversing and balances are also compared with a slow model on random plans, with late uses, as a check on the claims themselves.
 
 ## What's checked at run time
-`Ledger.new` checks its plan, and `Ledger.restore` checks every entry. Restoring doesn't compare portions with the rules, which may have changed, so the rules on covering a use are proved only as it's recorded. Nor can it tell that an entry is missing, or is an old copy. A missing entry's units can be spent again, so save every entry.
+`Ledger.new` checks its plan, and `Ledger.restore` checks every entry. Restoring doesn't compare portions with the rules, which may have changed, so the rules on covering a use are proved only as it's recorded. Nor can it tell that an entry is missing, or is an old copy. A missing entry's units can be spent again, and a use whose reversal wasn't saved can be reversed again, so save every change.
