@@ -187,6 +187,13 @@ pub fn Ledger.record(edit self, use: Use) -> Coverage fails AlreadyRecorded | Un
     }
   }
 
+  // No group loses units to a stranger.
+  claim every lot: Lot {
+    if lot.holder is :group(group) and @stock.spent_from(lot) != (old @stock).spent_from(lot) {
+      @plan.allowance(lot.allowance) is some(allowance) and allowance.group_named_by(use) == group
+    }
+  }
+
   claim if succeeds {
     identical(@entries.get(use.id), some(Entry { use, portions: result.portions }))
   }
@@ -249,7 +256,10 @@ pub fn Ledger.history(self) -> List<Entry> {
 // Returns what a use on this date could still take from an allowance, with the oldest lot first.
 // That counts every use that's been recorded, even if it has a later date.
 pub fn Ledger.balance(self, name: Str, holder: Holder, date: Date) -> Balance fails BalanceError {
-  claim succeeds == (@plan.allowance(name) is some(allowance) and allowance.can_be_held_by(holder))
+  claim succeeds
+    == (@plan.allowance(name) is some(allowance)
+      and allowance.can_be_held_by(holder)
+      and holder != :group(""))
   claim if fails refusal {
     refusal
       == if @plan.allowance(name) is none { :unknown_allowance(name) } else { :wrong_holder(name) }

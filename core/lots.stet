@@ -199,6 +199,13 @@ internal spec fn Allowance.is_own(self, holder: Holder, use: Use) -> Bool {
   }
 }
 
+// The group that a use names, if the allowance is shared by groups. An empty value names none.
+internal spec fn Allowance.group_named_by(self, use: Use) -> Text? {
+  :per_group(attribute) = @sharing else return none
+  group = try use.attributes.get(attribute)
+  if group == "" { none } else { group }
+}
+
 // Whether a period's units can be used on a date.
 internal spec fn Allowance.is_open(self, period: Int, date: Date) -> Bool {
   has_ended = @last_day is some(last) and date > last

@@ -127,7 +127,7 @@ internal spec fn is_true(reason: Reason, pass: Pass, plan: CheckedPlan, use: Use
     :unmet(_) | :excluded(_) => false
     :not_started(first_day) => first_day == allowance.first_day and use.date < first_day
     :expired(last_day) => last_day == allowance.last_day and use.date > last_day
-    :no_group => allowance.sharing is :per_group(attribute) and not use.attributes.has(attribute)
+    :no_group => allowance.sharing is :per_group(_) and allowance.group_named_by(use) is none
     :used_up => is_in_force and allowance.holder_for(use) is not none and pass.left == 0
     :too_little(left) => use.is_indivisible and left == pass.left and 0 < left < use.quantity
   }

@@ -60,6 +60,8 @@ fn Model.apply(edit self, rule: Rule, use: Use, edit taken: List<(Text, Date?)>)
     :everyone => ""
   }
 
+  if allowance.sharing is :per_group(_) and holder.is_empty() { return :no_group }
+
   starts = period_starts(allowance, use.date)
   var count = 0
   for period, start in starts {

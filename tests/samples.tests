@@ -21,7 +21,7 @@ pub fn sample_plan(edit rng: Rng) -> Plan {
 
 pub fn sample_use(edit rng: Rng, id: Str) -> Use {
   var attributes = Map<Text, Text>()
-  if rng.below(4) > 0 { attributes["team"] = ["ann", "red"][rng.below(2)] }
+  if rng.below(4) > 0 { attributes["team"] = ["ann", "red", ""][rng.below(3)] }
   Use {
     id,
     account: ["ann", "bo"][rng.below(2)],
