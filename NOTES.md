@@ -8,7 +8,6 @@
 - **Should restoring notice a lost or outdated entry?** It doesn't. A lost entry's units can be spent again, and a use whose reversal wasn't saved can be reversed again. To notice, callers would have to save something more, such as a count of changes.
 - **Should an allowance in use be able to end early, be extended or grow?** Not if that changes a lot that was drawn on, even by a use that was reversed. It has to be replaced, and its rollover is lost. The alternative is an allowance whose terms change from a date.
 - **Who may read a reason?** It's written for the plan's owner, and quotes the whole condition. So a use that misses an `:account` list is told every account on it. The alternative is to say only that this account isn't listed.
-- **Is a blank group a group?** Yes, so all uses whose attribute is empty share one allowance, even if they're strangers. The alternative is to treat it as missing.
 - **Should a late use get back what rolled over?** No. If February has spent 20 of January's 100, a late January use of 90 gets 80, though in date order both would have fitted.
 - **How many lots may pile up?** There's no limit, and a use or a balance looks at each one that hasn't lapsed. With daily lots that never lapse, a date mistyped as 9999 can take a second and a gigabyte.
 
@@ -21,6 +20,8 @@
 6. No use is counted twice or given back twice.
 7. A preview says what recording would do. Neither a preview nor a refusal changes anything.
 8. A restored ledger has just the entries that it was given, and only lots that its plan grants, so a changed plan can't free units that were spent.
+9. A saved ledger that an earlier version could restore can still be restored, with the same entries.
+10. A use that names no group never takes any group's units when it's recorded.
 
 ## Other rules that a user would notice
 - Uses are covered in the order that they're recorded. One that arrives late draws on the lots of its own date, less whatever later uses have already taken from them.
@@ -35,7 +36,9 @@
 - An allowance's last day also ends what had rolled over.
 - Text is compared exactly. A condition with an empty list is never met, and nor is one on an attribute that the use lacks.
 - `:at_least` and `:at_most` look at the whole use, and not at what earlier rules left of it.
-- A use that lacks a group's attribute passes over the rules that draw on that group's allowance.
+- Only the empty text is a blank group. Nothing is trimmed, so one space names a group. A condition may match an empty value, an empty account is an account, and an entry keeps its use as it was given.
+- A balance for the empty group is refused as the wrong holder.
+- Saved entries that drew on the empty group restore as they are, and can be reversed. They're refused if they overdraw it.
 - A rule that takes part of a use has a portion, and isn't listed as passed over.
 - A plan is refused if two rules or two allowances have one name, a rule's allowance is missing, or an allowance ends before it starts.
 - Restoring checks a reversed use's lots too, so reversing a use doesn't let its allowance be changed.

@@ -42,7 +42,7 @@ That prints `100 under included, 50 under shared pack, 20 under billed`. [demo/m
 
 ## Plans
 - **A rule** matches a use that meets all of its `when` conditions and none of its `unless`. They are `:kind`, `:account`, `:attribute`, `:weekday`, `:on_or_after`, `:on_or_before`, `:at_least` and `:at_most`. It draws on an allowance, which other rules may draw on too, or is `:unlimited`. A reason for passing over a rule quotes the whole condition, so one for `:account` names other customers. If customers will read it, match on an attribute instead.
-- **An allowance** gives its `units` once, or in each period of so many `:days` or `:months`. It runs from its `first_day` through its `last_day`, if it has one. Its `sharing` is `:per_account`, `:everyone`, or `:per_group("family")` for uses that have the same value of that attribute. An empty value is a group too, so leave the attribute out of a use that has none.
+- **An allowance** gives its `units` once, or in each period of so many `:days` or `:months`. It runs from its `first_day` through its `last_day`, if it has one. Its `sharing` is `:per_account`, `:everyone`, or `:per_group("family")` for uses that have the same value of that attribute. A use whose attribute is missing or empty names no group, and passes over that allowance's rules.
 - **A lot** is one period's units for one holder. With a `Rollover`, what's unused lasts for further `periods` (`none` is for good), and `limit` is the most that each lot carries forward. The rest expires with its own period, before the lot's `last_day`. The oldest lot is spent first, and each portion lists the lots that it drew on.
 - **Quantities** are whole numbers from 0 up, so count in your smallest unit. `Units.of(n)` checks a number from outside.
 
@@ -65,9 +65,10 @@ These hold for every plan and every series of calls. Across a restore, they rely
 
 **Allowances** ([core/lots.stet](core/lots.stet), [core/limits.stet](core/limits.stet))
 - A use draws only on its own holder's lots, and only from the start of their period until they lapse or the allowance ends. That includes short months, leap days and the end of the calendar.
+- Recording a use takes a group's units only if the use names that group, so never if its attribute is missing or empty.
 - An allowance has one lot for each holder and period. That holder's uses never take more than its units, or more than its rollover limit after its own period.
 - What's gone from a lot is exactly what the uses that still stand took from it.
-- A balance lists just the lots that have units left on its date, oldest first, with what a use could take from each and in all. It's refused just for an unknown allowance or the wrong kind of holder, and says which.
+- A balance lists just the lots that have units left on its date, oldest first, with what a use could take from each and in all. It's refused just for an unknown allowance or the wrong holder, and says which. A holder is wrong if it's of another kind, or is the empty group.
 - A balance's expiry dates come true: if nothing more is recorded or reversed, what it says will last until a later day is just what those lots have then.
 
 **The ledger** ([core/ledger.stet](core/ledger.stet), [core/laws.stet](core/laws.stet))
@@ -75,7 +76,7 @@ These hold for every plan and every series of calls. Across a restore, they rely
 - A reversal gives each lot back just what the use took from it. A use can be reversed once, and no id is recorded twice. A refused reversal says truly whether the use is unknown or was already reversed.
 - Recording gives the answer or the refusal that was previewed. A call that's refused changes nothing.
 - A restored ledger has exactly the entries that it was given, in their order, and all of the rules on allowances above hold for it under its new plan.
-- Under a valid plan, entries are refused just if an id is repeated, portions don't add up, the plan doesn't give a use the very lot that it drew on, or a lot would be overdrawn. So a ledger's own entries can be restored under its own plan in any order, and leave every lot as it was.
+- Under a valid plan, entries are refused just if an id is repeated, portions don't add up, the plan doesn't give a use the very lot that it drew on, or a lot would be overdrawn. So a ledger's own entries can be restored under its own plan in any order, and leave every lot as it was. For a saved use whose attribute is empty, the empty group's lots count as its own.
 - No call panics, unless memory runs out.
 
 ## What's only tested

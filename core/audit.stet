@@ -27,7 +27,7 @@ internal fn is_granted(plan: CheckedPlan, use: Use, lot: Lot) -> Bool {
   claim result == plan.grants(use, lot)
 
   allowance = plan.allowance(lot.allowance) else return false
-  holder = allowance.holder_for(use) else return false
+  holder = allowance.holder_for_saved(use) else return false
   periods = allowance.periods_on(use.date)
   periods.start <= lot.period < periods.end and lot == allowance.lot(holder, lot.period)
 }

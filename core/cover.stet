@@ -27,7 +27,7 @@ internal fn cover(plan: CheckedPlan, stock: Stock, use: Use) -> Coverage fails U
   claim if succeeds {
     every portion in result.portions {
       is_allowed(portion, plan.rules, use)
-        and portion.is_granted(plan, use)
+        and portion.is_offered(plan, use)
         and is_oldest_first(portion, plan, stock, use)
     }
   }
@@ -137,7 +137,7 @@ fn offer(
       and portion.rule == rule.name
       and portion.source == rule.draws_on
       and portion.is_backed()
-      and portion.is_granted(plan, use)
+      and portion.is_offered(plan, use)
       and is_oldest_first(portion, plan, stock, use)
       and 0 < portion.quantity <= wanted
       and if use.is_indivisible or rule.draws_on is :unlimited { portion.quantity == wanted }

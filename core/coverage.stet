@@ -23,7 +23,7 @@ pub type Reason =
   | excluded(Condition)
   | not_started(first_day: Date)
   | expired(last_day: Date)
-  // The allowance is shared by groups, and the use lacks the attribute that names one.
+  // The allowance is shared by groups, and the attribute that names one is missing or empty.
   | no_group
   | used_up
   // The use is indivisible, and is more than the allowance has left.
@@ -99,4 +99,9 @@ internal spec fn Portion.is_backed(self) -> Bool {
 // Whether a portion draws only on lots that the plan gives to a use.
 internal spec fn Portion.is_granted(self, plan: CheckedPlan, use: Use) -> Bool {
   every draw in @draws { plan.grants(use, draw.lot) }
+}
+
+// Whether a portion draws only on lots that a new use may draw on.
+internal spec fn Portion.is_offered(self, plan: CheckedPlan, use: Use) -> Bool {
+  every draw in @draws { plan.offers(use, draw.lot) }
 }

@@ -281,7 +281,7 @@ pub fn Ledger.balance(self, name: Str, holder: Holder, date: Date) -> Balance fa
 
   allowance = @plan.allowance(name) else fail :unknown_allowance(name)
 
-  // A holder of another kind can never spend anything, so its balance would always look full.
+  // Nobody could spend the balance of another kind of holder, or of the empty group.
   if not allowance.can_be_held_by(holder) { fail :wrong_holder(name) }
 
   var lots = List<Remainder>()

@@ -20,6 +20,7 @@ pub data Rollover {
 pub data Renewal { interval: Interval, rollover: Rollover? = none }
 
 // With `per_group`, uses share units if they have the same value for the attribute that it names.
+// An empty value names no group.
 pub type Sharing = per_account | per_group(attribute: Text) | everyone
 
 pub type Holder = account(Text) | group(Text) | everyone
@@ -60,6 +61,16 @@ internal fn Lot.has_rolled_over_by(self, date: Date) -> Bool {
 
 // Returns none if the allowance is shared by groups, and the use doesn't name one.
 internal fn Allowance.holder_for(self, use: Use) -> Holder? {
+  claim every holder: Holder {
+    (result == holder) == (@is_own(holder, use) and holder != :group(""))
+  }
+
+  holder = try @holder_for_saved(use)
+  if @can_be_held_by(holder) { holder } else { none }
+}
+
+// Unlike a new use, one that was saved with an empty value may have drawn on the empty group.
+internal fn Allowance.holder_for_saved(self, use: Use) -> Holder? {
   claim every holder: Holder { (result == holder) == @is_own(holder, use) }
 
   match @sharing {
@@ -69,16 +80,17 @@ internal fn Allowance.holder_for(self, use: Use) -> Holder? {
   }
 }
 
+// Whether any new use could spend a holder's units.
 internal fn Allowance.can_be_held_by(self, holder: Holder) -> Bool {
   claim result == match holder {
     :account(_) => @sharing is :per_account
-    :group(_) => @sharing is :per_group(_)
+    :group(group) => @sharing is :per_group(_) and group != ""
     :everyone => @sharing is :everyone
   }
 
   match @sharing {
     :per_account => holder is :account(_)
-    :per_group(_) => holder is :group(_)
+    :per_group(_) => holder is :group(group) and not group.is_empty()
     :everyone => holder is :everyone
   }
 }
@@ -190,7 +202,8 @@ internal spec fn Allowance.grants(self, holder: Holder, date: Date, lot: Lot) ->
   @is_open(lot.period, date) and lot == @lot(holder, lot.period)
 }
 
-// Whether a use may spend a holder's units.
+// Whether an entry for a use may hold a holder's units. That includes the empty group's, which a
+// saved entry may have drawn on.
 internal spec fn Allowance.is_own(self, holder: Holder, use: Use) -> Bool {
   match holder {
     :account(account) => @sharing is :per_account and use.account == account

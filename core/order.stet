@@ -169,7 +169,7 @@ internal spec fn is_drained(
 ) -> Bool {
   :allowance(name) = source else return false
   every lot: Lot {
-    if lot.allowance == name and plan.grants(use, lot) {
+    if lot.allowance == name and plan.offers(use, lot) {
       taken_from(lot, portions) >= stock.left_in(lot, use.date)
     }
   }

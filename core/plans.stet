@@ -94,6 +94,11 @@ internal spec fn CheckedPlan.grants(self, use: Use, lot: Lot) -> Bool {
     and allowance.grants(lot.holder, use.date, lot)
 }
 
+// Whether a new use may draw on this lot. The empty group's are granted only to saved entries.
+internal spec fn CheckedPlan.offers(self, use: Use, lot: Lot) -> Bool {
+  @grants(use, lot) and lot.holder != :group("")
+}
+
 // Whether this has just the rules and the allowances that a plan's author wrote.
 internal spec fn CheckedPlan.is_from(self, plan: Plan) -> Bool {
   @rules == plan.rules and every name: Text {

@@ -48,6 +48,19 @@ test "a ledger that's saved and read back in any order carries on the same" (see
   }
 }
 
+// An empty value used to name a group like any other, so renaming a group gives such a ledger.
+test "any saved ledger that drew on the empty group is restored, and can be reversed" (seed: u64) {
+  var rng = random.new(seed)
+  plan = sample_plan(edit rng)
+  var ledger = Ledger.new(plan)
+  for step in 0..20 { _ = answer(edit ledger, sample_use(edit rng, "{step}")) }
+
+  entries = json.decode_strict<List<Entry>>(json.encode(ledger.history()).replace(`"red"`, `""`))
+  var restored = Ledger.restore(plan, entries)
+  expect restored.history() == entries
+  for entry in entries { expect restored.reverse(entry.use.id) == entry.portions }
+}
+
 test "a plan can gain a pack and change its rules" {
   var plan = phone_plan()
   plan.allowances.push(Allowance { name: "top-up", units: 5, first_day: day("2027-01-06") })
