@@ -70,6 +70,19 @@ pub Uncovered is Shown {
   }
 }
 
+// Whether some reasons hold no account but the use's own. Every case is listed, so that a new one
+// has to be judged too.
+internal spec fn names_no_stranger(passed_over: [PassedOver], use: Use) -> Bool {
+  every passed in passed_over {
+    match passed.reason {
+      :unmet(condition) | :excluded(condition) => if condition is :account(accounts) {
+        accounts == [use.account]
+      }
+      :not_started(_) | :expired(_) | :no_group | :used_up | :too_little(_) => true
+    }
+  }
+}
+
 // The units that some draws take from one lot.
 internal spec fn drawn_from(lot: Lot, draws: [Draw]) -> Int {
   draws.sum(draw => if draw.lot == lot { draw.units } else { 0 })

@@ -4,7 +4,9 @@ import json { Json }
 import time { Date }
 import ./audit
 import ./cover { cover, is_allowed }
-import ./coverage { Coverage, Portion, Uncovered, adds_up, drawn_from, taken_from }
+import ./coverage {
+  Coverage, Portion, Uncovered, adds_up, drawn_from, names_no_stranger, taken_from,
+}
 import ./lots { Holder, Lot }
 import ./order {
   can_cover, is_right_coverage, is_oldest_first, is_right_refusal, matches, wastes_no_rule,
@@ -150,6 +152,8 @@ pub fn Ledger.preview(self, use: Use) -> Coverage fails AlreadyRecorded | Uncove
   claim succeeds == (not @entries.has(use.id) and can_cover(@plan, @stock, use))
   claim if succeeds { is_right_coverage(result, @plan, @stock, use) }
   claim if fails Uncovered(refusal) { is_right_refusal(refusal, @plan, @stock, use) }
+  claim if succeeds { names_no_stranger(result.passed_over, use) }
+  claim if fails Uncovered(refusal) { names_no_stranger(refusal.passed_over, use) }
   claim if @entries.has(use.id) { fails AlreadyRecorded(_) } else { never fails AlreadyRecorded(_) }
 
   if @entries.has(use.id) { fail AlreadyRecorded { id: use.id } }
@@ -161,6 +165,8 @@ pub fn Ledger.record(edit self, use: Use) -> Coverage fails AlreadyRecorded | Un
   claim succeeds == (not (old @entries).has(use.id) and can_cover(@plan, old @stock, use))
   claim if succeeds { is_right_coverage(result, @plan, old @stock, use) }
   claim if fails Uncovered(refusal) { is_right_refusal(refusal, @plan, old @stock, use) }
+  claim if succeeds { names_no_stranger(result.passed_over, use) }
+  claim if fails Uncovered(refusal) { names_no_stranger(refusal.passed_over, use) }
   claim if succeeds {
     (use.is_indivisible or wastes_no_rule(result.portions, @plan, old @stock, use))
       and every portion in result.portions { is_oldest_first(portion, @plan, old @stock, use) }

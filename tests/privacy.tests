@@ -1,6 +1,8 @@
 // Callers put reasons on bills, so a reason mustn't tell one customer about another.
-import allowances { Coverage, Ledger, Plan, Rule, Uncovered, Use }
+import allowances { Condition, Coverage, Ledger, PassedOver, Plan, Rule, Uncovered, Use }
+import random
 import ./phone { call, split }
+import ./samples { sample_plan, sample_use }
 
 fn staff_plan() -> Plan {
   Plan {
@@ -62,4 +64,30 @@ test "a reason for an attribute quotes all of its values" {
   plan.rules[0].unless = [:attribute("family", ["wu", "lee"])]
   expect reasons(Ledger.new(plan).preview(use_by("eve")))
     == ["passed over staff: it doesn't apply if family is wu or lee"]
+}
+
+test "a use's reasons are the same whoever else is on the lists" (seed: u64, others: List<Text>) {
+  var rng = random.new(seed)
+  plan = sample_plan(edit rng)
+  for step in 0..10 {
+    use = sample_use(edit rng, "{step}")
+    var changed = copy plan
+    for edit rule in changed.rules {
+      rule.when = rule.when.map(condition => with_others(condition, use.account, others))
+      rule.unless = rule.unless.map(condition => with_others(condition, use.account, others))
+    }
+
+    expect passed_over(changed, use) == passed_over(plan, use)
+  }
+}
+
+// Replaces every account that a condition lists, apart from one's own.
+fn with_others(condition: Condition, own: Str, others: [Text]) -> Condition {
+  :account(accounts) = condition else return condition
+  :account(others.filter(other => other != own) + accounts.filter(account => account == own))
+}
+
+fn passed_over(plan: Plan, use: Use) -> List<PassedOver> {
+  coverage = Ledger.new(plan).preview(use) catch Uncovered(refusal) { return refusal.passed_over }
+  coverage.passed_over
 }
