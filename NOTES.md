@@ -7,7 +7,6 @@
 - **Does a reversal move later uses into the room that it frees?** No. An answer that was given never changes.
 - **Should restoring notice a lost or outdated entry?** It doesn't. A lost entry's units can be spent again, and a use whose reversal wasn't saved can be reversed again. To notice, callers would have to save something more, such as a count of changes.
 - **Should an allowance in use be able to end early, be extended or grow?** Not if that changes a lot that was drawn on, even by a use that was reversed. It has to be replaced, and its rollover is lost. The alternative is an allowance whose terms change from a date.
-- **Who may read a reason?** It's written for the plan's owner, and quotes the whole condition. So a use that misses an `:account` list is told every account on it. The alternative is to say only that this account isn't listed.
 - **Should a late use get back what rolled over?** No. If February has spent 20 of January's 100, a late January use of 90 gets 80, though in date order both would have fitted.
 - **How many lots may pile up?** There's no limit, and a use or a balance looks at each one that hasn't lapsed. With daily lots that never lapse, a date mistyped as 9999 can take a second and a gigabyte.
 
@@ -22,6 +21,7 @@
 8. A restored ledger has just the entries that it was given, and only lots that its plan grants, so a changed plan can't free units that were spent.
 9. A saved ledger that an earlier version could restore can still be restored, with the same entries.
 10. A use that names no group never takes any group's units when it's recorded.
+11. A condition on accounts never reveals another account, in a reason's value or in its text.
 
 ## Other rules that a user would notice
 - Uses are covered in the order that they're recorded. One that arrives late draws on the lots of its own date, less whatever later uses have already taken from them.

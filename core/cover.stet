@@ -185,10 +185,11 @@ fn mismatch(rule: Rule, use: Use) -> Reason? {
   claim (result is none) == matches(rule, use)
 
   if rule.when.first_where(condition => not condition.is_met_by(use)) is some(condition) {
-    return :unmet(condition)
+    return if condition is :account(_) { :unlisted(use.account) } else { :unmet(condition) }
   }
 
-  :excluded(try rule.unless.first_where(condition => condition.is_met_by(use)))
+  exclusion = try rule.unless.first_where(condition => condition.is_met_by(use))
+  :excluded(if exclusion is :account(_) { :account([use.account]) } else { exclusion })
 }
 
 // Returns draws for as much of what's wanted as the holder has, and their total.

@@ -16,10 +16,14 @@ pub data Portion {
   draws: List<Draw>,
 }
 
+// Customers read these, so none holds an account other than the use's own.
 pub type Reason =
-  // The first of the rule's `when` conditions that the use doesn't meet.
+  // The first of the rule's `when` conditions that the use doesn't meet, unless it's on accounts.
   | unmet(Condition)
-  // The first of the rule's `unless` conditions that the use meets.
+  // That condition is a list of accounts, and the use's account isn't on it.
+  | unlisted(account: Text)
+  // The first of the rule's `unless` conditions that the use meets. A list of accounts is cut down
+  // to the use's own.
   | excluded(Condition)
   | not_started(first_day: Date)
   | expired(last_day: Date)
@@ -42,6 +46,7 @@ pub Reason is Shown {
   fn text(self) -> Text {
     match self {
       :unmet(condition) => "it only applies if {condition}"
+      :unlisted(account) => "the account {account} isn't on its list"
       :excluded(condition) => "it doesn't apply if {condition}"
       :not_started(first_day) => "its allowance starts on {first_day}"
       :expired(last_day) => "its allowance ended on {last_day}"
@@ -78,6 +83,7 @@ internal spec fn names_no_stranger(passed_over: [PassedOver], use: Use) -> Bool 
       :unmet(condition) | :excluded(condition) => if condition is :account(accounts) {
         accounts == [use.account]
       }
+      :unlisted(account) => account == use.account
       :not_started(_) | :expired(_) | :no_group | :used_up | :too_little(_) => true
     }
   }

@@ -112,10 +112,12 @@ internal spec fn explains(
 internal spec fn is_true(reason: Reason, pass: Pass, plan: CheckedPlan, use: Use) -> Bool {
   rule = pass.rule
   if rule.when.first_where(condition => not condition.is_met_by(use)) is some(condition) {
+    if condition is :account(_) { return reason == :unlisted(use.account) }
     return reason == :unmet(condition)
   }
 
   if rule.unless.first_where(condition => condition.is_met_by(use)) is some(condition) {
+    if condition is :account(_) { return reason == :excluded(:account([use.account])) }
     return reason == :excluded(condition)
   }
 
@@ -124,7 +126,7 @@ internal spec fn is_true(reason: Reason, pass: Pass, plan: CheckedPlan, use: Use
   is_in_force =
     use.date >= allowance.first_day and not (allowance.last_day is some(last) and use.date > last)
   match reason {
-    :unmet(_) | :excluded(_) => false
+    :unmet(_) | :unlisted(_) | :excluded(_) => false
     :not_started(first_day) => first_day == allowance.first_day and use.date < first_day
     :expired(last_day) => last_day == allowance.last_day and use.date > last_day
     :no_group => allowance.sharing is :per_group(_) and allowance.group_named_by(use) is none

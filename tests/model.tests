@@ -39,11 +39,15 @@ pub fn Model.balance(self, name: Str, use: Use) -> List<Date?> {
 
 fn Model.apply(edit self, rule: Rule, use: Use, edit taken: List<(Text, Date?)>) -> Reason? {
   for condition in rule.when {
-    if not holds(condition, use) { return :unmet(condition) }
+    if holds(condition, use) { continue }
+    if condition is :account(_) { return :unlisted(use.account) }
+    return :unmet(condition)
   }
 
   for condition in rule.unless {
-    if holds(condition, use) { return :excluded(condition) }
+    if not holds(condition, use) { continue }
+    if condition is :account(_) { return :excluded(:account([use.account])) }
+    return :excluded(condition)
   }
 
   :allowance(name) = rule.draws_on else {

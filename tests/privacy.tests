@@ -23,6 +23,7 @@ test "an account that's missing from a list isn't told who is on it" {
   coverage = ledger.record(use_by("eve"))
   expect split(coverage) == "open=5"
   expect reasons(coverage) == ["passed over staff: the account eve isn't on its list"]
+  expect coverage.passed_over[0].reason == :unlisted("eve")
 
   var plan = staff_plan()
   plan.rules[0].when = [:account(List.filled_by(each(0, 5000), number => "account {number}"))]
