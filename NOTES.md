@@ -1,15 +1,5 @@
 # Notes
 
-## Open questions about the spec
-- **What if the rules can't cover all of a use?** Its portions have to add up to its quantity, so the whole use is refused, with the shortfall and the reasons. A plan that ends in an unlimited rule never refuses one.
-- **Shared by whom?** Both readings work: several rules may point to one allowance, and an allowance may belong to each account, to each group or to everyone.
-- **What does a limit on rollover limit?** What each period carries forward, and not the total that has been saved up. The two are the same when units roll over for one period.
-- **Does a reversal move later uses into the room that it frees?** No. An answer that was given never changes.
-- **Should restoring notice a lost or outdated entry?** It doesn't. A lost entry's units can be spent again, and a use whose reversal wasn't saved can be reversed again. To notice, callers would have to save something more, such as a count of changes.
-- **Should an allowance in use be able to end early, be extended or grow?** Not if that changes a lot that was drawn on, even by a use that was reversed. It has to be replaced, and its rollover is lost. The alternative is an allowance whose terms change from a date.
-- **Should a late use get back what rolled over?** No. If February has spent 20 of January's 100, a late January use of 90 gets 80, though in date order both would have fitted.
-- **How many lots may pile up?** There's no limit, and a use or a balance looks at each one that hasn't lapsed. With daily lots that never lapse, a date mistyped as 9999 can take a second and a gigabyte.
-
 ## Rules that always hold
 1. The portions of a use add up exactly to its quantity.
 2. No allowance goes below zero, no more rolls over than the plan allows, and a use spends only its own holder's units.
@@ -22,8 +12,13 @@
 9. A saved ledger that an earlier version could restore can still be restored, with the same entries.
 10. A use that names no group never takes any group's units when it's recorded.
 11. A condition on accounts never reveals another account, in a reason's value or in its text.
+12. An answer that was given never changes, whether after a reversal or for a late use.
 
 ## Other rules that a user would notice
+- A use that the rules can't cover in full is refused whole, with the shortfall and the reasons.
+- An allowance can be shared in two ways: several rules may draw on it, and it may belong to each group or to everyone.
+- A rollover limit is on what each period carries forward, and not on the total that has been saved up.
+- There's no limit on the number of lots.
 - Uses are covered in the order that they're recorded. One that arrives late draws on the lots of its own date, less whatever later uses have already taken from them.
 - A balance for a past date also counts the uses that came after that date.
 - A use of 0 units is recorded with no portions, even if it's indivisible or no rule matches it.
@@ -41,4 +36,5 @@
 - Saved entries that drew on the empty group restore as they are, and can be reversed. They're refused if they overdraw it.
 - A rule that takes part of a use has a portion, and isn't listed as passed over.
 - A plan is refused if two rules or two allowances have one name, a rule's allowance is missing, or an allowance ends before it starts.
-- Restoring checks a reversed use's lots too, so reversing a use doesn't let its allowance be changed.
+- Restoring refuses a plan that changes a lot which was drawn on, even by a use that was reversed.
+- Saving every change is the caller's job. Restoring needn't notice a lost or outdated entry.

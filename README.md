@@ -52,7 +52,9 @@ A `Plan` and an `Entry` can be written as JSON. Save `find(id)` after each `reco
 
 You can restore under a plan with other rules or more allowances, which is how to add a pack. A plan that changes a lot which has been drawn on is refused, even if it only moves the lot's last day. To replace an allowance, add a new one that starts at the next renewal, with a rule of its own, and end the old rule with `:on_or_before`. The new allowance starts full, and takes over neither what was spent nor what would have rolled over.
 
-A ledger is a plain value in memory, so tasks that share one have to take turns. In [bench/main.stet](bench/main.stet), a million uses over 10,000 accounts are recorded in about 2.5 s, and the peak is 1.8 GB with a second ledger being restored. A use looks at each lot that hasn't expired, so with ten years of daily lots that never lapse, it averages 0.15 ms.
+A ledger is a plain value in memory, so tasks that share one have to take turns. In [bench/main.stet](bench/main.stet), a million uses over 10,000 accounts are recorded in about 2.5 s, and the peak is 1.8 GB with a second ledger being restored.
+
+There's no limit on lots, and a use or a balance may look at each one that hasn't expired. With ten years of daily lots that never lapse, a use averages 0.15 ms. A far-off date costs much more, since by the year 9999 there are 2.9 million such lots. A balance then takes about 0.3 s and 0.8 GB, and a use that's large enough to draw on them all takes 1 to 2.5 s and 1.8 GB. So check a date that someone has typed.
 
 ## What's proved
 These hold for every plan and every series of calls. Across a restore, they rely on your having saved every change.
