@@ -4,15 +4,18 @@
 1. The portions of a use add up exactly to its quantity.
 2. No allowance goes below zero, no more rolls over than the plan allows, and a use spends only its own holder's units.
 3. A use falls under the first matching rules that have units left, and an indivisible use falls under just one. Each reason for passing over a rule is true.
-4. Units are never spent before their period begins or after they expire, and they expire when a balance says that they will.
-5. A reversal returns exactly the units that the use took, to where they came from, with their original expiry.
+4. Units are never spent before their period begins or after they expire, and they expire when a balance says that they will, unless their subscription is then cancelled.
+5. A reversal returns exactly the units that the use took, to where they came from, with their original expiry, or their subscription's last day if that's now earlier.
 6. No use is counted twice or given back twice.
 7. A preview says what recording would do. Neither a preview nor a refusal changes anything.
-8. A restored ledger has just the entries that it was given, and only lots that its plan grants, so a changed plan can't free units that were spent.
+8. A restored ledger has just the entries and subscriptions that it was given, and only lots that its plan and those subscriptions grant, so a changed plan can't free units that were spent.
 9. A saved ledger that an earlier version could restore can still be restored, with the same entries.
 10. A use that names no group never takes any group's units when it's recorded.
 11. A condition on accounts never reveals another account, in a reason's value or in its text.
-12. An answer that was given never changes, whether after a reversal or for a late use.
+12. An answer that was given never changes, whether after a reversal, a late use, a subscription or a cancellation.
+13. An unreversed use has units from a subscription only if it's that holder's use, dated within the subscription's days.
+14. Cancelling never frees spent units, and rejoining a renewing allowance never gives a holder fresh units within a period already given.
+15. A ledger's own subscriptions and entries always restore under its plan, with the same balances.
 
 ## Other rules that a user would notice
 - A use that the rules can't cover in full is refused whole, with the shortfall and the reasons.
@@ -26,7 +29,7 @@
 - A reversal is of a whole use, and its id stays taken. To correct a use, reverse it and record another.
 - Reversed units roll over as if they'd never been used, within the same limit. If their lot has expired, only a late use can take them.
 - A balance doesn't look at the rules, so it counts units that no rule would let a use take.
-- Periods are counted from the allowance's first day, for every holder alike, and none is prorated. So an account that's first seen in March has whatever rolled over from February.
+- Unless an allowance is by subscription, periods are counted from its first day, for every holder alike, and none is prorated. So an account that's first seen in March has whatever rolled over from February.
 - Monthly periods that begin on a day which a month lacks begin on that month's last day, and then go back to their own day.
 - An allowance's last day also ends what had rolled over.
 - Text is compared exactly. A condition with an empty list is never met, and nor is one on an attribute that the use lacks.
@@ -37,4 +40,10 @@
 - A rule that takes part of a use has a portion, and isn't listed as passed over.
 - A plan is refused if two rules or two allowances have one name, a rule's allowance is missing, or an allowance ends before it starts.
 - Restoring refuses a plan that changes a lot which was drawn on, even by a use that was reversed.
-- Saving every change is the caller's job. Restoring needn't notice a lost or outdated entry.
+- Saving every change is the caller's job. Restoring needn't notice a lost or outdated entry or subscription.
+- A subscription's last day may be after its allowance's. It's kept as given, and the units end with the allowance.
+- A void subscription is still found and listed, with the last day that voided it. It can be cancelled again to that day or an earlier one.
+- Subscriptions are listed in the order that they were made or restored.
+- A holder whose subscription runs on a use's date, but has nothing left or was prorated to 0, is told that the allowance is used up.
+- A subscription that overlaps several others is refused with the id of the one that starts first.
+- Restoring accepts a subscription's lot with any last day that cancelling could have cut down to its present one.
