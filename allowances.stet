@@ -22,6 +22,7 @@ pub type Interval = lots.Interval
 pub type Rollover = lots.Rollover
 pub type Count = lots.Count
 pub type Sharing = lots.Sharing
+pub type Joining = lots.Joining
 pub type Holder = lots.Holder
 pub type Lot = lots.Lot
 

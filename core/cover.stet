@@ -2,7 +2,7 @@
 
 import time { Date }
 import ./coverage { Coverage, Draw, PassedOver, Portion, Reason, Uncovered, drawn_from, taken_from }
-import ./lots { Allowance, Holder, Lot }
+import ./lots { Allowance, Holder, Lot, all_time }
 import ./order {
   Pass, are_shares, can_cover, explains, is_drained, is_oldest_first, is_right_coverage,
   is_right_refusal, is_true, left_under, matches, outcome_after, share_of, stays_covered,
@@ -203,14 +203,14 @@ fn draw_oldest_first(
   claim result.0.sum(draw => draw.units) == result.1
   claim result.1 == min(wanted, stock.left_for(allowance, holder, date))
   claim every at, draw in result.0 {
-    allowance.grants(holder, date, draw.lot)
+    allowance.grants(holder, all_time, date, draw.lot)
       and draw.units > 0
       and every earlier in result.0[..at] { earlier.lot.period < draw.lot.period }
   }
 
   claim every lot: Lot {
     is_passed = result.1 < wanted or result.0.any(draw => lot.period < draw.lot.period)
-    if is_passed and allowance.grants(holder, date, lot) {
+    if is_passed and allowance.grants(holder, all_time, date, lot) {
       drawn_from(lot, result.0) == stock.left_in(lot, date)
     }
   }
@@ -222,7 +222,7 @@ fn draw_oldest_first(
 
   var draws = List<Draw>()
   var total: Units = 0
-  periods = allowance.periods_on(date)
+  periods = allowance.periods_on(all_time, date)
   for period in periods.start..periods.end {
     invariant draws.sum(draw => draw.units) == total
     invariant total == min(wanted, stock.left_before(period, allowance, holder, date))
@@ -230,7 +230,7 @@ fn draw_oldest_first(
     invariant every other: Lot {
       is_passed = (total < wanted and other.period < period)
         or draws.any(draw => other.period < draw.lot.period)
-      if is_passed and allowance.grants(holder, date, other) {
+      if is_passed and allowance.grants(holder, all_time, date, other) {
         drawn_from(other, draws) == stock.left_in(other, date)
       }
     }
@@ -241,7 +241,7 @@ fn draw_oldest_first(
     }
 
     if total == wanted { break }
-    lot = allowance.lot(holder, period)
+    lot = allowance.lot(holder, all_time, period)
     units = min(stock.left_in(lot, date), wanted - total)
     if units > 0 { draws.push(Draw { lot, units }) }
     total += units

@@ -7,7 +7,7 @@ import ./cover { cover, is_allowed }
 import ./coverage {
   Coverage, Portion, Uncovered, adds_up, drawn_from, names_no_stranger, taken_from,
 }
-import ./lots { Holder, Lot }
+import ./lots { Holder, Lot, all_time }
 import ./order {
   can_cover, is_right_coverage, is_oldest_first, is_right_refusal, matches, wastes_no_rule,
 }
@@ -275,7 +275,7 @@ pub fn Ledger.balance(self, name: Str, holder: Holder, date: Date) -> Balance fa
     result.total == @stock.left_for(allowance, holder, date)
       and result.total == result.lots.sum(remainder => remainder.left)
       and every at, remainder in result.lots {
-        allowance.grants(holder, date, remainder.lot)
+        allowance.grants(holder, all_time, date, remainder.lot)
           and 0 < remainder.left == @stock.left_in(remainder.lot, date)
           and every earlier in result.lots[..at] { earlier.lot.period < remainder.lot.period }
       }
@@ -291,13 +291,13 @@ pub fn Ledger.balance(self, name: Str, holder: Holder, date: Date) -> Balance fa
   if not allowance.can_be_held_by(holder) { fail :wrong_holder(name) }
 
   var lots = List<Remainder>()
-  periods = allowance.periods_on(date)
+  periods = allowance.periods_on(all_time, date)
   for period in periods.start..periods.end {
     invariant lots.sum(remainder => remainder.left)
       == @stock.left_before(period, allowance, holder, date)
     invariant every remainder in lots { remainder.lot.period < period }
 
-    lot = allowance.lot(holder, period)
+    lot = allowance.lot(holder, all_time, period)
     left = @stock.left_in(lot, date)
     if left > 0 {
       lots.push(Remainder { lot, left, expiries: @stock.expiries(lot, date) })

@@ -6,7 +6,7 @@
 import time { Date }
 import ./coverage { Portion, drawn_from, taken_from }
 import ./ledger { Entry, Ledger }
-import ./lots { Allowance, Holder, Lot }
+import ./lots { Allowance, Holder, Lot, all_time }
 import ./plans { CheckedPlan }
 import ./uses { Use }
 
@@ -38,8 +38,8 @@ pub proof fn no_period_is_overspent(
       0
     }
 
-  if any date: Date { allowance.has_begun(period, date) } {
-    lot = allowance.lot(holder, period)
+  if any date: Date { allowance.has_begun(all_time, period, date) } {
+    lot = allowance.lot(holder, all_time, period)
     prove every entry in entries { used(entry, allowance, holder, period) == entry.holds(lot) } by {
       counts_one_lot(ledger.plan, entry, allowance, holder, period)
     }
@@ -62,7 +62,7 @@ spec fn used(entry: Entry, allowance: Allowance, holder: Holder, period: Int) ->
 
 // The same, if the use came after that period was over.
 spec fn carried(entry: Entry, allowance: Allowance, holder: Holder, period: Int) -> Int {
-  is_later = allowance.has_begun(period + 1, entry.use.date)
+  is_later = allowance.has_begun(all_time, period + 1, entry.use.date)
   if is_later { used(entry, allowance, holder, period) } else { 0 }
 }
 
@@ -81,9 +81,9 @@ proof fn counts_one_lot(
 ) {
   require plan.allowance(allowance.name) == allowance
   require every portion in entry.portions { portion.is_granted(plan, entry.use) }
-  require any date: Date { allowance.has_begun(period, date) }
+  require any date: Date { allowance.has_begun(all_time, period, date) }
 
-  spec lot = allowance.lot(holder, period)
+  spec lot = allowance.lot(holder, all_time, period)
 
   claim used(entry, allowance, holder, period) == entry.holds(lot)
 

@@ -6,8 +6,8 @@ import ./uses { Units, Use }
 
 pub type Count = Int where it >= 1
 
-// Periods are counted from the allowance's first day. A month that's too short for that day starts
-// its period on its last day, so January 31 is followed by February 28 and then March 31.
+// A month that's too short for the day that periods are counted from starts its period on its last
+// day, so January 31 is followed by February 28 and then March 31.
 pub type Interval = days(Count) | months(Count)
 
 pub data Rollover {
@@ -25,6 +25,13 @@ pub type Sharing = per_account | per_group(attribute: Text) | everyone
 
 pub type Holder = account(Text) | group(Text) | everyone
 
+// Either way, an allowance that doesn't renew is a pack, and gives each subscription one full lot.
+pub type Joining =
+  // Periods are counted from the subscription's first day.
+  | own_dates
+  // Periods are the allowance's, and the first lot has units just for the days that remain of it.
+  | prorated
+
 pub data Allowance {
   name: Text,
   // What each holder gets in each period, or just once if there's no renewal.
@@ -34,12 +41,32 @@ pub data Allowance {
   last_day: Date? = none,
   renewal: Renewal? = none,
   sharing: Sharing = :per_account,
+  // If this is set, the allowance gives units only through subscriptions.
+  by_subscription: Joining? = none,
+}
+
+// The days on which a holder has an allowance. Each term has lots of its own.
+internal data Term { subscription: Text?, first_day: Date, last_day: Date? }
+
+// Every holder has this term of an allowance that isn't by subscription.
+internal const all_time = Term {
+  subscription: none,
+  first_day: Date { year: 0, month: 1, day: 1 },
+  last_day: none,
+}
+
+const end_of_calendar = Date { year: 9999, month: 12, day: 31 }
+
+internal fn Term.includes(self, date: Date) -> Bool {
+  @first_day <= date and not (@last_day is some(last) and date > last)
 }
 
 pub data Lot {
   allowance: Text,
   holder: Holder,
-  // The allowance's first period is 0.
+  // The id of the subscription that gives this lot, if the allowance is by subscription.
+  subscription: Text? = none,
+  // The allowance's first period is 0, or on own dates, the subscription's.
   period: Size,
   units: Units,
   first_day: Date,
@@ -98,56 +125,91 @@ internal fn Allowance.can_be_held_by(self, holder: Holder) -> Bool {
 // The periods from `start` up to, but not including, `end`.
 internal data Periods { start: Size, end: Size }
 
+// Returns the day that a term's periods are counted from.
+fn Allowance.origin(self, term: Term) -> Date {
+  if @by_subscription is some(:own_dates) { max(term.first_day, @first_day) } else { @first_day }
+}
+
 // Returns the periods whose lots can be used on a date. An earlier one never expires later.
-internal fn Allowance.periods_on(self, date: Date) -> Periods {
+internal fn Allowance.periods_on(self, term: Term, date: Date) -> Periods {
   claim never panics
   claim every period: Size {
-    (result.start <= period < result.end) == @is_open(period, date)
+    (result.start <= period < result.end) == @is_open(term, period, date)
   }
 
-  if date < @first_day or (@last_day is some(last) and date > last) {
+  origin = @origin(term)
+  if not term.includes(date) or date < origin or (@last_day is some(last) and date > last) {
     return Periods { start: 0, end: 0 }
   }
 
   renewal = @renewal else return Periods { start: 0, end: 1 }
-  current = Size.of(period_of(renewal.interval, @first_day, date))
-    else panic("the date isn't before the first day")
-  start = if renewal.extra_periods() is some(extra) { max(current - extra, 0) } else { 0 }
+  current = Size.of(period_of(renewal.interval, origin, date))
+    else panic("the date isn't before the origin")
+  var start = if renewal.extra_periods() is some(extra) { max(current - extra, 0) } else { 0 }
+  if term.first_day > origin {
+    start = max(start, period_of(renewal.interval, origin, term.first_day))
+  }
+
   Periods { start, end: current + 1 }
 }
 
-internal fn Allowance.lot(self, holder: Holder, period: Size) -> Lot {
-  proved require any date: Date { @has_begun(period, date) }
+internal fn Allowance.lot(self, holder: Holder, term: Term, period: Size) -> Lot {
+  proved require any date: Date { @is_open(term, period, date) }
   claim never panics
   claim result.allowance == @name and result.holder == holder and result.period == period
-  claim result.units == @units
+  claim result.subscription == term.subscription
+  claim result.units <= @units
   claim result.rollover_limit
     == if @renewal?.rollover is some(rollover) { rollover.limit else @units } else { 0 }
   claim every date: Date {
-    result.is_usable_on(date) == @is_open(period, date)
-      and result.has_rolled_over_by(date) == @has_begun(period + 1, date)
+    result.is_usable_on(date) == @is_open(term, period, date)
+      and result.has_rolled_over_by(date) == @has_begun(term, period + 1, date)
   }
 
+  origin = @origin(term)
   var lot = Lot {
     allowance: @name,
     holder,
+    subscription: term.subscription,
     period,
     units: @units,
-    first_day: @first_day,
+    first_day: max(origin, term.first_day),
     renews_on: none,
     rollover_limit: 0,
-    last_day: @last_day,
+    last_day: sooner(@last_day, term.last_day),
   }
 
   renewal = @renewal else return lot
-  lot.first_day = start_of(renewal.interval, @first_day, period) else panic("the period has begun")
-  lot.renews_on = start_of(renewal.interval, @first_day, period + 1)
-  if renewal.rollover is some(rollover) { lot.rollover_limit = rollover.limit else @units }
-  if renewal.lapses_after(@first_day, period) is some(lapse) {
-    lot.last_day = if @last_day is some(last) and last < lapse { last } else { lapse }
+  start = start_of(renewal.interval, origin, period) else panic("the period has begun")
+  lot.renews_on = start_of(renewal.interval, origin, period + 1)
+  if start < lot.first_day {
+    lot.units = prorate(@units, start, lot.first_day, lot.renews_on)
+  } else {
+    lot.first_day = start
   }
 
+  if renewal.rollover is some(rollover) { lot.rollover_limit = rollover.limit else @units }
+  lot.last_day = sooner(lot.last_day, renewal.lapses_after(origin, period))
   lot
+}
+
+// Returns the earlier of two last days, where none is no end at all.
+fn sooner(one: Date?, other: Date?) -> Date? { min(one else return other, other else return one) }
+
+// Returns the share of a period's units for someone who joins partway through it, rounded down.
+fn prorate(units: Units, start: Date, joined: Date, renews_on: Date?) -> Units {
+  proved require start < joined and if renews_on is some(next) { joined < next }
+  claim never panics
+  claim result <= units
+
+  missed = time.days_between(start, joined)
+  remaining = if renews_on is some(next) {
+    time.days_between(joined, next)
+  } else {
+    time.days_between(joined, end_of_calendar) + 1
+  }
+
+  units.mul_div(remaining, missed + remaining, :floor) else panic("a share is less than the whole")
 }
 
 // Returns how many periods a lot outlasts its own by, or none if there's no end to them.
@@ -198,8 +260,8 @@ fn period_of(interval: Interval, first_day: Date, date: Date) -> Int {
 }
 
 // Whether this very lot is one that the allowance gives to a holder, for use on a date.
-internal spec fn Allowance.grants(self, holder: Holder, date: Date, lot: Lot) -> Bool {
-  @is_open(lot.period, date) and lot == @lot(holder, lot.period)
+internal spec fn Allowance.grants(self, holder: Holder, term: Term, date: Date, lot: Lot) -> Bool {
+  @is_open(term, lot.period, date) and lot == @lot(holder, term, lot.period)
 }
 
 // Whether an entry for a use may hold a holder's units. That includes the empty group's, which a
@@ -220,20 +282,29 @@ internal spec fn Allowance.group_named_by(self, use: Use) -> Text? {
 }
 
 // Whether a period's units can be used on a date.
-internal spec fn Allowance.is_open(self, period: Int, date: Date) -> Bool {
+internal spec fn Allowance.is_open(self, term: Term, period: Int, date: Date) -> Bool {
+  was_missed = @has_begun(term, period + 1, term.first_day)
   has_ended = @last_day is some(last) and date > last
   has_lapsed = match @renewal?.rollover {
-    some(rollover) => rollover.periods is some(extra) and @has_begun(period + 1 + extra, date)
-    none => @has_begun(period + 1, date)
+    some(rollover) => rollover.periods is some(extra) and @has_begun(term, period + 1 + extra, date)
+    none => @has_begun(term, period + 1, date)
   }
 
-  @has_begun(period, date) and not has_ended and not has_lapsed
+  term.includes(date)
+    and @has_begun(term, period, date)
+    and not (was_missed or has_ended or has_lapsed)
 }
 
 // An allowance that doesn't renew has only period 0.
-internal spec fn Allowance.has_begun(self, period: Int, date: Date) -> Bool {
-  renewal = @renewal else return period == 0 and date >= @first_day
-  renewal.interval.have_passed(period, @first_day, date)
+internal spec fn Allowance.has_begun(self, term: Term, period: Int, date: Date) -> Bool {
+  since = if @by_subscription is some(:own_dates) {
+    max(term.first_day, @first_day)
+  } else {
+    @first_day
+  }
+
+  renewal = @renewal else return period == 0 and date >= since
+  renewal.interval.have_passed(period, since, date)
 }
 
 // Whether so many whole intervals lie between two dates.

@@ -1,7 +1,7 @@
 // A plan as its author writes it, and the checks that it has to pass.
 
 import json { Json }
-import ./lots { Allowance, Lot }
+import ./lots { Allowance, Lot, all_time }
 import ./uses { Condition, Use }
 
 pub type Source = allowance(name: Text) | unlimited
@@ -91,7 +91,7 @@ internal fn CheckedPlan.allowance(self, name: Str) -> read Allowance? {
 internal spec fn CheckedPlan.grants(self, use: Use, lot: Lot) -> Bool {
   @allowance(lot.allowance) is some(allowance)
     and allowance.is_own(lot.holder, use)
-    and allowance.grants(lot.holder, use.date, lot)
+    and allowance.grants(lot.holder, all_time, use.date, lot)
 }
 
 // Whether a new use may draw on this lot. The empty group's are granted only to saved entries.

@@ -6,7 +6,7 @@
 // be reversed in any order.
 
 import time { Date }
-import ./lots { Allowance, Count, Holder, Lot }
+import ./lots { Allowance, Count, Holder, Lot, all_time }
 import ./uses { Units }
 
 internal data Spent { total: Units = 0, rolled_over: Units = 0 }
@@ -116,7 +116,7 @@ spec fn Expiry.lasting_until(self, date: Date) -> Int {
 
 // What a holder could take from an allowance on a date.
 internal spec fn Stock.left_for(self, allowance: Allowance, holder: Holder, date: Date) -> Int {
-  periods = allowance.periods_on(date)
+  periods = allowance.periods_on(all_time, date)
   @left_before(periods.end, allowance, holder, date)
 }
 
@@ -132,8 +132,8 @@ internal spec fn Stock.left_before(
 
   if period == 0 { return 0 }
   previous = period - 1
-  left = if allowance.is_open(previous, date) {
-    @left_in(allowance.lot(holder, previous), date)
+  left = if allowance.is_open(all_time, previous, date) {
+    @left_in(allowance.lot(holder, all_time, previous), date)
   } else {
     0
   }
