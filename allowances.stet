@@ -9,6 +9,7 @@ import ./core/ledger
 import ./core/lots
 import ./core/plans
 import ./core/stock
+import ./core/subscriptions
 import ./core/uses
 
 pub type Units = uses.Units
@@ -30,6 +31,9 @@ pub type Plan = plans.Plan
 pub type Rule = plans.Rule
 pub type Source = plans.Source
 pub type PlanError = plans.PlanError
+
+pub type Subscription = subscriptions.Subscription
+pub type SubscriptionError = subscriptions.SubscriptionError
 
 pub type Coverage = coverage.Coverage
 pub type Portion = coverage.Portion

@@ -1,4 +1,4 @@
-// A plan, and the uses that have been recorded under it.
+// A plan, its subscriptions, and the uses that have been recorded under it.
 
 import json { Json }
 import time { Date }
@@ -13,6 +13,7 @@ import ./order {
 }
 import ./plans { CheckedPlan, Plan, PlanError }
 import ./stock { Expiry, Spent, Stock }
+import ./subscriptions { Subscription, SubscriptionError }
 import ./uses { Units, Use }
 
 pub data Entry { use: Use, portions: List<Portion>, is_reversed: Bool = false }
@@ -89,7 +90,9 @@ pub type Ledger {
 
 pub fn Ledger.new(plan: Plan) -> Ledger fails PlanError {
   claim succeeds == plan.is_valid()
-  claim if succeeds { result.plan.is_from(plan) and result.entries.is_empty() }
+  claim if succeeds {
+    result.plan.is_from(plan) and result.entries.is_empty() and result.plan.roster.by_id.is_empty()
+  }
 
   Ledger { plan: CheckedPlan.new(plan), stock: Stock.new(), entries: Map() }
 }
@@ -245,6 +248,41 @@ pub fn Ledger.reverse(edit self, id: Str) -> List<Portion> fails ReversalError {
   entry.portions
 }
 
+// Gives a holder an allowance that's by subscription. The first day may be in the past, and uses
+// that were already recorded keep their portions.
+pub fn Ledger.subscribe(edit self, subscription: Subscription) fails SubscriptionError {
+  spec others = (old @plan).roster.by_id.values()
+
+  claim succeeds == ((old @plan).accepts(subscription, others) and not subscription.is_void())
+  claim if fails fault {
+    identical(self, old self) and @plan.is_first_fault(fault, subscription)
+  }
+
+  claim if succeeds { @plan.roster.by_id.values() == others + [subscription] }
+  claim @has_same_books(old self)
+
+  if @plan.fault_in(subscription) is some(fault) { fail fault }
+
+  // A void subscription overlaps nothing, so this still comes before that fault.
+  if subscription.is_void() { fail :ends_before_it_starts }
+  @plan.add(subscription)
+}
+
+// Returns the subscription with this id, with its present last day.
+pub fn Ledger.find_subscription(self, id: Str) -> read Subscription? {
+  claim identical(result, @plan.roster.by_id.get(id))
+
+  @plan.roster.by_id.get(id)
+}
+
+// Returns a copy of every subscription, in the order that they were made, even if it's over or
+// void.
+pub fn Ledger.subscriptions(self) -> List<Subscription> {
+  claim identical(result, @plan.roster.by_id.values())
+
+  @plan.roster.by_id.values()
+}
+
 // Returns the use that was recorded with this id, and what it took.
 pub fn Ledger.find(self, id: Str) -> read Entry? {
   claim identical(result, @entries.get(id))
@@ -363,6 +401,13 @@ fn give_back(edit stock: Stock, portions: [Portion], date: Date) {
 
 // Returns what's been spent from a lot in all, and after it rolled over.
 internal spec fn Ledger.spent_from(self, lot: Lot) -> Spent { @stock.spent_from(lot) }
+
+// Whether only the subscriptions may differ, and not the plan, the entries or what's been spent.
+internal spec fn Ledger.has_same_books(self, other: Ledger) -> Bool {
+  @plan.has_same_plan(other.plan)
+    and identical(@entries, other.entries)
+    and identical(@stock, other.stock)
+}
 
 // Whether some entries could stand together under a plan.
 internal spec fn are_sound(plan: CheckedPlan, entries: [Entry]) -> Bool {

@@ -61,6 +61,12 @@ internal fn Term.includes(self, date: Date) -> Bool {
   @first_day <= date and not (@last_day is some(last) and date > last)
 }
 
+// A holder's terms are ordered by their first days, and then by their subscriptions' ids.
+internal fn Term.precedes(self, other: Term) -> Bool {
+  if @first_day != other.first_day { return @first_day < other.first_day }
+  @subscription is some(id) and other.subscription is some(other_id) and id < other_id
+}
+
 pub data Lot {
   allowance: Text,
   holder: Holder,
@@ -122,6 +128,10 @@ internal fn Allowance.can_be_held_by(self, holder: Holder) -> Bool {
   }
 }
 
+internal fn Allowance.runs_on(self, date: Date) -> Bool {
+  @first_day <= date and not (@last_day is some(last) and date > last)
+}
+
 // The periods from `start` up to, but not including, `end`.
 internal data Periods { start: Size, end: Size }
 
@@ -137,12 +147,10 @@ internal fn Allowance.periods_on(self, term: Term, date: Date) -> Periods {
     (result.start <= period < result.end) == @is_open(term, period, date)
   }
 
-  origin = @origin(term)
-  if not term.includes(date) or date < origin or (@last_day is some(last) and date > last) {
-    return Periods { start: 0, end: 0 }
-  }
+  if not (@runs_on(date) and term.includes(date)) { return Periods { start: 0, end: 0 } }
 
   renewal = @renewal else return Periods { start: 0, end: 1 }
+  origin = @origin(term)
   current = Size.of(period_of(renewal.interval, origin, date))
     else panic("the date isn't before the origin")
   var start = if renewal.extra_periods() is some(extra) { max(current - extra, 0) } else { 0 }
@@ -191,6 +199,28 @@ internal fn Allowance.lot(self, holder: Holder, term: Term, period: Size) -> Lot
   if renewal.rollover is some(rollover) { lot.rollover_limit = rollover.limit else @units }
   lot.last_day = sooner(lot.last_day, renewal.lapses_after(origin, period))
   lot
+}
+
+// Whether one holder can't have both of two terms. Packs never overlap in this sense.
+internal fn Allowance.overlap(self, one: Term, other: Term) -> Bool {
+  proved require one.first_day >= @first_day and other.first_day >= @first_day
+  claim never panics
+  claim result == any date: Date { @is_counted(one, date) and @is_counted(other, date) }
+
+  later_start = max(one.first_day, other.first_day)
+  @counts_on(one, later_start) and @counts_on(other, later_start)
+}
+
+fn Allowance.counts_on(self, term: Term, date: Date) -> Bool {
+  proved require @first_day <= term.first_day <= date
+  claim never panics
+  claim result == @is_counted(term, date)
+
+  renewal = @renewal else return false
+  last = term.last_day else return true
+  origin = @origin(term)
+  last >= term.first_day
+    and period_of(renewal.interval, origin, date) <= period_of(renewal.interval, origin, last)
 }
 
 // Returns the earlier of two last days, where none is no end at all.
@@ -293,6 +323,18 @@ internal spec fn Allowance.is_open(self, term: Term, period: Int, date: Date) ->
   term.includes(date)
     and @has_begun(term, period, date)
     and not (was_missed or has_ended or has_lapsed)
+}
+
+// A term of a renewing allowance counts from its first day to the end of the period that holds its
+// last, unless it's void.
+internal spec fn Allowance.is_counted(self, term: Term, date: Date) -> Bool {
+  @renewal is not none
+    and term.first_day <= date
+    and if term.last_day is some(last) {
+      term.first_day <= last and every period: Size {
+        if @has_begun(term, period, date) { @has_begun(term, period, last) }
+      }
+    }
 }
 
 // An allowance that doesn't renew has only period 0.

@@ -1,7 +1,8 @@
-// A plan as its author writes it, and the checks that it has to pass.
+// A plan as its author writes it, and the checks that it and its subscriptions have to pass.
 
 import json { Json }
 import ./lots { Allowance, Lot, all_time }
+import ./subscriptions { Roster, Subscription, SubscriptionError }
 import ./uses { Condition, Use }
 
 pub type Source = allowance(name: Text) | unlimited
@@ -36,7 +37,12 @@ pub PlanError is Shown {
   }
 }
 
-internal type CheckedPlan { internal readonly rules: List<Rule>, allowances: Map<Text, Allowance> }
+// A plan and who has subscribed to it, which together say what lots there are.
+internal type CheckedPlan {
+  internal readonly rules: List<Rule>,
+  allowances: Map<Text, Allowance>,
+  internal readonly roster: Roster,
+}
   claim every name, allowance in @allowances { allowance.name == name }
   claim every rule in @rules {
     if rule.draws_on is :allowance(name) { @allowances.has(name) }
@@ -47,9 +53,21 @@ internal type CheckedPlan { internal readonly rules: List<Rule>, allowances: Map
     every earlier in @rules[..i] { earlier.name != rule.name }
   }
 
+  claim every _, subscription in @roster.by_id {
+    @allowances.get(subscription.allowance) is some(allowance) and subscription.suits(allowance)
+  }
+
+  claim every id, one in @roster.by_id {
+    every other_id, other in @roster.by_id {
+      if id != other_id and @allowances.get(one.allowance) is some(allowance) {
+        not one.clashes_with(other, allowance)
+      }
+    }
+  }
+
 internal fn CheckedPlan.new(plan: Plan) -> CheckedPlan fails PlanError {
   claim succeeds == plan.is_valid()
-  claim if succeeds { result.is_from(plan) }
+  claim if succeeds { result.is_from(plan) and result.roster.by_id.is_empty() }
 
   var allowances = Map<Text, Allowance>()
   for at, allowance in plan.allowances {
@@ -78,13 +96,82 @@ internal fn CheckedPlan.new(plan: Plan) -> CheckedPlan fails PlanError {
     }
   }
 
-  CheckedPlan { rules: plan.rules, allowances }
+  CheckedPlan { rules: plan.rules, allowances, roster: Roster.new() }
 }
 
 internal fn CheckedPlan.allowance(self, name: Str) -> read Allowance? {
   claim if result is some(allowance) { allowance.name == name }
 
   @allowances.get(name)
+}
+
+// Returns the first reason that a subscription can't be added. Being void isn't one, since
+// cancelling may have left a saved subscription so.
+internal fn CheckedPlan.fault_in(self, subscription: Subscription) -> SubscriptionError? {
+  claim never panics
+  claim (result is none) == @accepts(subscription, @roster.by_id.values())
+  claim if result is some(fault) { @is_first_fault(fault, subscription) }
+
+  if @roster.by_id.has(subscription.id) { return :id_taken }
+  name = subscription.allowance
+  allowance = @allowance(name) else return :unknown_allowance(name)
+  if allowance.by_subscription is none { return :not_by_subscription(name) }
+  if not allowance.can_be_held_by(subscription.holder) { return :wrong_holder(name) }
+  if not allowance.runs_on(subscription.first_day) { return :starts_outside_allowance(name) }
+  if allowance.renewal is none { return none }
+
+  term = subscription.term()
+  others = @roster.terms_of(name, subscription.holder)
+  overlapped = try others.first_where(other => allowance.overlap(term, other))
+  :overlaps(overlapped.subscription else panic("each term in a roster is a subscription's"))
+}
+
+internal fn CheckedPlan.add(edit self, subscription: Subscription) {
+  proved require @accepts(subscription, @roster.by_id.values())
+  claim @has_same_plan(old self)
+  claim @roster.by_id.values() == (old @roster).by_id.values() + [subscription]
+  claim every id: Text {
+    @roster.by_id.get(id)
+      == if id == subscription.id { some(subscription) } else { (old @roster).by_id.get(id) }
+  }
+
+  @roster.add(subscription)
+}
+
+// Whether a subscription could stand beside some others.
+internal spec fn CheckedPlan.accepts(
+  self,
+  subscription: Subscription,
+  others: [Subscription],
+) -> Bool {
+  @allowance(subscription.allowance) is some(allowance)
+    and subscription.suits(allowance)
+    and every other in others {
+      other.id != subscription.id and not subscription.clashes_with(other, allowance)
+    }
+}
+
+// Whether a fault is true of a new subscription, and none that comes before it is.
+internal spec fn CheckedPlan.is_first_fault(
+  self,
+  fault: SubscriptionError,
+  subscription: Subscription,
+) -> Bool {
+  name = subscription.allowance
+  if @roster.by_id.has(subscription.id) { return fault == :id_taken }
+  allowance = @allowance(name) else return fault == :unknown_allowance(name)
+  if allowance.by_subscription is none { return fault == :not_by_subscription(name) }
+  if not allowance.can_be_held_by(subscription.holder) { return fault == :wrong_holder(name) }
+  if not subscription.suits(allowance) { return fault == :starts_outside_allowance(name) }
+  if subscription.is_void() { return fault == :ends_before_it_starts }
+  fault is :overlaps(id)
+    and @roster.by_id.get(id) is some(other)
+    and subscription.clashes_with(other, allowance)
+}
+
+// Whether only the subscriptions may differ.
+internal spec fn CheckedPlan.has_same_plan(self, other: CheckedPlan) -> Bool {
+  @rules == other.rules and identical(@allowances, other.allowances)
 }
 
 // Whether the plan gives this very lot to a use's own holder, for use on its date.

@@ -1,6 +1,6 @@
 import allowances {
   AlreadyRecorded, BalanceError, Condition, Ledger, PlanError, Reason, RestoreError, ReversalError,
-  Use,
+  SubscriptionError, Use,
 }
 import ../core/helpers { day }
 import ./phone { call, phone_plan }
@@ -54,4 +54,25 @@ test "a ledger's failure names the use or the allowance" {
   expect "{RestoreError.unknown_lot("1")}"
     == "the use 1 drew on units that this plan doesn't give it"
   expect "{RestoreError.overdrawn("1")}" == "the use 1 takes more than its allowance has left"
+}
+
+test "a subscription's fault says what's wrong with it" {
+  faults: List<SubscriptionError> = [
+    :id_taken,
+    :unknown_allowance("a"),
+    :not_by_subscription("a"),
+    :wrong_holder("a"),
+    :starts_outside_allowance("a"),
+    :ends_before_it_starts,
+    :overlaps("s1"),
+  ]
+  expect faults.map(fault => "{fault}") == [
+    "the subscription's id is taken",
+    "the plan has no allowance named a",
+    "the allowance a isn't by subscription",
+    "the allowance a belongs to another kind of holder",
+    "the allowance a doesn't run on the subscription's first day",
+    "the subscription has its last day before its first",
+    "the subscription overlaps s1",
+  ]
 }

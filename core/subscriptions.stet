@@ -1,0 +1,128 @@
+// Subscriptions, and an index of them by holder.
+
+import json { Json }
+import time { Date }
+import ./lots { Allowance, Holder, Term }
+
+pub data Subscription {
+  id: Text,
+  allowance: Text,
+  holder: Holder,
+  first_day: Date,
+  last_day: Date? = none,
+}
+
+pub Subscription is Json
+
+// The first of these that applies is the one that's given.
+pub type SubscriptionError =
+  | id_taken
+  | unknown_allowance(allowance: Text)
+  | not_by_subscription(allowance: Text)
+  | wrong_holder(allowance: Text)
+  | starts_outside_allowance(allowance: Text)
+  | ends_before_it_starts
+  | overlaps(subscription: Text)
+
+pub SubscriptionError is Shown {
+  fn text(self) -> Text {
+    match self {
+      :id_taken => "the subscription's id is taken"
+      :unknown_allowance(name) => "the plan has no allowance named {name}"
+      :not_by_subscription(name) => "the allowance {name} isn't by subscription"
+      :wrong_holder(name) => "the allowance {name} belongs to another kind of holder"
+      :starts_outside_allowance(name) =>
+        "the allowance {name} doesn't run on the subscription's first day"
+      :ends_before_it_starts => "the subscription has its last day before its first"
+      :overlaps(id) => "the subscription overlaps {id}"
+    }
+  }
+}
+
+// Whether it was cancelled to before its first day. Then it gives nothing and overlaps nothing.
+pub fn Subscription.is_void(self) -> Bool { @last_day is some(last) and last < @first_day }
+
+internal fn Subscription.term(self) -> Term {
+  Term { subscription: @id, first_day: @first_day, last_day: @last_day }
+}
+
+// Whether an allowance takes subscriptions from this holder, starting on this day.
+internal spec fn Subscription.suits(self, allowance: Allowance) -> Bool {
+  allowance.by_subscription is not none
+    and allowance.can_be_held_by(@holder)
+    and @first_day >= allowance.first_day
+    and if allowance.last_day is some(last) { @first_day <= last }
+}
+
+// Whether two subscriptions would give one holder a renewing allowance twice over on some day.
+internal spec fn Subscription.clashes_with(
+  self,
+  other: Subscription,
+  allowance: Allowance,
+) -> Bool {
+  @allowance == other.allowance and @holder == other.holder and any date: Date {
+    allowance.is_counted(@term(), date) and allowance.is_counted(other.term(), date)
+  }
+}
+
+// `terms` is by the allowance's name and the holder, in the order that packs are spent.
+internal type Roster {
+  internal readonly by_id: Map<Text, Subscription>,
+  terms: Map<(Text, Holder), List<Term>>,
+}
+  claim every id, subscription in @by_id {
+    subscription.id == id
+      and @terms.get((subscription.allowance, subscription.holder)) is some(terms)
+      and terms.has(subscription.term())
+  }
+
+  claim every (name, holder), terms in @terms {
+    are_in_order(terms) and every term in terms { has_term(@by_id, name, holder, term) }
+  }
+
+internal fn Roster.new() -> Roster {
+  claim result.by_id.is_empty()
+
+  Roster { by_id: Map(), terms: Map() }
+}
+
+internal fn Roster.terms_of(self, name: Str, holder: Holder) -> [Term] {
+  claim are_in_order(result)
+  claim every term: Term { result.has(term) == has_term(@by_id, name, holder, term) }
+
+  @terms.get((name, holder)) else return []
+}
+
+internal fn Roster.add(edit self, subscription: Subscription) {
+  proved require not @by_id.has(subscription.id)
+  claim @by_id.values() == (old @by_id).values() + [subscription]
+  claim every id: Text {
+    @by_id.get(id) == if id == subscription.id { some(subscription) } else { (old @by_id).get(id) }
+  }
+
+  term = subscription.term()
+  edit terms = @terms.get_or_insert((subscription.allowance, subscription.holder), [])
+  terms.insert(terms.partition_point(other => other.precedes(term)), term)
+  @by_id[subscription.id] = subscription
+}
+
+// Whether a term is that of one of a holder's subscriptions to an allowance.
+internal spec fn has_term(
+  by_id: Map<Text, Subscription>,
+  name: Str,
+  holder: Holder,
+  term: Term,
+) -> Bool {
+  term.subscription is some(id)
+    and by_id.get(id) is some(subscription)
+    and subscription.allowance == name
+    and subscription.holder == holder
+    and subscription.first_day == term.first_day
+    and subscription.last_day == term.last_day
+}
+
+internal spec fn are_in_order(terms: [Term]) -> Bool {
+  every j in 0..terms.size {
+    every i in 0..j { terms[i].precedes(terms[j]) }
+  }
+}

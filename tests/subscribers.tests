@@ -1,0 +1,52 @@
+import allowances { Allowance, Holder, Joining, Plan, Renewal, Rollover, Rule, Subscription }
+import time { Date }
+import ../core/helpers { day }
+
+// Each subscriber has 100 minutes a month, of which 30 may roll over once. The rest is billed.
+pub fn minutes_plan(joining: Joining) -> Plan {
+  plan_of("included", Allowance {
+    name: "minutes",
+    units: 100,
+    first_day: on("01-01"),
+    renewal: Renewal { interval: :months(1), rollover: Rollover { limit: 30 } },
+    by_subscription: joining,
+  })
+}
+
+// A family can buy packs of 50. The rest is billed.
+pub fn pack_plan(joining: Joining? = :own_dates) -> Plan {
+  plan_of("pack", Allowance {
+    name: "pack",
+    units: 50,
+    first_day: on("01-01"),
+    sharing: :per_group("family"),
+    by_subscription: joining,
+  })
+}
+
+fn plan_of(rule: Str, allowance: Allowance) -> Plan {
+  Plan {
+    allowances: [allowance],
+    rules: [
+      Rule { name: rule, draws_on: :allowance(allowance.name) },
+      Rule { name: "billed", draws_on: :unlimited },
+    ],
+  }
+}
+
+// A day of 2027.
+pub fn on(month_and_day: Str) -> Date { day("2027-{month_and_day}") }
+
+pub fn anns_minutes(id: Str, first_day: Str, last_day: Str? = none) -> Subscription {
+  Subscription {
+    id,
+    allowance: "minutes",
+    holder: :account("ann"),
+    first_day: on(first_day),
+    last_day: last_day.map(last => on(last)),
+  }
+}
+
+pub fn lees_pack(id: Str, first_day: Str, last_day: Str? = none) -> Subscription {
+  Subscription { ..anns_minutes(id, first_day, last_day), allowance: "pack", holder: :group("lee") }
+}
