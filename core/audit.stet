@@ -3,7 +3,7 @@
 
 import time { Date }
 import ./coverage { Portion, adds_up, drawn_from, taken_from }
-import ./lots { Lot, all_time }
+import ./lots { Lot }
 import ./plans { CheckedPlan }
 import ./stock { Stock }
 import ./uses { Units, Use }
@@ -28,8 +28,9 @@ internal fn is_granted(plan: CheckedPlan, use: Use, lot: Lot) -> Bool {
 
   allowance = plan.allowance(lot.allowance) else return false
   holder = allowance.holder_for_saved(use) else return false
-  periods = allowance.periods_on(all_time, use.date)
-  periods.start <= lot.period < periods.end and lot == allowance.lot(holder, all_time, lot.period)
+  term = plan.term(allowance, holder, lot.subscription) else return false
+  periods = allowance.periods_on(term, use.date)
+  periods.start <= lot.period < periods.end and lot == allowance.lot(holder, term, lot.period)
 }
 
 internal fn has_room(stock: Stock, portions: [Portion], date: Date) -> Bool {

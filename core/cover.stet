@@ -2,7 +2,7 @@
 
 import time { Date }
 import ./coverage { Coverage, Draw, PassedOver, Portion, Reason, Uncovered, drawn_from, taken_from }
-import ./lots { Allowance, Holder, Lot, all_time }
+import ./lots { Allowance, Holder, Lot, Term }
 import ./order {
   Pass, are_shares, can_cover, explains, is_drained, is_oldest_first, is_right_coverage,
   is_right_refusal, is_true, left_under, matches, outcome_after, share_of, stays_covered,
@@ -173,9 +173,11 @@ fn offer(
   if use.date < allowance.first_day { return :passes(:not_started(allowance.first_day)) }
   if allowance.last_day is some(last) and use.date > last { return :passes(:expired(last)) }
   holder = allowance.holder_for(use) else return :passes(:no_group)
+  terms = plan.terms(allowance, holder)
+  if not terms.any(term => term.includes(use.date)) { return :passes(:no_subscription) }
   if emptied.has(name) { return :passes(:used_up) }
 
-  (draws, quantity) = draw_oldest_first(stock, allowance, holder, use.date, wanted)
+  (draws, quantity) = draw_oldest_first(stock, allowance, holder, terms, use.date, wanted)
   if quantity == 0 { return :passes(:used_up) }
   if use.is_indivisible and quantity < wanted { return :passes(:too_little(quantity)) }
   :covers(Portion { rule: rule.name, source: rule.draws_on, quantity, draws })
@@ -197,20 +199,22 @@ fn draw_oldest_first(
   stock: Stock,
   allowance: Allowance,
   holder: Holder,
+  terms: [Term],
   date: Date,
   wanted: Units,
 ) -> (List<Draw>, Units) {
+  proved require allowance.goes_oldest_first(holder, terms, date)
   claim result.0.sum(draw => draw.units) == result.1
-  claim result.1 == min(wanted, stock.left_for(allowance, holder, date))
+  claim result.1 == min(wanted, stock.left_for(allowance, holder, terms, date))
   claim every at, draw in result.0 {
-    allowance.grants(holder, all_time, date, draw.lot)
+    terms.any(term => allowance.grants(holder, term, date, draw.lot))
       and draw.units > 0
-      and every earlier in result.0[..at] { earlier.lot.period < draw.lot.period }
+      and every earlier in result.0[..at] { earlier.lot.is_older_than(draw.lot) }
   }
 
   claim every lot: Lot {
-    is_passed = result.1 < wanted or result.0.any(draw => lot.period < draw.lot.period)
-    if is_passed and allowance.grants(holder, all_time, date, lot) {
+    is_passed = result.1 < wanted or result.0.any(draw => lot.is_older_than(draw.lot))
+    if is_passed and terms.any(term => allowance.grants(holder, term, date, lot)) {
       drawn_from(lot, result.0) == stock.left_in(lot, date)
     }
   }
@@ -222,15 +226,56 @@ fn draw_oldest_first(
 
   var draws = List<Draw>()
   var total: Units = 0
-  periods = allowance.periods_on(all_time, date)
+  for term in terms {
+    if total == wanted { break }
+    (more, units) = draw_on_term(stock, allowance, holder, term, date, wanted - total)
+    draws.append(more)
+    total += units
+  }
+
+  (draws, total)
+}
+
+// Does the same for the lots of one term.
+fn draw_on_term(
+  stock: Stock,
+  allowance: Allowance,
+  holder: Holder,
+  term: Term,
+  date: Date,
+  wanted: Units,
+) -> (List<Draw>, Units) {
+  claim result.0.sum(draw => draw.units) == result.1
+  claim result.1 == min(wanted, stock.left_in_term(allowance, holder, term, date))
+  claim every at, draw in result.0 {
+    allowance.grants(holder, term, date, draw.lot)
+      and draw.units > 0
+      and every earlier in result.0[..at] { earlier.lot.period < draw.lot.period }
+  }
+
+  claim every lot: Lot {
+    is_passed = result.1 < wanted or result.0.any(draw => lot.period < draw.lot.period)
+    if is_passed and allowance.grants(holder, term, date, lot) {
+      drawn_from(lot, result.0) == stock.left_in(lot, date)
+    }
+  }
+
+  claim every lot: Lot {
+    drawn_from(lot, result.0)
+      <= if lot.allowance == allowance.name { stock.left_in(lot, date) } else { 0 }
+  }
+
+  var draws = List<Draw>()
+  var total: Units = 0
+  periods = allowance.periods_on(term, date)
   for period in periods.start..periods.end {
     invariant draws.sum(draw => draw.units) == total
-    invariant total == min(wanted, stock.left_before(period, allowance, holder, date))
+    invariant total == min(wanted, stock.left_before(period, allowance, holder, term, date))
     invariant every draw in draws { draw.lot.period < period }
     invariant every other: Lot {
       is_passed = (total < wanted and other.period < period)
         or draws.any(draw => other.period < draw.lot.period)
-      if is_passed and allowance.grants(holder, all_time, date, other) {
+      if is_passed and allowance.grants(holder, term, date, other) {
         drawn_from(other, draws) == stock.left_in(other, date)
       }
     }
@@ -241,7 +286,7 @@ fn draw_oldest_first(
     }
 
     if total == wanted { break }
-    lot = allowance.lot(holder, all_time, period)
+    lot = allowance.lot(holder, term, period)
     units = min(stock.left_in(lot, date), wanted - total)
     if units > 0 { draws.push(Draw { lot, units }) }
     total += units

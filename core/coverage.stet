@@ -29,6 +29,8 @@ pub type Reason =
   | expired(last_day: Date)
   // The allowance is shared by groups, and the attribute that names one is missing or empty.
   | no_group
+  // The allowance is by subscription, and the use's holder has none on its date.
+  | no_subscription
   | used_up
   // The use is indivisible, and is more than the allowance has left.
   | too_little(left: Units)
@@ -51,6 +53,7 @@ pub Reason is Shown {
       :not_started(first_day) => "its allowance starts on {first_day}"
       :expired(last_day) => "its allowance ended on {last_day}"
       :no_group => "its allowance is shared by groups, and the use names none"
+      :no_subscription => "it needs a subscription on that date"
       :used_up => "its allowance is used up"
       :too_little(left) => "its allowance has only {left} left, and the use can't be split"
     }
@@ -84,7 +87,8 @@ internal spec fn names_no_stranger(passed_over: [PassedOver], use: Use) -> Bool 
         accounts == [use.account]
       }
       :unlisted(account) => account == use.account
-      :not_started(_) | :expired(_) | :no_group | :used_up | :too_little(_) => true
+      :not_started(_) | :expired(_) | :no_group | :no_subscription | :used_up | :too_little(_) =>
+        true
     }
   }
 }

@@ -7,7 +7,7 @@ import ./cover { cover, is_allowed }
 import ./coverage {
   Coverage, Portion, Uncovered, adds_up, drawn_from, names_no_stranger, taken_from,
 }
-import ./lots { Holder, Lot, all_time }
+import ./lots { Allowance, Holder, Lot, Term }
 import ./order {
   can_cover, is_right_coverage, is_oldest_first, is_right_refusal, matches, wastes_no_rule,
 }
@@ -310,12 +310,12 @@ pub fn Ledger.balance(self, name: Str, holder: Holder, date: Date) -> Balance fa
   }
 
   claim if succeeds and @plan.allowance(name) is some(allowance) {
-    result.total == @stock.left_for(allowance, holder, date)
+    result.total == @stock.left_for(allowance, holder, @plan.terms(allowance, holder), date)
       and result.total == result.lots.sum(remainder => remainder.left)
       and every at, remainder in result.lots {
-        allowance.grants(holder, all_time, date, remainder.lot)
+        @plan.gives(allowance, holder, date, remainder.lot)
           and 0 < remainder.left == @stock.left_in(remainder.lot, date)
-          and every earlier in result.lots[..at] { earlier.lot.period < remainder.lot.period }
+          and every earlier in result.lots[..at] { earlier.lot.is_older_than(remainder.lot) }
       }
   }
 
@@ -329,20 +329,45 @@ pub fn Ledger.balance(self, name: Str, holder: Holder, date: Date) -> Balance fa
   if not allowance.can_be_held_by(holder) { fail :wrong_holder(name) }
 
   var lots = List<Remainder>()
-  periods = allowance.periods_on(all_time, date)
-  for period in periods.start..periods.end {
-    invariant lots.sum(remainder => remainder.left)
-      == @stock.left_before(period, allowance, holder, date)
-    invariant every remainder in lots { remainder.lot.period < period }
-
-    lot = allowance.lot(holder, all_time, period)
-    left = @stock.left_in(lot, date)
-    if left > 0 {
-      lots.push(Remainder { lot, left, expiries: @stock.expiries(lot, date) })
-    }
+  for term in @plan.terms(allowance, holder) {
+    lots.append(remainders(@stock, allowance, holder, term, date))
   }
 
   Balance { total: lots.sum(remainder => i128(remainder.left)), lots }
+}
+
+// Returns the lots of one term that have units left on a date, oldest first.
+fn remainders(
+  stock: Stock,
+  allowance: Allowance,
+  holder: Holder,
+  term: Term,
+  date: Date,
+) -> List<Remainder> {
+  claim result.sum(remainder => remainder.left) == stock.left_in_term(allowance, holder, term, date)
+  claim every at, remainder in result {
+    allowance.grants(holder, term, date, remainder.lot)
+      and 0 < remainder.left == stock.left_in(remainder.lot, date)
+      and every earlier in result[..at] { earlier.lot.period < remainder.lot.period }
+  }
+
+  claim every remainder in result { stock.are_expiries(remainder.expiries, remainder.lot, date) }
+
+  var lots = List<Remainder>()
+  periods = allowance.periods_on(term, date)
+  for period in periods.start..periods.end {
+    invariant lots.sum(remainder => remainder.left)
+      == stock.left_before(period, allowance, holder, term, date)
+    invariant every remainder in lots { remainder.lot.period < period }
+
+    lot = allowance.lot(holder, term, period)
+    left = stock.left_in(lot, date)
+    if left > 0 {
+      lots.push(Remainder { lot, left, expiries: stock.expiries(lot, date) })
+    }
+  }
+
+  lots
 }
 
 fn spend(edit stock: Stock, portions: [Portion], date: Date) {

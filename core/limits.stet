@@ -1,12 +1,13 @@
 // No holder gets more than the plan allows. This file is only here for its proofs.
 //
 // The stock limits each Lot value, which would be worthless if one period could have two of them.
-// So these rules count by what a person would: whose use it was, the allowance and the period.
+// So these rules count by what a person would: whose use it was, the allowance, any subscription
+// and the period.
 
 import time { Date }
 import ./coverage { Portion, drawn_from, taken_from }
 import ./ledger { Entry, Ledger }
-import ./lots { Allowance, Holder, Lot, all_time }
+import ./lots { Allowance, Holder, Lot, Term }
 import ./plans { CheckedPlan }
 import ./uses { Use }
 
@@ -14,7 +15,7 @@ import ./uses { Use }
 pub proof fn one_lot_for_each_period(plan: CheckedPlan, uses: (Use, Use), lots: (Lot, Lot)) {
   require plan.grants(uses.0, lots.0) and plan.grants(uses.1, lots.1)
   require lots.0.allowance == lots.1.allowance and lots.0.holder == lots.1.holder
-  require lots.0.period == lots.1.period
+  require lots.0.subscription == lots.1.subscription and lots.0.period == lots.1.period
 
   claim lots.0 == lots.1
 }
@@ -24,51 +25,67 @@ pub proof fn no_period_is_overspent(
   ledger: Ledger,
   allowance: Allowance,
   holder: Holder,
+  term: Term,
   period: Size,
 ) {
   require ledger.plan.allowance(allowance.name) == allowance
+  require ledger.plan.term(allowance, holder, term.subscription) == term
 
   spec entries = ledger.entries.values()
 
-  claim entries.sum(entry => used(entry, allowance, holder, period)) <= allowance.units
-  claim entries.sum(entry => carried(entry, allowance, holder, period))
+  claim entries.sum(entry => used(entry, allowance, holder, term, period)) <= allowance.units
+  claim entries.sum(entry => carried(entry, allowance, holder, term, period))
     <= if allowance.renewal?.rollover is some(rollover) {
       rollover.limit else allowance.units
     } else {
       0
     }
 
-  if any date: Date { allowance.has_begun(all_time, period, date) } {
-    lot = allowance.lot(holder, all_time, period)
-    prove every entry in entries { used(entry, allowance, holder, period) == entry.holds(lot) } by {
-      counts_one_lot(ledger.plan, entry, allowance, holder, period)
+  if any date: Date { allowance.has_begun(term, period, date) } {
+    lot = allowance.lot(holder, term, period)
+    prove every entry in entries {
+      used(entry, allowance, holder, term, period) == entry.holds(lot)
+    } by {
+      counts_one_lot(ledger.plan, entry, allowance, holder, term, period)
     }
 
     sum_same(
       entries,
-      entry => carried(entry, allowance, holder, period),
+      entry => carried(entry, allowance, holder, term, period),
       entry => entry.holds_rolled_over(lot),
     )
   } else {
-    prove every entry in entries { used(entry, allowance, holder, period) == 0 }
+    prove every entry in entries { used(entry, allowance, holder, term, period) == 0 }
   }
 }
 
 // What an entry took from one period of an allowance, if its use was the holder's and still stands.
-spec fn used(entry: Entry, allowance: Allowance, holder: Holder, period: Int) -> Int {
+spec fn used(entry: Entry, allowance: Allowance, holder: Holder, term: Term, period: Int) -> Int {
   if entry.is_reversed or not allowance.is_own(holder, entry.use) { return 0 }
-  entry.portions.sum(portion => from_period(portion, allowance.name, period))
+  entry.portions.sum(portion => from_period(portion, allowance.name, term, period))
 }
 
 // The same, if the use came after that period was over.
-spec fn carried(entry: Entry, allowance: Allowance, holder: Holder, period: Int) -> Int {
-  is_later = allowance.has_begun(all_time, period + 1, entry.use.date)
-  if is_later { used(entry, allowance, holder, period) } else { 0 }
+spec fn carried(
+  entry: Entry,
+  allowance: Allowance,
+  holder: Holder,
+  term: Term,
+  period: Int,
+) -> Int {
+  is_later = allowance.has_begun(term, period + 1, entry.use.date)
+  if is_later { used(entry, allowance, holder, term, period) } else { 0 }
 }
 
-spec fn from_period(portion: Portion, name: Text, period: Int) -> Int {
+spec fn from_period(portion: Portion, name: Text, term: Term, period: Int) -> Int {
   portion.draws.sum(draw => {
-    if draw.lot.allowance == name and draw.lot.period == period { draw.units } else { 0 }
+    if draw.lot.allowance == name
+        and draw.lot.subscription == term.subscription
+        and draw.lot.period == period {
+      draw.units
+    } else {
+      0
+    }
   })
 }
 
@@ -77,20 +94,22 @@ proof fn counts_one_lot(
   entry: Entry,
   allowance: Allowance,
   holder: Holder,
+  term: Term,
   period: Size,
 ) {
   require plan.allowance(allowance.name) == allowance
+  require plan.term(allowance, holder, term.subscription) == term
   require every portion in entry.portions { portion.is_granted(plan, entry.use) }
-  require any date: Date { allowance.has_begun(all_time, period, date) }
+  require any date: Date { allowance.has_begun(term, period, date) }
 
-  spec lot = allowance.lot(holder, all_time, period)
+  spec lot = allowance.lot(holder, term, period)
 
-  claim used(entry, allowance, holder, period) == entry.holds(lot)
+  claim used(entry, allowance, holder, term, period) == entry.holds(lot)
 
   prove every portion in entry.portions {
     drawn_from(lot, portion.draws)
       == if allowance.is_own(holder, entry.use) {
-        from_period(portion, allowance.name, period)
+        from_period(portion, allowance.name, term, period)
       } else {
         0
       }

@@ -289,6 +289,34 @@ fn period_of(interval: Interval, first_day: Date, date: Date) -> Int {
   }
 }
 
+// Whether a lot is spent before another of the same allowance and holder. Packs go by their first
+// days, and then by their subscriptions' ids.
+internal spec fn Lot.is_older_than(self, other: Lot) -> Bool {
+  if @subscription == other.subscription { return @period < other.period }
+  if @first_day != other.first_day { return @first_day < other.first_day }
+  @subscription is some(id) and other.subscription is some(other_id) and id < other_id
+}
+
+// Whether going through a holder's terms in turn comes to their lots oldest first, and none twice.
+internal spec fn Allowance.goes_oldest_first(
+  self,
+  holder: Holder,
+  terms: [Term],
+  date: Date,
+) -> Bool {
+  every j in 0..terms.size {
+    every i in 0..j {
+      terms[i].subscription != terms[j].subscription and every one: Lot {
+        every other: Lot {
+          if @grants(holder, terms[i], date, one) and @grants(holder, terms[j], date, other) {
+            one.is_older_than(other)
+          }
+        }
+      }
+    }
+  }
+}
+
 // Whether this very lot is one that the allowance gives to a holder, for use on a date.
 internal spec fn Allowance.grants(self, holder: Holder, term: Term, date: Date, lot: Lot) -> Bool {
   @is_open(term, lot.period, date) and lot == @lot(holder, term, lot.period)

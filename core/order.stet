@@ -55,7 +55,7 @@ internal spec fn left_under(source: Source, plan: CheckedPlan, stock: Stock, use
   :allowance(name) = source else return 0
   allowance = plan.allowance(name) else return 0
   holder = allowance.holder_for(use) else return 0
-  stock.left_for(allowance, holder, use.date)
+  stock.left_for(allowance, holder, plan.terms(allowance, holder), use.date)
 }
 
 internal spec fn taken_under(source: Source, shares: [Share]) -> Int {
@@ -125,12 +125,20 @@ internal spec fn is_true(reason: Reason, pass: Pass, plan: CheckedPlan, use: Use
   allowance = plan.allowance(name) else return false
   is_in_force =
     use.date >= allowance.first_day and not (allowance.last_day is some(last) and use.date > last)
+  holder = allowance.holder_for(use)
+  is_entitled = allowance.by_subscription is none or any _, subscription in plan.roster.by_id {
+    subscription.allowance == name
+      and subscription.holder == holder
+      and subscription.runs_on(use.date)
+  }
+
   match reason {
     :unmet(_) | :unlisted(_) | :excluded(_) => false
     :not_started(first_day) => first_day == allowance.first_day and use.date < first_day
     :expired(last_day) => last_day == allowance.last_day and use.date > last_day
     :no_group => allowance.sharing is :per_group(_) and allowance.group_named_by(use) is none
-    :used_up => is_in_force and allowance.holder_for(use) is not none and pass.left == 0
+    :no_subscription => is_in_force and holder is not none and not is_entitled
+    :used_up => is_in_force and holder is not none and is_entitled and pass.left == 0
     :too_little(left) => use.is_indivisible and left == pass.left and 0 < left < use.quantity
   }
 }
@@ -186,9 +194,9 @@ internal spec fn is_oldest_first(
 ) -> Bool {
   every at, draw in portion.draws {
     draw.units > 0
-      and (every earlier in portion.draws[..at] { earlier.lot.period < draw.lot.period })
+      and (every earlier in portion.draws[..at] { earlier.lot.is_older_than(draw.lot) })
       and every older: Lot {
-        is_older = older.allowance == draw.lot.allowance and older.period < draw.lot.period
+        is_older = older.allowance == draw.lot.allowance and older.is_older_than(draw.lot)
         if is_older and plan.grants(use, older) {
           drawn_from(older, portion.draws) == stock.left_in(older, use.date)
         }

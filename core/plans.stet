@@ -1,7 +1,8 @@
 // A plan as its author writes it, and the checks that it and its subscriptions have to pass.
 
 import json { Json }
-import ./lots { Allowance, Lot, all_time }
+import time { Date }
+import ./lots { Allowance, Holder, Lot, Term, all_time }
 import ./subscriptions { Roster, Subscription, SubscriptionError }
 import ./uses { Condition, Use }
 
@@ -105,6 +106,31 @@ internal fn CheckedPlan.allowance(self, name: Str) -> read Allowance? {
   @allowances.get(name)
 }
 
+// Returns a holder's terms of an allowance, past and future too, in the order that they're spent.
+internal fn CheckedPlan.terms(self, allowance: Allowance, holder: Holder) -> [Term] {
+  proved require @allowance(allowance.name) == allowance
+  claim every term: Term {
+    result.has(term) == (@term(allowance, holder, term.subscription) == term)
+  }
+
+  claim every date: Date { allowance.goes_oldest_first(holder, result, date) }
+
+  if allowance.by_subscription is none { return without_subscription }
+  @roster.terms_of(allowance.name, holder)
+}
+
+const without_subscription: List<Term> = [all_time]
+
+// Returns the term that a holder has through a subscription, or else without one.
+internal fn CheckedPlan.term(self, allowance: Allowance, holder: Holder, id: Text?) -> Term? {
+  claim never panics
+
+  known = id else return if allowance.by_subscription is none { all_time } else { none }
+  subscription = try @roster.by_id.get(known)
+  if subscription.allowance != allowance.name or subscription.holder != holder { return none }
+  subscription.term()
+}
+
 // Returns the first reason that a subscription can't be added. Being void isn't one, since
 // cancelling may have left a saved subscription so.
 internal fn CheckedPlan.fault_in(self, subscription: Subscription) -> SubscriptionError? {
@@ -174,11 +200,23 @@ internal spec fn CheckedPlan.has_same_plan(self, other: CheckedPlan) -> Bool {
   @rules == other.rules and identical(@allowances, other.allowances)
 }
 
+// Whether this very lot is one that a holder has of an allowance, for use on a date.
+internal spec fn CheckedPlan.gives(
+  self,
+  allowance: Allowance,
+  holder: Holder,
+  date: Date,
+  lot: Lot,
+) -> Bool {
+  @term(allowance, holder, lot.subscription) is some(term)
+    and allowance.grants(holder, term, date, lot)
+}
+
 // Whether the plan gives this very lot to a use's own holder, for use on its date.
 internal spec fn CheckedPlan.grants(self, use: Use, lot: Lot) -> Bool {
   @allowance(lot.allowance) is some(allowance)
     and allowance.is_own(lot.holder, use)
-    and allowance.grants(lot.holder, all_time, use.date, lot)
+    and @gives(allowance, lot.holder, use.date, lot)
 }
 
 // Whether a new use may draw on this lot. The empty group's are granted only to saved entries.

@@ -6,7 +6,7 @@
 // be reversed in any order.
 
 import time { Date }
-import ./lots { Allowance, Count, Holder, Lot, all_time }
+import ./lots { Allowance, Count, Holder, Lot, Term }
 import ./uses { Units }
 
 internal data Spent { total: Units = 0, rolled_over: Units = 0 }
@@ -115,9 +115,25 @@ spec fn Expiry.lasting_until(self, date: Date) -> Int {
 }
 
 // What a holder could take from an allowance on a date.
-internal spec fn Stock.left_for(self, allowance: Allowance, holder: Holder, date: Date) -> Int {
-  periods = allowance.periods_on(all_time, date)
-  @left_before(periods.end, allowance, holder, date)
+internal spec fn Stock.left_for(
+  self,
+  allowance: Allowance,
+  holder: Holder,
+  terms: [Term],
+  date: Date,
+) -> Int {
+  terms.sum(term => @left_in_term(allowance, holder, term, date))
+}
+
+internal spec fn Stock.left_in_term(
+  self,
+  allowance: Allowance,
+  holder: Holder,
+  term: Term,
+  date: Date,
+) -> Int {
+  periods = allowance.periods_on(term, date)
+  @left_before(periods.end, allowance, holder, term, date)
 }
 
 // The part of that which is in the periods before this one.
@@ -126,19 +142,20 @@ internal spec fn Stock.left_before(
   period: Size,
   allowance: Allowance,
   holder: Holder,
+  term: Term,
   date: Date,
 ) -> Int {
   claim result >= 0
 
   if period == 0 { return 0 }
   previous = period - 1
-  left = if allowance.is_open(all_time, previous, date) {
-    @left_in(allowance.lot(holder, all_time, previous), date)
+  left = if allowance.is_open(term, previous, date) {
+    @left_in(allowance.lot(holder, term, previous), date)
   } else {
     0
   }
 
-  @left_before(previous, allowance, holder, date) + left
+  @left_before(previous, allowance, holder, term, date) + left
 }
 
 // Whether one lot's counts went up by `units` on a date, and every other lot was left alone.

@@ -46,6 +46,10 @@ internal fn Subscription.term(self) -> Term {
   Term { subscription: @id, first_day: @first_day, last_day: @last_day }
 }
 
+internal spec fn Subscription.runs_on(self, date: Date) -> Bool {
+  @first_day <= date and if @last_day is some(last) { date <= last }
+}
+
 // Whether an allowance takes subscriptions from this holder, starting on this day.
 internal spec fn Subscription.suits(self, allowance: Allowance) -> Bool {
   allowance.by_subscription is not none

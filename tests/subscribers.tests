@@ -1,6 +1,9 @@
-import allowances { Allowance, Holder, Joining, Plan, Renewal, Rollover, Rule, Subscription }
+import allowances {
+  Allowance, Balance, Coverage, Joining, Ledger, Plan, Renewal, Rollover, Rule, Subscription, Units,
+}
 import time { Date }
 import ../core/helpers { day }
+import ./phone { call }
 
 // Each subscriber has 100 minutes a month, of which 30 may roll over once. The rest is billed.
 pub fn minutes_plan(joining: Joining) -> Plan {
@@ -49,4 +52,29 @@ pub fn anns_minutes(id: Str, first_day: Str, last_day: Str? = none) -> Subscript
 
 pub fn lees_pack(id: Str, first_day: Str, last_day: Str? = none) -> Subscription {
   Subscription { ..anns_minutes(id, first_day, last_day), allowance: "pack", holder: :group("lee") }
+}
+
+// Records a use by Ann, of the family Lee.
+pub fn ann_uses(edit ledger: Ledger, id: Str, date: Str, quantity: Units) -> Coverage {
+  ledger.record(call(id, "ann", "{on(date)}", quantity))
+}
+
+pub fn anns_balance(ledger: Ledger, date: Str) -> Balance {
+  ledger.balance("minutes", :account("ann"), on(date))
+}
+
+// When the units of each lot expire.
+pub fn expiries(balance: Balance) -> List<Text> {
+  balance.lots.map(
+    remainder => remainder.expiries
+      .map(expiry => {
+        how_long = if expiry.last_day is some(last) { "until {last}" } else { "for good" }
+        "{expiry.units} {how_long}"
+      })
+      .join(", ")
+  )
+}
+
+pub fn reasons(coverage: Coverage) -> Text {
+  coverage.passed_over.map(passed => "{passed}").join("; ")
 }
