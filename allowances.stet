@@ -34,6 +34,7 @@ pub type PlanError = plans.PlanError
 
 pub type Subscription = subscriptions.Subscription
 pub type SubscriptionError = subscriptions.SubscriptionError
+pub type CancellationError = subscriptions.CancellationError
 
 pub type Coverage = coverage.Coverage
 pub type Portion = coverage.Portion

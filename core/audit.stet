@@ -28,26 +28,28 @@ internal fn is_granted(plan: CheckedPlan, use: Use, lot: Lot) -> Bool {
 
   allowance = plan.allowance(lot.allowance) else return false
   holder = allowance.holder_for_saved(use) else return false
-  term = plan.term(allowance, holder, lot.subscription) else return false
+  present = plan.term(allowance, holder, lot.subscription) else return false
+  term = present.extended_to(lot.last_day)
   periods = allowance.periods_on(term, use.date)
   periods.start <= lot.period < periods.end and lot == allowance.lot(holder, term, lot.period)
 }
 
 internal fn has_room(stock: Stock, portions: [Portion], date: Date) -> Bool {
-  claim result == every lot: Lot { taken_from(lot, portions) <= stock.left_in(lot, date) }
+  claim result == every lot: Lot { taken_from(lot, portions) <= stock.left_in(lot.key(), date) }
 
   var taken = Map<Lot, Units>()
   for at, portion in portions {
     for done, draw in portion.draws {
       invariant every lot: Lot {
         counted = taken_from(lot, portions[..at]) + drawn_from(lot, portion.draws[..done])
-        counted == (taken.get(lot) else 0) and counted <= stock.left_in(lot, date)
+        counted == (taken.get(lot.key()) else 0) and counted <= stock.left_in(lot.key(), date)
       }
 
-      so_far = taken.get(draw.lot) else 0
+      key = draw.lot.key()
+      so_far = taken.get(key) else 0
       prove so_far + draw.units <= taken_from(draw.lot, portions)
-      if draw.units > stock.left_in(draw.lot, date) - so_far { return false }
-      taken[draw.lot] = so_far + draw.units
+      if draw.units > stock.left_in(key, date) - so_far { return false }
+      taken[key] = so_far + draw.units
     }
   }
 

@@ -34,7 +34,7 @@ internal fn cover(plan: CheckedPlan, stock: Stock, use: Use) -> Coverage fails U
 
   claim if succeeds {
     every lot: Lot {
-      taken_from(lot, result.portions) <= stock.left_in(lot, use.date)
+      taken_from(lot, result.portions) <= stock.left_in(lot.key(), use.date)
     }
   }
 
@@ -85,7 +85,7 @@ internal fn cover(plan: CheckedPlan, stock: Stock, use: Use) -> Coverage fails U
     invariant if use.is_indivisible { wanted == 0 or wanted == use.quantity }
     invariant every lot: Lot {
       taken_from(lot, portions)
-        <= if emptied.has(lot.allowance) { stock.left_in(lot, use.date) } else { 0 }
+        <= if emptied.has(lot.allowance) { stock.left_in(lot.key(), use.date) } else { 0 }
     }
 
     invariant every tried in plan.rules[..at] {
@@ -147,7 +147,7 @@ fn offer(
     every lot: Lot {
       is_open =
         rule.draws_on is :allowance(name) and name == lot.allowance and not emptied.has(name)
-      drawn_from(lot, portion.draws) <= if is_open { stock.left_in(lot, use.date) } else { 0 }
+      drawn_from(lot, portion.draws) <= if is_open { stock.left_in(lot.key(), use.date) } else { 0 }
     }
   }
 
@@ -221,7 +221,7 @@ fn draw_oldest_first(
 
   claim every lot: Lot {
     drawn_from(lot, result.0)
-      <= if lot.allowance == allowance.name { stock.left_in(lot, date) } else { 0 }
+      <= if lot.allowance == allowance.name { stock.left_in(lot.key(), date) } else { 0 }
   }
 
   var draws = List<Draw>()
@@ -262,7 +262,7 @@ fn draw_on_term(
 
   claim every lot: Lot {
     drawn_from(lot, result.0)
-      <= if lot.allowance == allowance.name { stock.left_in(lot, date) } else { 0 }
+      <= if lot.allowance == allowance.name { stock.left_in(lot.key(), date) } else { 0 }
   }
 
   var draws = List<Draw>()

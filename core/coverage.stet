@@ -78,6 +78,10 @@ pub Uncovered is Shown {
   }
 }
 
+internal spec fn Portion.draws_on(self, subscription: Str) -> Bool {
+  @draws.any(draw => draw.lot.subscription == subscription)
+}
+
 // Whether some reasons hold no account but the use's own. Every case is listed, so that a new one
 // has to be judged too.
 internal spec fn names_no_stranger(passed_over: [PassedOver], use: Use) -> Bool {
@@ -95,7 +99,7 @@ internal spec fn names_no_stranger(passed_over: [PassedOver], use: Use) -> Bool 
 
 // The units that some draws take from one lot.
 internal spec fn drawn_from(lot: Lot, draws: [Draw]) -> Int {
-  draws.sum(draw => if draw.lot == lot { draw.units } else { 0 })
+  draws.sum(draw => if draw.lot.key() == lot.key() { draw.units } else { 0 })
 }
 
 // The units that some portions take from one lot.

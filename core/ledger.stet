@@ -13,7 +13,7 @@ import ./order {
 }
 import ./plans { CheckedPlan, Plan, PlanError }
 import ./stock { Expiry, Spent, Stock }
-import ./subscriptions { Subscription, SubscriptionError }
+import ./subscriptions { CancellationError, Subscription, SubscriptionError, is_ended }
 import ./uses { Units, Use }
 
 pub data Entry { use: Use, portions: List<Portion>, is_reversed: Bool = false }
@@ -72,12 +72,22 @@ pub type Ledger {
   internal readonly plan: CheckedPlan,
   stock: Stock,
   internal readonly entries: Map<Text, Entry>,
+  // The positions of the entries that drew on each subscription, so that cancelling needn't search.
+  positions: Map<Text, List<Size>>,
 }
   claim every id, entry in @entries { entry.use.id == id and adds_up(entry.use, entry.portions) }
 
   // Each use drew only on its own holder's lots, just as the plan gives them on its date.
   claim every _, entry in @entries {
     every portion in entry.portions { portion.is_granted(@plan, entry.use) }
+  }
+
+  // An unreversed use has units from a subscription only if it's that holder's use, dated within
+  // the subscription's days.
+  claim every _, entry in @entries { entry.is_subscribed(@plan) }
+
+  claim every id: Text {
+    are_positions(@positions.get(id) else [], @entries.values(), id)
   }
 
   // What's gone from a lot is exactly what the recorded uses took from it, unless they were
@@ -94,7 +104,7 @@ pub fn Ledger.new(plan: Plan) -> Ledger fails PlanError {
     result.plan.is_from(plan) and result.entries.is_empty() and result.plan.roster.by_id.is_empty()
   }
 
-  Ledger { plan: CheckedPlan.new(plan), stock: Stock.new(), entries: Map() }
+  Ledger { plan: CheckedPlan.new(plan), stock: Stock.new(), entries: Map(), positions: Map() }
 }
 
 // Rebuilds a ledger from its entries, which may be in any order. The plan may have other rules and
@@ -147,6 +157,7 @@ fn Ledger.admit(edit self, entry: Entry) fails AlreadyRecorded | RestoreError {
     spend(edit @stock, entry.portions, use.date)
   }
 
+  note_position(edit @positions, entry.portions, @entries.size)
   @entries[use.id] = entry
 }
 
@@ -192,8 +203,12 @@ pub fn Ledger.record(edit self, use: Use) -> Coverage fails AlreadyRecorded | Un
     every lot: Lot {
       taken = taken_from(lot, result.portions)
       @stock.spent_from(lot).total == (old @stock).spent_from(lot).total + taken
-        and (lot.is_usable_on(use.date) or taken == 0)
+        and (lot.key().is_usable_on(use.date) or taken == 0)
     }
+  }
+
+  claim if succeeds {
+    every portion in result.portions { portion.is_offered(@plan, use) }
   }
 
   // No group loses units to a stranger.
@@ -214,6 +229,7 @@ pub fn Ledger.record(edit self, use: Use) -> Coverage fails AlreadyRecorded | Un
 
   coverage = @preview(use)
   spend(edit @stock, coverage.portions, use.date)
+  note_position(edit @positions, coverage.portions, @entries.size)
   @entries[use.id] = Entry { use, portions: coverage.portions }
   coverage
 }
@@ -266,6 +282,51 @@ pub fn Ledger.subscribe(edit self, subscription: Subscription) fails Subscriptio
   // A void subscription overlaps nothing, so this still comes before that fault.
   if subscription.is_void() { fail :ends_before_it_starts }
   @plan.add(subscription)
+}
+
+// Gives a subscription a last day, after which none of its units can be used. A day before its
+// first voids it. Entries stay as they are, and so does what they spent.
+pub fn Ledger.cancel(edit self, id: Str, last_day: Date) fails CancellationError {
+  spec late = (old @entries).values().filter(entry => entry.outlasts(id, last_day))
+
+  claim match (old @plan).roster.by_id.get(id) {
+    none => fails :unknown_subscription(unknown) and unknown == id
+    some(subscription) => if subscription.last_day is some(last) and last < last_day {
+      fails :ends_sooner(day) and day == last
+    } else if late.size > 0 {
+      fails :used_later(uses) and uses == late.map(entry => entry.use.id)
+    } else {
+      succeeds
+    }
+  }
+
+  claim if fails { identical(self, old self) }
+  claim if succeeds {
+    is_ended((old @plan).roster.by_id, @plan.roster.by_id, id, last_day)
+  }
+
+  claim @has_same_books(old self)
+
+  subscription = @find_subscription(id) else fail :unknown_subscription(id)
+  if subscription.last_day is some(last) and last < last_day { fail :ends_sooner(last) }
+  uses = @uses_after(id, last_day)
+  if not uses.is_empty() { fail :used_later(uses) }
+  @plan.end(id, last_day)
+}
+
+// Returns the ids of the unreversed uses that drew on a subscription after a day.
+fn Ledger.uses_after(self, id: Str, day: Date) -> List<Text> {
+  claim result
+    == @entries.values().filter(entry => entry.outlasts(id, day)).map(entry => entry.use.id)
+
+  var uses = List<Text>()
+  positions = @positions.get(id) else return uses
+  for position in positions {
+    entry = @entries.value_at(position)
+    if not entry.is_reversed and entry.use.date > day { uses.push(entry.use.id) }
+  }
+
+  uses
 }
 
 // Returns the subscription with this id, with its present last day.
@@ -370,8 +431,29 @@ fn remainders(
   lots
 }
 
+// Adds a new entry's position to those of each subscription that it draws on, once for each.
+fn note_position(edit positions: Map<Text, List<Size>>, portions: [Portion], position: Size) {
+  proved require every _, noted in positions {
+    every earlier in noted { earlier < position }
+  }
+
+  claim every id: Text {
+    before = (old positions).get(id) else []
+    (positions.get(id) else [])
+      == if portions.any(portion => portion.draws_on(id)) { before + [position] } else { before }
+  }
+
+  for portion in portions {
+    for draw in portion.draws {
+      id = draw.lot.subscription else continue
+      edit noted = positions.get_or_insert(id, [])
+      if noted.last() != position { noted.push(position) }
+    }
+  }
+}
+
 fn spend(edit stock: Stock, portions: [Portion], date: Date) {
-  proved require every lot: Lot { taken_from(lot, portions) <= stock.left_in(lot, date) }
+  proved require every lot: Lot { taken_from(lot, portions) <= stock.left_in(lot.key(), date) }
   claim every lot: Lot {
     has_risen(old stock, stock, lot, date, taken_from(lot, portions))
   }
@@ -457,6 +539,41 @@ spec fn has_risen(before: Stock, after: Stock, lot: Lot, date: Date, units: Int)
   rolled_over = if lot.has_rolled_over_by(date) { units } else { 0 }
   after.spent_from(lot).total == before.spent_from(lot).total + units
     and after.spent_from(lot).rolled_over == before.spent_from(lot).rolled_over + rolled_over
+}
+
+// Whether these are just the positions of the entries that drew on a subscription, in order.
+spec fn are_positions(positions: [Size], entries: [Entry], id: Str) -> Bool {
+  (every j in 0..positions.size {
+    positions[j] < entries.size
+      and entries[positions[j]].draws_on(id)
+      and every i in 0..j { positions[i] < positions[j] }
+  })
+    and every at, entry in entries {
+      if entry.draws_on(id) { positions.any(position => position == at) }
+    }
+}
+
+spec fn Entry.draws_on(self, subscription: Str) -> Bool {
+  @portions.any(portion => portion.draws_on(subscription))
+}
+
+// Whether an entry stands in the way of ending a subscription on a day.
+spec fn Entry.outlasts(self, subscription: Str, day: Date) -> Bool {
+  not @is_reversed and @use.date > day and @draws_on(subscription)
+}
+
+// Whether each subscription that an entry still has units from is its own, and runs on its date.
+spec fn Entry.is_subscribed(self, plan: CheckedPlan) -> Bool {
+  @is_reversed or every portion in @portions {
+    every draw in portion.draws {
+      if draw.lot.subscription is some(id) {
+        plan.roster.by_id.get(id) is some(subscription)
+          and subscription.runs_on(@use.date)
+          and plan.allowance(subscription.allowance) is some(allowance)
+          and allowance.is_own(subscription.holder, @use)
+      }
+    }
+  }
 }
 
 internal spec fn Entry.holds(self, lot: Lot) -> Int {

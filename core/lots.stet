@@ -61,6 +61,18 @@ internal fn Term.includes(self, date: Date) -> Bool {
   @first_day <= date and not (@last_day is some(last) and date > last)
 }
 
+// Returns the term as it was if it has been cancelled since it lasted until `last_day`.
+internal fn Term.extended_to(self, last_day: Date?) -> Term {
+  Term {
+    ..self,
+    last_day: if @last_day is some(own) and last_day is some(other) {
+      max(own, other)
+    } else {
+      none
+    },
+  }
+}
+
 // A holder's terms are ordered by their first days, and then by their subscriptions' ids.
 internal fn Term.precedes(self, other: Term) -> Bool {
   if @first_day != other.first_day { return @first_day < other.first_day }
@@ -81,11 +93,18 @@ pub data Lot {
   rollover_limit: Units,
   // No units can be used after this day, or it's none if the lot never lapses. Those over the
   // rollover limit expire sooner, so to tell someone when theirs do, use a balance's `expiries`.
+  // An entry keeps this as it was, even if the subscription is then cancelled to an earlier day.
   last_day: Date?,
 }
 
 pub fn Lot.is_usable_on(self, date: Date) -> Bool {
   @first_day <= date and not (@last_day is some(last) and date > last)
+}
+
+// Cancelling moves the last day of a subscription's lots, and entries keep the one that they were
+// given. So what's spent from such a lot is counted under this, which has no last day.
+internal fn Lot.key(self) -> Lot {
+  if @subscription is none { self } else { Lot { ..self, last_day: none } }
 }
 
 internal fn Lot.has_rolled_over_by(self, date: Date) -> Bool {

@@ -197,7 +197,7 @@ internal spec fn is_oldest_first(
       and (every earlier in portion.draws[..at] { earlier.lot.is_older_than(draw.lot) })
       and every older: Lot {
         is_older = older.allowance == draw.lot.allowance and older.is_older_than(draw.lot)
-        if is_older and plan.grants(use, older) {
+        if is_older and plan.offers(use, older) {
           drawn_from(older, portion.draws) == stock.left_in(older, use.date)
         }
       }

@@ -3,7 +3,7 @@
 import json { Json }
 import time { Date }
 import ./lots { Allowance, Holder, Lot, Term, all_time }
-import ./subscriptions { Roster, Subscription, SubscriptionError }
+import ./subscriptions { Roster, Subscription, SubscriptionError, is_ended }
 import ./uses { Condition, Use }
 
 pub type Source = allowance(name: Text) | unlimited
@@ -164,6 +164,15 @@ internal fn CheckedPlan.add(edit self, subscription: Subscription) {
   @roster.add(subscription)
 }
 
+internal fn CheckedPlan.end(edit self, id: Str, last_day: Date) {
+  proved require @roster.by_id.get(id) is some(subscription)
+    and if subscription.last_day is some(last) { last_day <= last }
+  claim @has_same_plan(old self)
+  claim is_ended((old @roster).by_id, @roster.by_id, id, last_day)
+
+  @roster.end(id, last_day)
+}
+
 // Whether a subscription could stand beside some others.
 internal spec fn CheckedPlan.accepts(
   self,
@@ -212,16 +221,21 @@ internal spec fn CheckedPlan.gives(
     and allowance.grants(holder, term, date, lot)
 }
 
-// Whether the plan gives this very lot to a use's own holder, for use on its date.
+// Whether the plan gives this very lot to a use's own holder, for use on its date, or did before
+// its subscription was cancelled.
 internal spec fn CheckedPlan.grants(self, use: Use, lot: Lot) -> Bool {
   @allowance(lot.allowance) is some(allowance)
     and allowance.is_own(lot.holder, use)
-    and @gives(allowance, lot.holder, use.date, lot)
+    and @term(allowance, lot.holder, lot.subscription) is some(term)
+    and allowance.grants(lot.holder, term.extended_to(lot.last_day), use.date, lot)
 }
 
 // Whether a new use may draw on this lot. The empty group's are granted only to saved entries.
 internal spec fn CheckedPlan.offers(self, use: Use, lot: Lot) -> Bool {
-  @grants(use, lot) and lot.holder != :group("")
+  @allowance(lot.allowance) is some(allowance)
+    and allowance.is_own(lot.holder, use)
+    and lot.holder != :group("")
+    and @gives(allowance, lot.holder, use.date, lot)
 }
 
 // Whether this has just the rules and the allowances that a plan's author wrote.

@@ -14,7 +14,7 @@ internal data Spent { total: Units = 0, rolled_over: Units = 0 }
 // Some units, and the last day on which they can be used, or none if they never expire.
 pub data Expiry { units: Units, last_day: Date? }
 
-// A lot that has never been drawn on has no entry.
+// The counts are by each lot's key. A lot that has never been drawn on has no entry.
 internal type Stock { spent: Map<Lot, Spent> }
   claim every lot, spent in @spent {
     spent.total <= lot.units and spent.rolled_over <= lot.rollover_limit
@@ -29,7 +29,9 @@ internal fn Stock.new() -> Stock {
 internal fn Stock.spent_from(self, lot: Lot) -> Spent {
   claim result.total <= lot.units and result.rolled_over <= lot.rollover_limit
 
-  @spent.get(lot) else Spent {}
+  // A lot that's its own key needn't be copied.
+  if lot.subscription is none { return @spent.get(lot) else Spent {} }
+  @spent.get(lot.key()) else Spent {}
 }
 
 // Returns how many of a lot's units a use on this date could take.
@@ -78,7 +80,7 @@ internal fn Stock.spend(edit self, lot: Lot, date: Date, units: Units) {
   var spent = @spent_from(lot)
   spent.total += units
   if lot.has_rolled_over_by(date) { spent.rolled_over += units }
-  @spent[lot] = spent
+  @spent[lot.key()] = spent
 }
 
 // The date is that of the use which spent the units.
@@ -90,7 +92,7 @@ internal fn Stock.give_back(edit self, lot: Lot, date: Date, units: Units) {
   var spent = @spent_from(lot)
   spent.total -= units
   if lot.has_rolled_over_by(date) { spent.rolled_over -= units }
-  @spent[lot] = spent
+  @spent[lot.key()] = spent
 }
 
 spec fn Stock.has_room_for(self, units: Int, lot: Lot, date: Date) -> Bool {
@@ -164,6 +166,6 @@ internal spec fn has_moved(before: Stock, after: Stock, lot: Lot, date: Date, un
   after.spent_from(lot).total == before.spent_from(lot).total + units
     and after.spent_from(lot).rolled_over == before.spent_from(lot).rolled_over + rolled_over
     and every other: Lot {
-      other == lot or after.spent_from(other) == before.spent_from(other)
+      other.key() == lot.key() or after.spent_from(other) == before.spent_from(other)
     }
 }

@@ -39,6 +39,24 @@ pub SubscriptionError is Shown {
   }
 }
 
+pub type CancellationError =
+  | unknown_subscription(id: Text)
+  // Cancelling can't make a subscription longer.
+  | ends_sooner(last_day: Date)
+  // The ids of the unreversed uses that drew on the subscription after that day, in the ledger's
+  // order.
+  | used_later(uses: List<Text>)
+
+pub CancellationError is Shown {
+  fn text(self) -> Text {
+    match self {
+      :unknown_subscription(id) => "no subscription has the id {id}"
+      :ends_sooner(last_day) => "the subscription already ends on {last_day}"
+      :used_later(uses) => "later uses drew on the subscription: {uses.join(", ")}"
+    }
+  }
+}
+
 // Whether it was cancelled to before its first day. Then it gives nothing and overlaps nothing.
 pub fn Subscription.is_void(self) -> Bool { @last_day is some(last) and last < @first_day }
 
@@ -108,6 +126,33 @@ internal fn Roster.add(edit self, subscription: Subscription) {
   edit terms = @terms.get_or_insert((subscription.allowance, subscription.holder), [])
   terms.insert(terms.partition_point(other => other.precedes(term)), term)
   @by_id[subscription.id] = subscription
+}
+
+internal fn Roster.end(edit self, id: Str, last_day: Date) {
+  proved require @by_id.has(id)
+  claim never panics
+  claim is_ended(old @by_id, @by_id, id, last_day)
+
+  edit subscription = @by_id.get(id) else panic("the id is known")
+  edit terms = @terms.get((subscription.allowance, subscription.holder))
+    else panic("each subscription has a term")
+  term = subscription.term()
+  at = terms.partition_point(other => other.precedes(term))
+  terms[at].last_day = last_day
+  subscription.last_day = last_day
+}
+
+// Whether one subscription was given a last day, and nothing else changed.
+internal spec fn is_ended(
+  before: Map<Text, Subscription>,
+  after: Map<Text, Subscription>,
+  id: Str,
+  last_day: Date,
+) -> Bool {
+  before.get(id) is some(subscription)
+    and after.get(id) == Subscription { ..subscription, last_day }
+    and after.keys() == before.keys()
+    and every other: Text { other == id or after.get(other) == before.get(other) }
 }
 
 // Whether a term is that of one of a holder's subscriptions to an allowance.

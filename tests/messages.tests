@@ -1,6 +1,6 @@
 import allowances {
-  AlreadyRecorded, BalanceError, Condition, Ledger, PlanError, Reason, RestoreError, ReversalError,
-  SubscriptionError, Use,
+  AlreadyRecorded, BalanceError, CancellationError, Condition, Ledger, PlanError, Reason,
+  RestoreError, ReversalError, SubscriptionError, Use,
 }
 import ../core/helpers { day }
 import ./phone { call, phone_plan }
@@ -75,4 +75,12 @@ test "a subscription's fault says what's wrong with it" {
     "the subscription has its last day before its first",
     "the subscription overlaps s1",
   ]
+}
+
+test "a refused cancellation says what stands in its way" {
+  expect "{CancellationError.unknown_subscription("s1")}" == "no subscription has the id s1"
+  expect "{CancellationError.ends_sooner(day("2027-01-31"))}"
+    == "the subscription already ends on 2027-01-31"
+  expect "{CancellationError.used_later(["u2", "u1"])}"
+    == "later uses drew on the subscription: u2, u1"
 }
