@@ -34,6 +34,17 @@ internal fn is_granted(plan: CheckedPlan, use: Use, lot: Lot) -> Bool {
   periods.start <= lot.period < periods.end and lot == allowance.lot(holder, term, lot.period)
 }
 
+// Whether the subscription that a lot names is there, if it names one.
+internal fn has_subscription(plan: CheckedPlan, lot: Lot) -> Bool {
+  plan.roster.by_id.has(lot.subscription else return true)
+}
+
+// Whether a lot's subscription now ends before a date.
+internal fn has_ended(plan: CheckedPlan, lot: Lot, date: Date) -> Bool {
+  id = lot.subscription else return false
+  plan.roster.by_id.get(id)?.last_day is some(last) and last < date
+}
+
 internal fn has_room(stock: Stock, portions: [Portion], date: Date) -> Bool {
   claim result == every lot: Lot { taken_from(lot, portions) <= stock.left_in(lot.key(), date) }
 

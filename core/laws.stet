@@ -1,9 +1,10 @@
 // Rules about several calls. This file is only here for its proofs.
 
 import ./coverage { Coverage, Uncovered }
-import ./ledger { AlreadyRecorded, Entry, Ledger, are_sound }
+import ./ledger { AlreadyRecorded, Entry, Ledger, are_sound, with_subscriptions }
 import ./lots { Lot }
 import ./plans { CheckedPlan, Plan }
+import ./subscriptions { Subscription }
 import ./uses { Use }
 
 type Answer = covered(Coverage) | uncovered(Uncovered) | repeated(AlreadyRecorded)
@@ -38,10 +39,17 @@ internal fn record_then_reverse(edit ledger: Ledger, use: Use) {
   _ = ledger.reverse(use.id)
 }
 
-// A ledger's own entries are accepted in any order, and leave every lot as it was.
-internal fn restore_own(ledger: Ledger, plan: Plan, entries: [Entry]) -> Ledger {
+// A ledger's own entries and subscriptions are accepted in any order, and leave every lot as it
+// was.
+internal fn restore_own(
+  ledger: Ledger,
+  plan: Plan,
+  entries: [Entry],
+  subscriptions: [Subscription],
+) -> Ledger {
   proved require plan.is_valid() and ledger.plan.is_from(plan)
   proved require is_permutation(entries, ledger.entries.values())
+  proved require is_permutation(subscriptions, ledger.plan.roster.by_id.values())
   claim succeeds and every lot: Lot { result.spent_from(lot) == ledger.spent_from(lot) }
 
   prove every lot: Lot {
@@ -55,6 +63,6 @@ internal fn restore_own(ledger: Ledger, plan: Plan, entries: [Entry]) -> Ledger 
   proof permutation_distinct(entries, ledger.entries.values(), entry => entry.use.id)
   proof permutation_has_same_items(entries, ledger.entries.values())
   prove are_sound(ledger.plan, entries)
-  prove if CheckedPlan.new(plan) returns checked { are_sound(checked, entries) }
-  Ledger.restore(plan, entries)
+  prove if with_subscriptions(plan, subscriptions) returns checked { are_sound(checked, entries) }
+  Ledger.restore(plan, entries, subscriptions)
 }

@@ -33,8 +33,15 @@ pub data AlreadyRecorded { id: Text }
 pub type ReversalError = not_recorded(id: Text) | already_reversed(id: Text)
 pub type BalanceError = unknown_allowance(allowance: Text) | wrong_holder(allowance: Text)
 
-// Each case names the first entry that was refused.
-pub type RestoreError = does_not_add_up(id: Text) | unknown_lot(id: Text) | overdrawn(id: Text)
+pub type RestoreError =
+  // Subscriptions are checked before entries, and this names the first that was refused.
+  | bad_subscription(id: Text, fault: SubscriptionError)
+  // Each other case names the first entry that was refused.
+  | does_not_add_up(id: Text)
+  | unknown_subscription(id: Text)
+  | unknown_lot(id: Text)
+  | after_subscription(id: Text)
+  | overdrawn(id: Text)
 
 pub AlreadyRecorded is Shown {
   fn text(self) -> Text { "the use {@id} has already been recorded" }
@@ -61,8 +68,11 @@ pub BalanceError is Shown {
 pub RestoreError is Shown {
   fn text(self) -> Text {
     match self {
+      :bad_subscription(id, fault) => "the subscription {id} can't be restored: {fault}"
       :does_not_add_up(id) => "the portions of the use {id} don't add up"
+      :unknown_subscription(id) => "the use {id} drew on a subscription that's missing"
       :unknown_lot(id) => "the use {id} drew on units that this plan doesn't give it"
+      :after_subscription(id) => "the use {id} has units from a subscription that had ended"
       :overdrawn(id) => "the use {id} takes more than its allowance has left"
     }
   }
@@ -104,24 +114,31 @@ pub fn Ledger.new(plan: Plan) -> Ledger fails PlanError {
     result.plan.is_from(plan) and result.entries.is_empty() and result.plan.roster.by_id.is_empty()
   }
 
-  Ledger { plan: CheckedPlan.new(plan), stock: Stock.new(), entries: Map(), positions: Map() }
+  Ledger.under(CheckedPlan.new(plan))
 }
 
-// Rebuilds a ledger from its entries, which may be in any order. The plan may have other rules and
-// more allowances than before, but has to give the same lots that the entries drew on.
-pub fn Ledger.restore(plan: Plan, entries: [Entry]) -> Ledger
+fn Ledger.under(take plan: CheckedPlan) -> Ledger {
+  Ledger { plan, stock: Stock.new(), entries: Map(), positions: Map() }
+}
+
+// Rebuilds a ledger from its entries and subscriptions, which may each be in any order. The plan
+// may have other rules and more allowances than before, but has to accept the subscriptions, and
+// give the same lots that the entries drew on.
+pub fn Ledger.restore(plan: Plan, entries: [Entry], subscriptions: [Subscription] = []) -> Ledger
     fails PlanError | AlreadyRecorded | RestoreError {
   claim if succeeds {
-    result.plan.is_from(plan) and identical(result.entries.values(), entries)
+    result.plan.is_from(plan)
+      and identical(result.entries.values(), entries)
+      and result.plan.roster.by_id.values() == subscriptions
   }
 
-  claim if CheckedPlan.new(plan) returns checked {
+  claim if with_subscriptions(plan, subscriptions) returns checked {
     succeeds == are_sound(checked, entries)
   } else {
     fails
   }
 
-  var ledger = Ledger.new(plan)
+  var ledger = Ledger.under(with_subscriptions(plan, subscriptions))
   spec checked = ledger.plan
   for at, entry in entries {
     invariant identical(ledger.plan, checked)
@@ -133,6 +150,30 @@ pub fn Ledger.restore(plan: Plan, entries: [Entry]) -> Ledger
   }
 
   ledger
+}
+
+internal fn with_subscriptions(plan: Plan, subscriptions: [Subscription]) -> CheckedPlan
+    fails PlanError | RestoreError {
+  claim if succeeds {
+    result.is_from(plan) and result.roster.by_id.values() == subscriptions
+  }
+
+  claim if CheckedPlan.new(plan) returns bare {
+    succeeds == bare.accepts_all(subscriptions)
+  } else {
+    fails
+  }
+
+  var checked = CheckedPlan.new(plan)
+  for subscription in subscriptions {
+    if checked.fault_in(subscription) is some(fault) {
+      fail RestoreError.bad_subscription(subscription.id, fault)
+    }
+
+    checked.add(subscription)
+  }
+
+  checked
 }
 
 fn Ledger.admit(edit self, entry: Entry) fails AlreadyRecorded | RestoreError {
@@ -147,8 +188,17 @@ fn Ledger.admit(edit self, entry: Entry) fails AlreadyRecorded | RestoreError {
   if @entries.has(use.id) { fail AlreadyRecorded { id: use.id } }
   if not audit.is_whole(use, entry.portions) { fail RestoreError.does_not_add_up(use.id) }
   for portion in entry.portions {
+    if not portion.draws.all(draw => audit.has_subscription(@plan, draw.lot)) {
+      fail RestoreError.unknown_subscription(use.id)
+    }
+
     if not portion.draws.all(draw => audit.is_granted(@plan, use, draw.lot)) {
       fail RestoreError.unknown_lot(use.id)
+    }
+
+    if not entry.is_reversed
+        and portion.draws.any(draw => audit.has_ended(@plan, draw.lot, use.date)) {
+      fail RestoreError.after_subscription(use.id)
     }
   }
 
@@ -521,6 +571,7 @@ internal spec fn are_sound(plan: CheckedPlan, entries: [Entry]) -> Bool {
   entries.all_distinct(entry => entry.use.id)
     and (every entry in entries {
       adds_up(entry.use, entry.portions)
+        and entry.is_subscribed(plan)
         and every portion in entry.portions { portion.is_granted(plan, entry.use) }
     })
     and every lot: Lot {

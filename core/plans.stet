@@ -186,6 +186,10 @@ internal spec fn CheckedPlan.accepts(
     }
 }
 
+internal spec fn CheckedPlan.accepts_all(self, subscriptions: [Subscription]) -> Bool {
+  every at, subscription in subscriptions { @accepts(subscription, subscriptions[..at]) }
+}
+
 // Whether a fault is true of a new subscription, and none that comes before it is.
 internal spec fn CheckedPlan.is_first_fault(
   self,

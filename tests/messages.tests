@@ -84,3 +84,12 @@ test "a refused cancellation says what stands in its way" {
   expect "{CancellationError.used_later(["u2", "u1"])}"
     == "later uses drew on the subscription: u2, u1"
 }
+
+test "a refused restore names the subscription, or the use that drew on it" {
+  expect "{RestoreError.bad_subscription("s2", :overlaps("s1"))}"
+    == "the subscription s2 can't be restored: the subscription overlaps s1"
+  expect "{RestoreError.unknown_subscription("1")}"
+    == "the use 1 drew on a subscription that's missing"
+  expect "{RestoreError.after_subscription("1")}"
+    == "the use 1 has units from a subscription that had ended"
+}

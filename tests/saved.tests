@@ -1,6 +1,6 @@
 // JSON as callers have already saved it. A round trip would still pass if a field or a case were
 // renamed, and their ledgers could then no longer be read.
-import allowances { Entry, Ledger, Plan, Use }
+import allowances { Entry, Ledger, Plan, Subscription, Use }
 import json
 import ../core/helpers { day }
 import ./phone { call, split }
@@ -64,4 +64,30 @@ test "a saved plan may leave out what has a default" {
     "rules": [{"name": "included", "draws_on": {"allowance": "minutes"}}]}
     `)
   expect Ledger.new(plan).balance("minutes", :account("ann"), day("2027-03-01")).total == 20
+}
+
+test "saved subscriptions, and an entry from before a cancellation, still mean what they did" {
+  plan = json.decode_strict<Plan>(`
+    {"allowances": [
+      {"name": "minutes", "units": 100, "first_day": "2027-01-01", "by_subscription": "prorated",
+        "renewal": {"interval": {"months": 1}}},
+      {"name": "pack", "units": 50, "first_day": "2027-01-01", "by_subscription": "own_dates"}
+    ], "rules": []}
+    `)
+  subscriptions = json.decode_strict<List<Subscription>>(`
+    [{"id": "s1", "allowance": "minutes", "holder": {"account": "ann"}, "first_day": "2027-02-20",
+      "last_day": "2027-02-25"},
+    {"id": "k1", "allowance": "pack", "holder": {"account": "ann"}, "first_day": "2027-02-21"}]
+    `)
+  entries = json.decode_strict<List<Entry>>(`
+    [{"use": {"id": "1", "account": "ann", "date": "2027-02-20", "kind": "call", "quantity": 2},
+      "portions": [
+        {"rule": "included", "source": {"allowance": "minutes"}, "quantity": 2, "draws": [
+          {"lot": {"allowance": "minutes", "holder": {"account": "ann"}, "subscription": "s1",
+            "period": 1, "units": 32, "first_day": "2027-02-20", "renews_on": "2027-03-01",
+            "rollover_limit": 0, "last_day": "2027-02-28"}, "units": 2}]}]}]
+    `)
+  ledger = Ledger.restore(plan, entries, subscriptions)
+  expect ledger.balance("minutes", :account("ann"), day("2027-02-25")).total == 30
+  expect ledger.balance("pack", :account("ann"), day("2027-02-25")).total == 50
 }
