@@ -1,11 +1,15 @@
 import allowances {
-  Allowance, Coverage, Holder, Ledger, Plan, Renewal, Rollover, Rule, Uncovered, Units, Use,
+  Allowance, Coverage, Entry, Holder, Ledger, Lot, Plan, Renewal, Rollover, Rule, Subscription,
+  Uncovered, Units, Use,
 }
-import random
+import json
+import random { Rng }
 import time { Date }
 import ../core/helpers { day }
-import ./model { Model }
-import ./samples { sample_plan, sample_use }
+import ./model { Model, Unit }
+import ./samples {
+  require_subscriptions, sample_date, sample_plan, sample_subscription, sample_use,
+}
 
 test "the ledger agrees with the model, with late uses and reversals" (seed: u64) {
   var rng = random.new(seed)
@@ -20,29 +24,36 @@ test "the ledger agrees with the model, with late uses and reversals" (seed: u64
     }
 
     use = sample_use(edit rng, "{step}")
-    expected = model.record(use)
-    coverage = ledger.record(use) catch Uncovered(refusal) {
-      expect refusal.shortfall > 0 and refusal.shortfall == use.quantity - expected.taken.size
-      expect refusal.passed_over.map(passed => (passed.rule, passed.reason)) == expected.passed_over
-      continue
-    }
-
-    expect unit_by_unit(coverage) == expected.taken
-    expect coverage.passed_over.map(passed => (passed.rule, passed.reason)) == expected.passed_over
-    standing.push(use.id)
+    if record_in_both(edit ledger, edit model, use) { standing.push(use.id) }
   }
 }
 
-fn unit_by_unit(coverage: Coverage) -> List<(Text, Date?)> {
-  var taken = List<(Text, Date?)>()
+// Returns false if both refused the use.
+fn record_in_both(edit ledger: Ledger, edit model: Model, use: Use) -> Bool {
+  expected = model.record(use)
+  coverage = ledger.record(use) catch Uncovered(refusal) {
+    expect refusal.shortfall > 0 and refusal.shortfall == use.quantity - expected.taken.size
+    expect refusal.passed_over.map(passed => (passed.rule, passed.reason)) == expected.passed_over
+    return false
+  }
+
+  expect unit_by_unit(coverage) == expected.taken
+  expect coverage.passed_over.map(passed => (passed.rule, passed.reason)) == expected.passed_over
+  true
+}
+
+fn unit_by_unit(coverage: Coverage) -> List<Unit> {
+  var taken = List<Unit>()
   for portion in coverage.portions {
-    if portion.source is :unlimited { taken.grow_by(portion.quantity, (portion.rule, none)) }
-    for draw in portion.draws {
-      taken.grow_by(draw.units, (portion.rule, draw.lot.first_day))
-    }
+    if portion.source is :unlimited { taken.grow_by(portion.quantity, Unit { rule: portion.rule }) }
+    for draw in portion.draws { taken.grow_by(draw.units, unit_of(portion.rule, draw.lot)) }
   }
 
   taken
+}
+
+fn unit_of(rule: Str, lot: Lot) -> Unit {
+  Unit { rule, first_day: lot.first_day, subscription: lot.subscription }
 }
 
 test "a balance is what the model would let a use take" (seed: u64) {
@@ -59,6 +70,10 @@ test "a balance is what the model would let a use take" (seed: u64) {
     }
   }
 
+  compare_balances(edit rng, plan, ledger, model)
+}
+
+fn compare_balances(edit rng: Rng, plan: Plan, ledger: Ledger, model: Model) {
   asker = Use { ..sample_use(edit rng, "asker"), attributes: Map.of_pairs([("team", "red")]) }
   for allowance in plan.allowances {
     holder: Holder = match allowance.sharing {
@@ -68,10 +83,82 @@ test "a balance is what the model would let a use take" (seed: u64) {
     }
 
     balance = ledger.balance(allowance.name, holder, asker.date)
-    var units = List<Date?>()
-    for remainder in balance.lots { units.grow_by(remainder.left, remainder.lot.first_day) }
+    var units = List<Unit>()
+    for remainder in balance.lots {
+      units.grow_by(remainder.left, unit_of(allowance.name, remainder.lot))
+    }
+
     expect units == model.balance(allowance.name, asker) and balance.total == units.size
   }
+}
+
+test "the ledger agrees with the model as holders join and leave, and it's saved and restored" (
+  seed: u64,
+) {
+  var rng = random.new(seed)
+  var plan = sample_plan(edit rng)
+  require_subscriptions(edit rng, edit plan)
+  var ledger = Ledger.new(plan), model = Model.new(plan), standing = List<Text>()
+  for step in 0..80 {
+    match rng.below(16) {
+      0..=3 => subscribe_in_both(edit ledger, edit model, sample_subscription(edit rng, plan))
+      4..=5 => {
+        id = rng.choice(model.subscriptions)?.id else "unknown"
+        cancel_in_both(edit ledger, edit model, id, sample_date(edit rng, 100))
+      }
+      6 if not standing.is_empty() => {
+        id = standing.remove(rng.below(standing.size))
+        _ = ledger.reverse(id)
+        model.reverse(id)
+      }
+      7 => {
+        ledger = restore_shuffled(edit rng, plan, ledger)
+        compare_balances(edit rng, plan, ledger, model)
+      }
+      else => {
+        use = sample_use(edit rng, "{step}")
+        if record_in_both(edit ledger, edit model, use) { standing.push(use.id) }
+      }
+    }
+  }
+
+  expect ledger.subscriptions().size == model.subscriptions.size
+  expect model.subscriptions.all(it => ledger.find_subscription(it.id) == it)
+  compare_balances(edit rng, plan, ledger, model)
+}
+
+fn subscribe_in_both(edit ledger: Ledger, edit model: Model, subscription: Subscription) {
+  expected = model.subscribe(subscription)
+  ledger.subscribe(subscription) catch fault {
+    expect expected == fault
+    return
+  }
+
+  expect expected is none
+}
+
+fn cancel_in_both(edit ledger: Ledger, edit model: Model, id: Str, last_day: Date) {
+  var expected = model.cancel(id, last_day)
+
+  // Restoring may have changed the ledger's order.
+  if expected is some(:used_later(uses)) {
+    expected = :used_later(ledger.history().map(entry => entry.use.id).filter(use => uses.has(use)))
+  }
+
+  ledger.cancel(id, last_day) catch fault {
+    expect expected == fault
+    return
+  }
+
+  expect expected is none
+}
+
+fn restore_shuffled(edit rng: Rng, plan: Plan, ledger: Ledger) -> Ledger {
+  var entries = json.decode_strict<List<Entry>>(json.encode(ledger.history()))
+  var subscriptions = json.decode_strict<List<Subscription>>(json.encode(ledger.subscriptions()))
+  rng.shuffle(edit entries)
+  rng.shuffle(edit subscriptions)
+  Ledger.restore(plan, entries, subscriptions)
 }
 
 type Few = Int where 0 <= it <= 25

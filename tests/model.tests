@@ -1,19 +1,86 @@
 // A slow version of the package, written from the spec. It walks the calendar a day at a time, and
 // hands out one unit at a time. It shares only the package's data types.
-import allowances { Allowance, Condition, Plan, Reason, Rule, Use }
+import allowances {
+  Allowance, CancellationError, Condition, Holder, Plan, Reason, Rule, Subscription,
+  SubscriptionError, Use,
+}
 import time { Date }
 
 // One unit that a use took.
-data Token { id: Text, allowance: Text, holder: Text, period: Int, is_rolled_over: Bool }
+data Token {
+  id: Text,
+  allowance: Text,
+  holder: Holder,
+  subscription: Text?,
+  period: Int,
+  date: Date,
+  is_rolled_over: Bool,
+}
 
-pub type Model { plan: Plan, tokens: List<Token> = [] }
+// One period's units, and how many periods have begun since.
+data Pile { subscription: Text?, period: Int, first_day: Date, units: Int, age: Int }
 
-// `taken` has the rule's name for each unit, and the first day of the period that it came from.
-pub data Outcome { taken: List<(Text, Date?)>, passed_over: List<(Text, Reason)> }
+pub type Model {
+  plan: Plan,
+  tokens: List<Token> = [],
+  pub readonly subscriptions: List<Subscription> = [],
+}
+
+// The rule that a unit fell under, and the first day and subscription of the lot that it came from.
+pub data Unit { rule: Text, first_day: Date? = none, subscription: Text? = none }
+
+pub data Outcome { taken: List<Unit>, passed_over: List<(Text, Reason)> }
 
 pub fn Model.new(plan: Plan) -> Model { Model { plan } }
 
 pub fn Model.reverse(edit self, id: Str) { @tokens.retain(token => token.id != id) }
+
+pub fn Model.subscribe(edit self, wanted: Subscription) -> SubscriptionError? {
+  if @subscriptions.any(other => other.id == wanted.id) { return :id_taken }
+  name = wanted.allowance
+  allowance =
+    @plan.allowances.first_where(it => it.name == name) else return :unknown_allowance(name)
+  if allowance.by_subscription is none { return :not_by_subscription(name) }
+  is_right_holder = match wanted.holder {
+    :account(_) => allowance.sharing is :per_account
+    :group(group) => allowance.sharing is :per_group(_) and group != ""
+    :everyone => allowance.sharing is :everyone
+  }
+
+  if not is_right_holder { return :wrong_holder(name) }
+  if not is_between(wanted.first_day, allowance.first_day, allowance.last_day) {
+    return :starts_outside_allowance(name)
+  }
+
+  if not is_between(wanted.first_day, wanted.first_day, wanted.last_day) {
+    return :ends_before_it_starts
+  }
+
+  for other in @held_by(name, wanted.holder) {
+    for date in [wanted.first_day, other.first_day] {
+      if counts_on(allowance, other, date) and counts_on(allowance, wanted, date) {
+        return :overlaps(other.id)
+      }
+    }
+  }
+
+  @subscriptions.push(wanted)
+  none
+}
+
+pub fn Model.cancel(edit self, id: Str, last_day: Date) -> CancellationError? {
+  edit subscription =
+    @subscriptions.first_where(it => it.id == id) else return :unknown_subscription(id)
+  if subscription.last_day is some(last) and last_day > last { return :ends_sooner(last) }
+  var uses = List<Text>()
+  for token in @tokens {
+    if token.subscription == id and token.date > last_day { uses.push_unique(token.id) }
+  }
+
+  if not uses.is_empty() { return :used_later(uses) }
+  subscription.last_day = last_day
+  none
+}
 
 // The use was refused if fewer units were taken than its quantity.
 pub fn Model.record(edit self, use: Use) -> Outcome {
@@ -30,14 +97,14 @@ pub fn Model.record(edit self, use: Use) -> Outcome {
 }
 
 // What a use could take from one allowance, if it wanted all of it and no rule stood in its way.
-pub fn Model.balance(self, name: Str, use: Use) -> List<Date?> {
-  var trial = copy self, taken = List<(Text, Date?)>()
+pub fn Model.balance(self, name: Str, use: Use) -> List<Unit> {
+  var trial = copy self, taken = List<Unit>()
   rule = Rule { name, draws_on: :allowance(name) }
   _ = trial.apply(rule, Use { ..use, quantity: Int.max_value(), is_indivisible: false }, edit taken)
-  taken.map(((_, first_day)) => first_day)
+  taken
 }
 
-fn Model.apply(edit self, rule: Rule, use: Use, edit taken: List<(Text, Date?)>) -> Reason? {
+fn Model.apply(edit self, rule: Rule, use: Use, edit taken: List<Unit>) -> Reason? {
   for condition in rule.when {
     if holds(condition, use) { continue }
     if condition is :account(_) { return :unlisted(use.account) }
@@ -51,29 +118,43 @@ fn Model.apply(edit self, rule: Rule, use: Use, edit taken: List<(Text, Date?)>)
   }
 
   :allowance(name) = rule.draws_on else {
-    while taken.size < use.quantity { taken.push((rule.name, none)) }
+    while taken.size < use.quantity { taken.push(Unit { rule: rule.name }) }
     return none
   }
 
   allowance = @plan.allowances.first_where(it => it.name == name) else panic("the plan has it")
   if use.date < allowance.first_day { return :not_started(allowance.first_day) }
   if allowance.last_day is some(last) and last < use.date { return :expired(last) }
-  holder: Text = match allowance.sharing {
-    :per_account => use.account
-    :per_group(attribute) => use.attributes.get(attribute) else return :no_group
-    :everyone => ""
+  holder: Holder = match allowance.sharing {
+    :per_account => :account(use.account)
+    :per_group(attribute) => :group(use.attributes.get(attribute) else return :no_group)
+    :everyone => :everyone
   }
 
-  if allowance.sharing is :per_group(_) and holder.is_empty() { return :no_group }
+  if holder == :group("") { return :no_group }
 
-  starts = period_starts(allowance, use.date)
+  piles = @piles(allowance, holder, use.date)
+  if piles.is_empty() { return :no_subscription }
   var count = 0
-  for period, start in starts {
-    age = starts.size - 1 - period
-    token = Token { id: use.id, allowance: name, holder, period, is_rolled_over: age > 0 }
-    while taken.size < use.quantity and can_take(@tokens, allowance, token, age) {
+  for pile in piles {
+    token = Token {
+      id: use.id,
+      allowance: name,
+      holder,
+      subscription: pile.subscription,
+      period: pile.period,
+      date: use.date,
+      is_rolled_over: pile.age > 0,
+    }
+
+    while taken.size < use.quantity and can_take(@tokens, allowance, token, pile) {
       @tokens.push(token)
-      taken.push((rule.name, start))
+      taken.push(Unit {
+        rule: rule.name,
+        first_day: pile.first_day,
+        subscription: pile.subscription,
+      })
+
       count += 1
     }
   }
@@ -88,15 +169,78 @@ fn Model.apply(edit self, rule: Rule, use: Use, edit taken: List<(Text, Date?)>)
   none
 }
 
-fn can_take(tokens: [Token], allowance: Allowance, token: Token, age: Int) -> Bool {
+fn Model.held_by(self, name: Str, holder: Holder) -> List<Subscription> {
+  @subscriptions
+    .filter(it => it.allowance == name and it.holder == holder)
+    .sorted_by(it => (it.first_day, it.id[..]))
+}
+
+// All that a holder has been given by a date, apart from under subscriptions that have ended.
+fn Model.piles(self, allowance: Allowance, holder: Holder, date: Date) -> List<Pile> {
+  if allowance.by_subscription is none {
+    return piles_since(allowance, none, allowance.first_day, date)
+  }
+
+  @held_by(allowance.name, holder)
+    .filter(it => is_between(date, it.first_day, it.last_day))
+    .flat_map(it => piles_since(as_seen_by(it, allowance), it.id, it.first_day, date))
+}
+
+fn piles_since(allowance: Allowance, subscription: Text?, joined: Date, date: Date) -> List<Pile> {
+  starts = period_starts(allowance, date)
+  var piles = List<Pile>()
+  for period in starts.count(start => start <= joined) - 1..starts.size {
+    var pile = Pile {
+      subscription,
+      period,
+      first_day: starts[period],
+      units: allowance.units,
+      age: starts.size - 1 - period,
+    }
+
+    if pile.first_day < joined {
+      // No sample has a period of more than two months.
+      horizon = joined.plus_days(62) else panic("it's in the calendar")
+      next = period_starts(allowance, horizon)[period + 1]
+      days = pile.first_day.through(next).filter(day => day != next)
+      pile.units = allowance.units * days.count(day => day >= joined) / days.size
+      pile.first_day = joined
+    }
+
+    piles.push(pile)
+  }
+
+  piles
+}
+
+// A pack, or an allowance on own dates, might as well have begun with the subscription.
+fn as_seen_by(subscription: Subscription, allowance: Allowance) -> Allowance {
+  if allowance.by_subscription == :prorated and allowance.renewal is not none { return allowance }
+  Allowance { ..allowance, first_day: subscription.first_day }
+}
+
+// Whether a subscription keeps its holder from having another on a date.
+fn counts_on(allowance: Allowance, subscription: Subscription, date: Date) -> Bool {
+  if allowance.renewal is none or date < subscription.first_day { return false }
+  last = subscription.last_day else return true
+  own = as_seen_by(subscription, allowance)
+  last >= subscription.first_day and period_starts(own, date).all(start => start <= last)
+}
+
+fn is_between(date: Date, first_day: Date, last_day: Date?) -> Bool {
+  first_day <= date and date <= (last_day else date)
+}
+
+fn can_take(tokens: [Token], allowance: Allowance, token: Token, pile: Pile) -> Bool {
   gone = tokens.filter(other => {
     (other.allowance, other.holder, other.period) == (token.allowance, token.holder, token.period)
+      and other.subscription == token.subscription
   })
 
-  if gone.size == allowance.units { return false }
-  if age == 0 { return true }
+  if gone.size == pile.units { return false }
+  if pile.age == 0 { return true }
   rollover = allowance.renewal?.rollover else return false
-  if rollover.periods is some(periods) and age > periods { return false }
+  if rollover.periods is some(periods) and pile.age > periods { return false }
   rollover.limit != gone.count(other => other.is_rolled_over)
 }
 

@@ -1,5 +1,8 @@
 // Random plans and uses, with so few names, dates and units that they keep running into each other.
-import allowances { Allowance, Condition, Interval, Plan, Renewal, Rollover, Rule, Sharing, Use }
+import allowances {
+  Allowance, Condition, Holder, Interval, Joining, Plan, Renewal, Rollover, Rule, Sharing,
+  Subscription, Use,
+}
 import random { Rng }
 import time { Date }
 import ../core/helpers { day }
@@ -19,6 +22,32 @@ pub fn sample_plan(edit rng: Rng) -> Plan {
   plan
 }
 
+// Makes most of a plan's allowances ones by subscription.
+pub fn require_subscriptions(edit rng: Rng, edit plan: Plan) {
+  for edit allowance in plan.allowances {
+    if rng.below(5) > 0 { allowance.by_subscription = Joining.all[rng.below(2)] }
+  }
+}
+
+// It may have any of the faults that a subscription is refused for.
+pub fn sample_subscription(edit rng: Rng, plan: Plan) -> Subscription {
+  allowance = plan.allowances[rng.below(3)]
+  holder: Holder = match allowance.sharing {
+    :per_account => :account(["ann", "bo"][rng.below(2)])
+    :per_group(_) => :group(["ann", "red", "red", ""][rng.below(4)])
+    :everyone => :everyone
+  }
+
+  first_day = sample_date(edit rng, 70)
+  Subscription {
+    id: "{rng.below(40)}",
+    allowance: if rng.below(20) == 0 { "gold" } else { allowance.name },
+    holder: if rng.below(20) == 0 { :account("red") } else { holder },
+    first_day,
+    last_day: if rng.below(2) == 0 { none } else { first_day.plus_days(rng.below(50) - 3) },
+  }
+}
+
 pub fn sample_use(edit rng: Rng, id: Str) -> Use {
   var attributes = Map<Text, Text>()
   if rng.below(4) > 0 { attributes["team"] = ["ann", "red", ""][rng.below(3)] }
@@ -34,7 +63,7 @@ pub fn sample_use(edit rng: Rng, id: Str) -> Use {
 }
 
 // The dates begin near the end of a month, and include a leap day.
-fn sample_date(edit rng: Rng, span: Int) -> Date {
+pub fn sample_date(edit rng: Rng, span: Int) -> Date {
   day("2027-12-27").plus_days(rng.below(span)) else panic("it's in the calendar")
 }
 
