@@ -1,0 +1,62 @@
+// Times 100,000 subscribers who make a million uses, and are then restored and cancelled.
+import allowances { Allowance, Ledger, Plan, Renewal, Rollover, Rule, Subscription, Use }
+import time { Date }
+
+const first_day = Date { year: 2027, month: 1, day: 1 }
+const subscribers = 100_000
+const uses_each = 10
+
+fn day_of(number: Int) -> Date {
+  first_day.plus_days(number) else panic("it's in the calendar")
+}
+
+fn timed<E>(title: Str, work: fn() fails E) {
+  start = Clock.monotonic()
+  work()
+  Console.print("{title} in {(Clock.monotonic() - start).ms()} ms")
+}
+
+fn main() {
+  renewal = Renewal { interval: :months(1), rollover: Rollover { limit: 30 } }
+  plan = Plan {
+    allowances: [
+      Allowance { name: "own", units: 100, first_day, renewal, by_subscription: :prorated },
+    ],
+    rules: [Rule { name: "own", draws_on: :allowance("own") }],
+  }
+
+  var ledger = Ledger.new(plan)
+  timed(
+    "subscribed",
+    () => for number in 0..subscribers {
+      ledger.subscribe(Subscription {
+        id: "{number}",
+        allowance: "own",
+        holder: :account("account {number}"),
+        first_day: day_of(number % 30),
+      })
+    },
+  )
+
+  timed(
+    "recorded",
+    () => for number in 0..subscribers * uses_each {
+      account = "account {number % subscribers}"
+      date = day_of(31 + 31 * (number / subscribers))
+      _ = ledger.record(Use { id: "{number}", account, date, kind: "call", quantity: 40 })
+    },
+  )
+
+  timed("restored", () => ledger = Ledger.restore(plan, ledger.history(), ledger.subscriptions()))
+
+  var in_the_way = 0
+  timed(
+    "cancelled",
+    () => for number in 0..subscribers {
+      ledger.cancel("{number}", first_day) catch :used_later(uses) { in_the_way += uses.size }
+      ledger.cancel("{number}", day_of(31 * uses_each))
+    },
+  )
+
+  Console.print("{in_the_way.with_commas()} uses stood in the way of cancelling sooner")
+}
