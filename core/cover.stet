@@ -229,7 +229,9 @@ fn draw_oldest_first(
   for term in terms {
     if total == wanted { break }
     (more, units) = draw_on_term(stock, allowance, holder, term, date, wanted - total)
-    draws.append(more)
+
+    // Most holders have one term, whose list needn't be copied.
+    if draws.is_empty() { draws = more } else { draws.append(more) }
     total += units
   }
 

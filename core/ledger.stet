@@ -441,7 +441,10 @@ pub fn Ledger.balance(self, name: Str, holder: Holder, date: Date) -> Balance fa
 
   var lots = List<Remainder>()
   for term in @plan.terms(allowance, holder) {
-    lots.append(remainders(@stock, allowance, holder, term, date))
+    more = remainders(@stock, allowance, holder, term, date)
+
+    // One term may have millions of lots, which would take twice the memory if they were appended.
+    if lots.is_empty() { lots = more } else { lots.append(more) }
   }
 
   Balance { total: lots.sum(remainder => i128(remainder.left)), lots }
