@@ -177,6 +177,14 @@ fn offer(
   if not terms.any(term => term.includes(use.date)) { return :passes(:no_subscription) }
   if emptied.has(name) { return :passes(:used_up) }
 
+  prove every lot: Lot {
+    if lot.allowance == name and plan.offers(use, lot) {
+      terms.any(term => allowance.grants(holder, term, use.date, lot))
+    }
+  } by {
+    if plan.term(allowance, holder, lot.subscription) is some(term) { prove terms.has(term) }
+  }
+
   (draws, quantity) = draw_oldest_first(stock, allowance, holder, terms, use.date, wanted)
   if quantity == 0 { return :passes(:used_up) }
   if use.is_indivisible and quantity < wanted { return :passes(:too_little(quantity)) }
@@ -226,7 +234,30 @@ fn draw_oldest_first(
 
   var draws = List<Draw>()
   var total: Units = 0
-  for term in terms {
+  for done, term in terms {
+    invariant draws.sum(draw => draw.units) == total
+    invariant total == min(wanted, stock.left_for(allowance, holder, terms[..done], date))
+    invariant every draw in draws {
+      draw.units > 0 and terms[..done].any(seen => allowance.grants(holder, seen, date, draw.lot))
+    }
+
+    invariant every at, draw in draws {
+      every earlier in draws[..at] { earlier.lot.is_older_than(draw.lot) }
+    }
+
+    invariant every lot: Lot {
+      is_passed = total < wanted or draws.any(draw => lot.is_older_than(draw.lot))
+      if is_passed and terms[..done].any(seen => allowance.grants(holder, seen, date, lot)) {
+        drawn_from(lot, draws) == stock.left_in(lot, date)
+      }
+    }
+
+    invariant every lot: Lot {
+      is_seen = lot.allowance == allowance.name
+        and terms[..done].any(seen => seen.subscription == lot.subscription)
+      drawn_from(lot, draws) <= if is_seen { stock.left_in(lot.key(), date) } else { 0 }
+    }
+
     if total == wanted { break }
     (more, units) = draw_on_term(stock, allowance, holder, term, date, wanted - total)
 
@@ -284,7 +315,7 @@ fn draw_on_term(
 
     invariant every other: Lot {
       is_seen = other.allowance == allowance.name and other.period < period
-      drawn_from(other, draws) <= if is_seen { stock.left_in(other, date) } else { 0 }
+      drawn_from(other, draws) <= if is_seen { stock.left_in(other.key(), date) } else { 0 }
     }
 
     if total == wanted { break }

@@ -63,6 +63,48 @@ internal fn restore_own(
   proof permutation_distinct(entries, ledger.entries.values(), entry => entry.use.id)
   proof permutation_has_same_items(entries, ledger.entries.values())
   prove are_sound(ledger.plan, entries)
-  prove if with_subscriptions(plan, subscriptions) returns checked { are_sound(checked, entries) }
+  proof accepts_own(ledger.plan, plan, subscriptions)
+  prove every checked: CheckedPlan {
+    if checked.is_from(plan) and checked.roster.by_id.values() == subscriptions {
+      are_alike(ledger.plan, checked) and are_sound(checked, entries)
+    }
+  } by {
+    same_subscriptions(ledger.plan, checked)
+    sound_alike(ledger.plan, checked, entries)
+  }
+
   Ledger.restore(plan, entries, subscriptions)
+}
+
+// Whether two plans have the same allowances and subscriptions, in whatever order.
+spec fn are_alike(one: CheckedPlan, other: CheckedPlan) -> Bool {
+  (every name: Text { one.allowance(name) == other.allowance(name) })
+    and every id: Text { one.roster.by_id.get(id) == other.roster.by_id.get(id) }
+}
+
+proof fn accepts_own(checked: CheckedPlan, plan: Plan, subscriptions: [Subscription]) {
+  require checked.is_from(plan) and is_permutation(subscriptions, checked.roster.by_id.values())
+  claim plan.accepts_all(subscriptions)
+
+  permutation_distinct(subscriptions, checked.roster.by_id.values(), it => it.id)
+  permutation_has_same_items(subscriptions, checked.roster.by_id.values())
+  prove every it in subscriptions { checked.roster.by_id.get(it.id) == it }
+}
+
+proof fn same_subscriptions(one: CheckedPlan, other: CheckedPlan) {
+  require is_permutation(other.roster.by_id.values(), one.roster.by_id.values())
+  claim every id: Text { one.roster.by_id.get(id) == other.roster.by_id.get(id) }
+
+  permutation_has_same_items(other.roster.by_id.values(), one.roster.by_id.values())
+  prove every id, it in one.roster.by_id { other.roster.by_id.get(id) == it }
+  prove every id, it in other.roster.by_id { one.roster.by_id.get(id) == it }
+}
+
+proof fn sound_alike(one: CheckedPlan, other: CheckedPlan, entries: [Entry]) {
+  require are_alike(one, other) and are_sound(one, entries)
+  claim are_sound(other, entries)
+
+  prove every use: Use {
+    every lot: Lot { one.grants(use, lot) == other.grants(use, lot) }
+  }
 }

@@ -11,7 +11,7 @@ import ./lots { Allowance, Holder, Lot, Term }
 import ./order {
   can_cover, is_right_coverage, is_oldest_first, is_right_refusal, matches, wastes_no_rule,
 }
-import ./plans { CheckedPlan, Plan, PlanError }
+import ./plans { CheckedPlan, Plan, PlanError, still_grants }
 import ./stock { Expiry, Spent, Stock }
 import ./subscriptions { CancellationError, Subscription, SubscriptionError, is_ended }
 import ./uses { Units, Use }
@@ -158,14 +158,13 @@ internal fn with_subscriptions(plan: Plan, subscriptions: [Subscription]) -> Che
     result.is_from(plan) and result.roster.by_id.values() == subscriptions
   }
 
-  claim if CheckedPlan.new(plan) returns bare {
-    succeeds == bare.accepts_all(subscriptions)
-  } else {
-    fails
-  }
+  claim succeeds == (plan.is_valid() and plan.accepts_all(subscriptions))
 
   var checked = CheckedPlan.new(plan)
-  for subscription in subscriptions {
+  for at, subscription in subscriptions {
+    invariant checked.is_from(plan) and checked.roster.by_id.values() == subscriptions[..at]
+    invariant plan.accepts_all(subscriptions[..at])
+
     if checked.fault_in(subscription) is some(fault) {
       fail RestoreError.bad_subscription(subscription.id, fault)
     }
@@ -337,14 +336,14 @@ pub fn Ledger.subscribe(edit self, subscription: Subscription) fails Subscriptio
 // Gives a subscription a last day, after which none of its units can be used. A day before its
 // first voids it. Entries stay as they are, and so does what they spent.
 pub fn Ledger.cancel(edit self, id: Str, last_day: Date) fails CancellationError {
-  spec late = (old @entries).values().filter(entry => entry.outlasts(id, last_day))
+  spec late = outlasting((old @entries).values(), id, last_day)
 
   claim match (old @plan).roster.by_id.get(id) {
     none => fails :unknown_subscription(unknown) and unknown == id
     some(subscription) => if subscription.last_day is some(last) and last < last_day {
       fails :ends_sooner(day) and day == last
     } else if late.size > 0 {
-      fails :used_later(uses) and uses == late.map(entry => entry.use.id)
+      fails :used_later(uses) and uses == late
     } else {
       succeeds
     }
@@ -362,20 +361,36 @@ pub fn Ledger.cancel(edit self, id: Str, last_day: Date) fails CancellationError
   uses = @uses_after(id, last_day)
   if not uses.is_empty() { fail :used_later(uses) }
   @plan.end(id, last_day)
+  prove every use: Use {
+    every lot: Lot {
+      if (old @plan).grants(use, lot) { @plan.grants(use, lot) }
+    }
+  } by {
+    still_grants(old @plan, @plan, id, last_day, use, lot)
+  }
 }
 
 // Returns the ids of the unreversed uses that drew on a subscription after a day.
 fn Ledger.uses_after(self, id: Str, day: Date) -> List<Text> {
-  claim result
-    == @entries.values().filter(entry => entry.outlasts(id, day)).map(entry => entry.use.id)
+  claim result == outlasting(@entries.values(), id, day)
 
   var uses = List<Text>()
   positions = @positions.get(id) else return uses
-  for position in positions {
+  spec entries = @entries.values()
+  spec var seen = 0
+  for at, position in positions {
+    invariant seen == if at == 0 { 0 } else { positions[at - 1] + 1 }
+    invariant 0 <= seen <= entries.size
+    invariant uses == outlasting(entries[..seen], id, day)
+
+    proof skip_others(entries, seen, position, id, day)
+    prove identical(entries[..position + 1], entries[..position] + [entries[position]])
+    spec seen = position + 1
     entry = @entries.value_at(position)
     if not entry.is_reversed and entry.use.date > day { uses.push(entry.use.id) }
   }
 
+  proof skip_others(entries, seen, entries.size, id, day)
   uses
 }
 
@@ -440,7 +455,21 @@ pub fn Ledger.balance(self, name: Str, holder: Holder, date: Date) -> Balance fa
   if not allowance.can_be_held_by(holder) { fail :wrong_holder(name) }
 
   var lots = List<Remainder>()
-  for term in @plan.terms(allowance, holder) {
+  terms = @plan.terms(allowance, holder)
+  for done, term in terms {
+    invariant lots.sum(remainder => remainder.left)
+      == @stock.left_for(allowance, holder, terms[..done], date)
+    invariant every remainder in lots {
+      terms[..done].any(seen => allowance.grants(holder, seen, date, remainder.lot))
+    }
+
+    invariant every at, remainder in lots {
+      @plan.gives(allowance, holder, date, remainder.lot)
+        and 0 < remainder.left == @stock.left_in(remainder.lot, date)
+        and every earlier in lots[..at] { earlier.lot.is_older_than(remainder.lot) }
+    }
+
+    prove terms.has(term)
     more = remainders(@stock, allowance, holder, term, date)
 
     // One term may have millions of lots, which would take twice the memory if they were appended.
@@ -496,8 +525,21 @@ fn note_position(edit positions: Map<Text, List<Size>>, portions: [Portion], pos
       == if portions.any(portion => portion.draws_on(id)) { before + [position] } else { before }
   }
 
-  for portion in portions {
-    for draw in portion.draws {
+  for at, portion in portions {
+    invariant every id: Text {
+      before = (old positions).get(id) else []
+      (positions.get(id) else [])
+        == if portions[..at].any(seen => seen.draws_on(id)) { before + [position] } else { before }
+    }
+
+    for done, draw in portion.draws {
+      invariant every id: Text {
+        before = (old positions).get(id) else []
+        is_seen = portions[..at].any(seen => seen.draws_on(id))
+          or portion.draws[..done].any(seen => seen.lot.subscription == id)
+        (positions.get(id) else []) == if is_seen { before + [position] } else { before }
+      }
+
       id = draw.lot.subscription else continue
       edit noted = positions.get_or_insert(id, [])
       if noted.last() != position { noted.push(position) }
@@ -611,9 +653,23 @@ spec fn Entry.draws_on(self, subscription: Str) -> Bool {
   @portions.any(portion => portion.draws_on(subscription))
 }
 
-// Whether an entry stands in the way of ending a subscription on a day.
-spec fn Entry.outlasts(self, subscription: Str, day: Date) -> Bool {
-  not @is_reversed and @use.date > day and @draws_on(subscription)
+// The ids of the uses that stand in the way of ending a subscription on a day.
+spec fn outlasting(entries: [Entry], id: Str, day: Date) -> [Text] {
+  entries
+    .filter(entry => not entry.is_reversed and entry.use.date > day and entry.draws_on(id))
+    .map(entry => entry.use.id)
+}
+
+proof fn skip_others(entries: [Entry], start: Int, end: Int, id: Str, day: Date) {
+  require 0 <= start <= end <= entries.size
+  require every at in start..end { not entries[at].draws_on(id) }
+  decreases end - start
+  claim outlasting(entries[..end], id, day) == outlasting(entries[..start], id, day)
+
+  if start < end {
+    skip_others(entries, start, end - 1, id, day)
+    prove identical(entries[..end], entries[..end - 1] + [entries[end - 1]])
+  }
 }
 
 // Whether each subscription that an entry still has units from is its own, and runs on its date.

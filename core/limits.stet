@@ -1,6 +1,6 @@
 // No holder gets more than the plan allows. This file is only here for its proofs.
 //
-// The stock limits each Lot value, which would be worthless if one period could have two of them.
+// The stock limits each lot's key, which would be worthless if one period could have two of them.
 // So these rules count by what a person would: whose use it was, the allowance, any subscription
 // and the period.
 
@@ -17,7 +17,7 @@ pub proof fn one_lot_for_each_period(plan: CheckedPlan, uses: (Use, Use), lots: 
   require lots.0.allowance == lots.1.allowance and lots.0.holder == lots.1.holder
   require lots.0.subscription == lots.1.subscription and lots.0.period == lots.1.period
 
-  claim lots.0 == lots.1
+  claim lots.0.key() == lots.1.key()
 }
 
 // A holder's uses take at most a period's units, and at most its rollover limit once it's over.
@@ -41,8 +41,8 @@ pub proof fn no_period_is_overspent(
       0
     }
 
-  if any date: Date { allowance.has_begun(term, period, date) } {
-    lot = allowance.lot(holder, term, period)
+  if any date: Date { allowance.is_open(term.extended_to(none), period, date) } {
+    lot = allowance.lot(holder, term.extended_to(none), period)
     prove every entry in entries {
       used(entry, allowance, holder, term, period) == entry.holds(lot)
     } by {
@@ -100,9 +100,9 @@ proof fn counts_one_lot(
   require plan.allowance(allowance.name) == allowance
   require plan.term(allowance, holder, term.subscription) == term
   require every portion in entry.portions { portion.is_granted(plan, entry.use) }
-  require any date: Date { allowance.has_begun(term, period, date) }
+  require any date: Date { allowance.is_open(term.extended_to(none), period, date) }
 
-  spec lot = allowance.lot(holder, term, period)
+  spec lot = allowance.lot(holder, term.extended_to(none), period)
 
   claim used(entry, allowance, holder, term, period) == entry.holds(lot)
 

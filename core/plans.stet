@@ -2,8 +2,10 @@
 
 import json { Json }
 import time { Date }
-import ./lots { Allowance, Holder, Lot, Term, all_time }
-import ./subscriptions { Roster, Subscription, SubscriptionError, is_ended }
+import ./lots { Allowance, Holder, Lot, Term, all_time, survives_cancelling }
+import ./subscriptions {
+  Roster, Subscription, SubscriptionError, is_ended, shorter_ones_clash_less,
+}
 import ./uses { Condition, Use }
 
 pub type Source = allowance(name: Text) | unlimited
@@ -171,6 +173,21 @@ internal fn CheckedPlan.end(edit self, id: Str, last_day: Date) {
   claim is_ended((old @roster).by_id, @roster.by_id, id, last_day)
 
   @roster.end(id, last_day)
+  prove every one_id, one in @roster.by_id {
+    every other_id, other in @roster.by_id {
+      if one_id != other_id and @allowances.get(one.allowance) is some(allowance) {
+        not one.clashes_with(other, allowance)
+      }
+    }
+  } by {
+    shorter_ones_clash_less(
+      (old @roster).by_id[one_id],
+      (old @roster).by_id[other_id],
+      one,
+      other,
+      @allowances[one.allowance],
+    )
+  }
 }
 
 // Whether a subscription could stand beside some others.
@@ -186,8 +203,15 @@ internal spec fn CheckedPlan.accepts(
     }
 }
 
-internal spec fn CheckedPlan.accepts_all(self, subscriptions: [Subscription]) -> Bool {
-  every at, subscription in subscriptions { @accepts(subscription, subscriptions[..at]) }
+// Whether some subscriptions could all stand together.
+internal spec fn Plan.accepts_all(self, subscriptions: [Subscription]) -> Bool {
+  every at, subscription in subscriptions {
+    @allowances.first_where(it => it.name == subscription.allowance) is some(allowance)
+      and subscription.suits(allowance)
+      and every other in subscriptions[..at] {
+        other.id != subscription.id and not subscription.clashes_with(other, allowance)
+      }
+  }
 }
 
 // Whether a fault is true of a new subscription, and none that comes before it is.
@@ -258,4 +282,27 @@ internal spec fn Plan.is_valid(self) -> Bool {
       not @rules[..i].any(it => it.name == rule.name)
         and if rule.draws_on is :allowance(name) { @allowances.any(it => it.name == name) }
     }
+}
+
+// Cancelling leaves every entry's lots accounted for.
+internal proof fn still_grants(
+  before: CheckedPlan,
+  after: CheckedPlan,
+  id: Str,
+  last_day: Date,
+  use: Use,
+  lot: Lot,
+) {
+  require after.has_same_plan(before)
+    and is_ended(before.roster.by_id, after.roster.by_id, id, last_day)
+  require if before.roster.by_id.get(id)?.last_day is some(last) { last_day <= last }
+  claim if before.grants(use, lot) { after.grants(use, lot) }
+
+  if before.allowance(lot.allowance) is some(allowance)
+      and before.term(allowance, lot.holder, lot.subscription) is some(term)
+      and lot.subscription == id
+      and before.grants(use, lot) {
+    prove after.term(allowance, lot.holder, lot.subscription) == Term { ..term, last_day }
+    survives_cancelling(allowance, term, last_day, use.date, lot)
+  }
 }

@@ -74,7 +74,7 @@ internal fn Stock.expiries(self, lot: Lot, date: Date) -> List<Expiry> {
 }
 
 internal fn Stock.spend(edit self, lot: Lot, date: Date, units: Units) {
-  proved require units <= @left_in(lot, date)
+  proved require units <= @left_in(lot.key(), date)
   claim has_moved(old self, self, lot, date, units)
 
   var spent = @spent_from(lot)

@@ -138,8 +138,17 @@ internal fn Roster.end(edit self, id: Str, last_day: Date) {
     else panic("each subscription has a term")
   term = subscription.term()
   at = terms.partition_point(other => other.precedes(term))
+  prove terms[at] == term
+  spec before = terms
   terms[at].last_day = last_day
   subscription.last_day = last_day
+  prove terms[at] == subscription.term()
+  prove every i, other in before { i == at or terms[i] == other }
+  prove every other: Term {
+    if before.has(other) and other != term { terms.has(other) }
+  }
+
+  prove terms.has(subscription.term())
 }
 
 // Whether one subscription was given a last day, and nothing else changed.
@@ -173,5 +182,30 @@ internal spec fn has_term(
 internal spec fn are_in_order(terms: [Term]) -> Bool {
   every j in 0..terms.size {
     every i in 0..j { terms[i].precedes(terms[j]) }
+  }
+}
+
+// Whether cancelling could have made this of an earlier subscription, if it changed at all.
+internal spec fn Subscription.is_cut_from(self, earlier: Subscription) -> Bool {
+  self == Subscription { ..earlier, last_day: @last_day }
+    and if earlier.last_day is some(was) { @last_day is some(last) and last <= was }
+}
+
+internal proof fn shorter_ones_clash_less(
+  one: Subscription,
+  other: Subscription,
+  one_cut: Subscription,
+  other_cut: Subscription,
+  allowance: Allowance,
+) {
+  require one_cut.is_cut_from(one) and other_cut.is_cut_from(other)
+  claim if one_cut.clashes_with(other_cut, allowance) { one.clashes_with(other, allowance) }
+
+  prove every date: Date {
+    if allowance.is_counted(one_cut.term(), date) { allowance.is_counted(one.term(), date) }
+  }
+
+  prove every date: Date {
+    if allowance.is_counted(other_cut.term(), date) { allowance.is_counted(other.term(), date) }
   }
 }
