@@ -1,9 +1,11 @@
 // Rules about several calls. This file is only here for its proofs.
 
+import time { Date }
 import ./coverage { Coverage, Uncovered }
 import ./ledger { AlreadyRecorded, Entry, Ledger, are_sound, with_subscriptions }
-import ./lots { Lot }
+import ./lots { Allowance, Holder, Lot, Term }
 import ./plans { CheckedPlan, Plan }
+import ./stock { Stock }
 import ./subscriptions { Subscription }
 import ./uses { Use }
 
@@ -51,6 +53,7 @@ internal fn restore_own(
   proved require is_permutation(entries, ledger.entries.values())
   proved require is_permutation(subscriptions, ledger.plan.roster.by_id.values())
   claim succeeds and every lot: Lot { result.spent_from(lot) == ledger.spent_from(lot) }
+  claim succeeds and are_alike(ledger.plan, result.plan)
 
   prove every lot: Lot {
     entries.sum(entry => entry.holds(lot)) == ledger.spent_from(lot).total
@@ -74,6 +77,49 @@ internal fn restore_own(
   }
 
   Ledger.restore(plan, entries, subscriptions)
+}
+
+// So a restored ledger has the same balances.
+pub proof fn same_balance(one: Ledger, other: Ledger, name: Text, holder: Holder, date: Date) {
+  require are_alike(one.plan, other.plan)
+  require every lot: Lot { one.spent_from(lot) == other.spent_from(lot) }
+  claim if one.balance(name, holder, date) returns before
+      and other.balance(name, holder, date) returns after {
+    before.total == after.total
+  }
+
+  if one.plan.allowance(name) is some(allowance) {
+    terms = one.plan.terms(allowance, holder)
+    other_terms = other.plan.terms(allowance, holder)
+    prove every term: Term { terms.has(term) == other_terms.has(term) }
+    prove every term in terms { other_terms.has(term) }
+    prove every term in other_terms { terms.has(term) }
+    same_members_sorted(terms, other_terms, (a, b) => a.precedes(b))
+    same_left(one.stock, other.stock, allowance, holder, terms, date)
+  }
+}
+
+proof fn same_left(
+  one: Stock,
+  other: Stock,
+  allowance: Allowance,
+  holder: Holder,
+  terms: [Term],
+  date: Date,
+) {
+  require every lot: Lot { one.spent_from(lot) == other.spent_from(lot) }
+  claim one.left_for(allowance, holder, terms, date)
+    == other.left_for(allowance, holder, terms, date)
+
+  prove every term in terms {
+    one.left_in_term(allowance, holder, term, date)
+      == other.left_in_term(allowance, holder, term, date)
+  } by {
+    prove every period: Size {
+      one.left_before(period, allowance, holder, term, date)
+        == other.left_before(period, allowance, holder, term, date)
+    }
+  }
 }
 
 // Whether two plans have the same allowances and subscriptions, in whatever order.

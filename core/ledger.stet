@@ -80,7 +80,7 @@ pub RestoreError is Shown {
 
 pub type Ledger {
   internal readonly plan: CheckedPlan,
-  stock: Stock,
+  internal readonly stock: Stock,
   internal readonly entries: Map<Text, Entry>,
   // The positions of the entries that drew on each subscription, so that cancelling needn't search.
   positions: Map<Text, List<Size>>,

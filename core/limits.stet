@@ -7,7 +7,7 @@
 import time { Date }
 import ./coverage { Portion, drawn_from, taken_from }
 import ./ledger { Entry, Ledger }
-import ./lots { Allowance, Holder, Lot, Term }
+import ./lots { Allowance, Holder, Lot, Term, all_time }
 import ./plans { CheckedPlan }
 import ./uses { Use }
 
@@ -34,6 +34,13 @@ pub proof fn no_period_is_overspent(
   spec entries = ledger.entries.values()
 
   claim entries.sum(entry => used(entry, allowance, holder, term, period)) <= allowance.units
+  claim every date: Date {
+    if allowance.is_open(term, period, date) {
+      entries.sum(entry => used(entry, allowance, holder, term, period))
+        <= allowance.lot(holder, term, period).units
+    }
+  }
+
   claim entries.sum(entry => carried(entry, allowance, holder, term, period))
     <= if allowance.renewal?.rollover is some(rollover) {
       rollover.limit else allowance.units
@@ -49,14 +56,74 @@ pub proof fn no_period_is_overspent(
       counts_one_lot(ledger.plan, entry, allowance, holder, term, period)
     }
 
+    prove entries.sum(entry => used(entry, allowance, holder, term, period)) <= lot.units
+    prove every date: Date {
+      if allowance.is_open(term, period, date) {
+        allowance.lot(holder, term, period).key() == lot.key()
+      }
+    } by {
+      last_day_is_ignored(allowance, holder, term, period, date)
+    }
+
     sum_same(
       entries,
       entry => carried(entry, allowance, holder, term, period),
       entry => entry.holds_rolled_over(lot),
     )
   } else {
+    prove every date: Date { not allowance.is_open(term, period, date) } by {
+      prove not allowance.is_open(term.extended_to(none), period, date)
+    }
+
     prove every entry in entries { used(entry, allowance, holder, term, period) == 0 }
   }
+}
+
+// Rejoining gives nothing fresh within a period that was already given: if a holder may use lots of
+// two subscriptions to a renewing allowance, the earlier one's period is over when the other
+// starts. A ledger's claims meet these conditions for each lot that an unreversed use drew on.
+pub proof fn no_period_is_given_twice(plan: CheckedPlan, uses: (Use, Use), lots: (Lot, Lot)) {
+  require may_hold(plan, uses.0, lots.0) and may_hold(plan, uses.1, lots.1)
+  require lots.0.allowance == lots.1.allowance and lots.0.holder == lots.1.holder
+  require plan.allowance(lots.0.allowance)?.renewal is not none
+  require lots.0.subscription != lots.1.subscription and lots.0.first_day <= lots.1.first_day
+
+  claim lots.0.has_rolled_over_by(lots.1.first_day)
+
+  counts_for_whole_period(plan, uses.0, lots.0, lots.1.first_day)
+  counts_for_whole_period(plan, uses.1, lots.1, lots.1.first_day)
+  if lots.0.subscription is some(id)
+      and lots.1.subscription is some(other_id)
+      and plan.allowance(lots.0.allowance) is some(allowance) {
+    one = plan.roster.by_id[id]
+    other = plan.roster.by_id[other_id]
+    prove not one.clashes_with(other, allowance)
+    prove one.allowance == other.allowance and one.holder == other.holder
+    prove allowance.is_counted(other.term(), lots.1.first_day)
+    prove not allowance.is_counted(one.term(), lots.1.first_day)
+  }
+}
+
+// Whether a lot is one of a subscription's that a use may have units from.
+spec fn may_hold(plan: CheckedPlan, use: Use, lot: Lot) -> Bool {
+  plan.grants(use, lot)
+    and lot.subscription is some(id)
+    and plan.roster.by_id.get(id) is some(subscription)
+    and subscription.runs_on(use.date)
+}
+
+proof fn counts_for_whole_period(plan: CheckedPlan, use: Use, lot: Lot, date: Date) {
+  require may_hold(plan, use, lot) and lot.first_day <= date
+  claim if plan.allowance(lot.allowance) is some(allowance)
+      and allowance.renewal is not none
+      and plan.term(allowance, lot.holder, lot.subscription) is some(term)
+      and (date <= use.date or not lot.has_rolled_over_by(date)) {
+    allowance.is_counted(term, date)
+  }
+
+  claim lot.is_usable_on(use.date)
+
+  prove lot.is_usable_on(use.date) and lot.is_usable_on(lot.first_day)
 }
 
 // What an entry took from one period of an allowance, if its use was the holder's and still stands.
@@ -87,6 +154,21 @@ spec fn from_period(portion: Portion, name: Text, term: Term, period: Int) -> In
       0
     }
   })
+}
+
+// Cancelling changes nothing of a lot but its last day, so the last period isn't prorated.
+proof fn last_day_is_ignored(
+  allowance: Allowance,
+  holder: Holder,
+  term: Term,
+  period: Size,
+  date: Date,
+) {
+  require allowance.is_open(term, period, date)
+  require term.subscription is not none or term == all_time
+  claim allowance.is_open(term.extended_to(none), period, date)
+    and allowance.lot(holder, term, period).key()
+      == allowance.lot(holder, term.extended_to(none), period).key()
 }
 
 proof fn counts_one_lot(

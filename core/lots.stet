@@ -186,6 +186,18 @@ internal fn Allowance.lot(self, holder: Holder, term: Term, period: Size) -> Lot
   claim result.allowance == @name and result.holder == holder and result.period == period
   claim result.subscription == term.subscription
   claim result.units <= @units
+  claim if term == all_time or @renewal is none or @by_subscription is some(:own_dates) {
+    result.units == @units
+  }
+
+  claim every first: Date {
+    every last: Date {
+      if @renewal is not none and @is_period(term, period, first, last) {
+        result.units == @units * days_in(max(first, term.first_day), last) / days_in(first, last)
+      }
+    }
+  }
+
   claim result.rollover_limit
     == if @renewal?.rollover is some(rollover) { rollover.limit else @units } else { 0 }
   claim every date: Date {
@@ -209,6 +221,17 @@ internal fn Allowance.lot(self, holder: Holder, term: Term, period: Size) -> Lot
   renewal = @renewal else return lot
   start = start_of(renewal.interval, origin, period) else panic("the period has begun")
   lot.renews_on = start_of(renewal.interval, origin, period + 1)
+  prove every first: Date {
+    every last: Date {
+      if @is_period(term, period, first, last) {
+        first == start and is_eve_of(lot.renews_on, last) and days_in(first, last) > 0
+      }
+    }
+  } by {
+    prove @has_begun(term, period, first) and @has_begun(term, period, start)
+    finds_eve(lot, last)
+  }
+
   if start < lot.first_day {
     lot.units = prorate(@units, start, lot.first_day, lot.renews_on)
   } else {
@@ -250,6 +273,11 @@ fn prorate(units: Units, start: Date, joined: Date, renews_on: Date?) -> Units {
   proved require start < joined and if renews_on is some(next) { joined < next }
   claim never panics
   claim result <= units
+  claim every last: Date {
+    if is_eve_of(renews_on, last) {
+      result == units * days_in(joined, last) / days_in(start, last)
+    }
+  }
 
   missed = time.days_between(start, joined)
   remaining = if renews_on is some(next) {
@@ -283,6 +311,8 @@ fn start_of(interval: Interval, first_day: Date, period: Units) -> Date? {
   claim every date: Date {
     (result is some(start) and date >= start) == interval.have_passed(period, first_day, date)
   }
+
+  claim if result is some(start) { start >= first_day }
 
   match interval {
     :days(days) => first_day.plus_days(try period.checked_mul(days))
@@ -383,6 +413,36 @@ internal spec fn Allowance.is_counted(self, term: Term, date: Date) -> Bool {
       }
     }
 }
+
+// Whether these are a period's first and last days. Only the calendar's end cuts it short.
+spec fn Allowance.is_period(self, term: Term, period: Int, first: Date, last: Date) -> Bool {
+  first <= last and every date: Date {
+    @has_begun(term, period, date) == (date >= first)
+      and @has_begun(term, period + 1, date) == (date > last)
+  }
+}
+
+// Whether a day is the last before a renewal, or the calendar's last if there's none.
+spec fn is_eve_of(renews_on: Date?, day: Date) -> Bool {
+  if renews_on is some(next) {
+    time.epoch_day(day) + 1 == time.epoch_day(next)
+  } else {
+    day == end_of_calendar
+  }
+}
+
+proof fn finds_eve(lot: Lot, last: Date) {
+  require every date: Date { lot.has_rolled_over_by(date) == (date > last) }
+  claim is_eve_of(lot.renews_on, last)
+
+  prove not lot.has_rolled_over_by(last)
+  prove lot.has_rolled_over_by(end_of_calendar) == (end_of_calendar > last)
+
+  if last.plus_days(1) is some(next_day) { prove lot.has_rolled_over_by(next_day) }
+}
+
+// Both days are counted.
+spec fn days_in(first: Date, last: Date) -> Int { time.epoch_day(last) - time.epoch_day(first) + 1 }
 
 // An allowance that doesn't renew has only period 0.
 internal spec fn Allowance.has_begun(self, term: Term, period: Int, date: Date) -> Bool {
