@@ -235,6 +235,7 @@ fn draw_oldest_first(
   var draws = List<Draw>()
   var total: Units = 0
   for done, term in terms {
+    // Each of the claims above holds of the terms that are done.
     invariant draws.sum(draw => draw.units) == total
     invariant total == min(wanted, stock.left_for(allowance, holder, terms[..done], date))
     invariant every draw in draws {

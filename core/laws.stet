@@ -55,16 +55,7 @@ internal fn restore_own(
   claim succeeds and every lot: Lot { result.spent_from(lot) == ledger.spent_from(lot) }
   claim succeeds and are_alike(ledger.plan, result.plan)
 
-  prove every lot: Lot {
-    entries.sum(entry => entry.holds(lot)) == ledger.spent_from(lot).total
-      and entries.sum(entry => entry.holds_rolled_over(lot)) == ledger.spent_from(lot).rolled_over
-  } by {
-    permutation_sum(entries, ledger.entries.values(), entry => entry.holds(lot))
-    permutation_sum(entries, ledger.entries.values(), entry => entry.holds_rolled_over(lot))
-  }
-
   proof permutation_distinct(entries, ledger.entries.values(), entry => entry.use.id)
-  proof permutation_has_same_items(entries, ledger.entries.values())
   prove are_sound(ledger.plan, entries)
   proof accepts_own(ledger.plan, plan, subscriptions)
   prove every checked: CheckedPlan {
@@ -132,7 +123,6 @@ proof fn accepts_own(checked: CheckedPlan, plan: Plan, subscriptions: [Subscript
   require checked.is_from(plan) and is_permutation(subscriptions, checked.roster.by_id.values())
   claim plan.accepts_all(subscriptions)
 
-  permutation_distinct(subscriptions, checked.roster.by_id.values(), it => it.id)
   permutation_has_same_items(subscriptions, checked.roster.by_id.values())
   prove every it in subscriptions { checked.roster.by_id.get(it.id) == it }
 }
@@ -141,16 +131,10 @@ proof fn same_subscriptions(one: CheckedPlan, other: CheckedPlan) {
   require is_permutation(other.roster.by_id.values(), one.roster.by_id.values())
   claim every id: Text { one.roster.by_id.get(id) == other.roster.by_id.get(id) }
 
-  permutation_has_same_items(other.roster.by_id.values(), one.roster.by_id.values())
-  prove every id, it in one.roster.by_id { other.roster.by_id.get(id) == it }
   prove every id, it in other.roster.by_id { one.roster.by_id.get(id) == it }
 }
 
 proof fn sound_alike(one: CheckedPlan, other: CheckedPlan, entries: [Entry]) {
   require are_alike(one, other) and are_sound(one, entries)
   claim are_sound(other, entries)
-
-  prove every use: Use {
-    every lot: Lot { one.grants(use, lot) == other.grants(use, lot) }
-  }
 }

@@ -163,7 +163,6 @@ internal fn with_subscriptions(plan: Plan, subscriptions: [Subscription]) -> Che
   var checked = CheckedPlan.new(plan)
   for at, subscription in subscriptions {
     invariant checked.is_from(plan) and checked.roster.by_id.values() == subscriptions[..at]
-    invariant plan.accepts_all(subscriptions[..at])
 
     if checked.fault_in(subscription) is some(fault) {
       fail RestoreError.bad_subscription(subscription.id, fault)
@@ -666,10 +665,7 @@ proof fn skip_others(entries: [Entry], start: Int, end: Int, id: Str, day: Date)
   decreases end - start
   claim outlasting(entries[..end], id, day) == outlasting(entries[..start], id, day)
 
-  if start < end {
-    skip_others(entries, start, end - 1, id, day)
-    prove identical(entries[..end], entries[..end - 1] + [entries[end - 1]])
-  }
+  if start < end { skip_others(entries, start, end - 1, id, day) }
 }
 
 // Whether each subscription that an entry still has units from is its own, and runs on its date.

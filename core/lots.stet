@@ -228,7 +228,6 @@ internal fn Allowance.lot(self, holder: Holder, term: Term, period: Size) -> Lot
       }
     }
   } by {
-    prove @has_begun(term, period, first) and @has_begun(term, period, start)
     finds_eve(lot, last)
   }
 

@@ -302,7 +302,6 @@ internal proof fn still_grants(
       and before.term(allowance, lot.holder, lot.subscription) is some(term)
       and lot.subscription == id
       and before.grants(use, lot) {
-    prove after.term(allowance, lot.holder, lot.subscription) == Term { ..term, last_day }
     survives_cancelling(allowance, term, last_day, use.date, lot)
   }
 }

@@ -201,6 +201,7 @@ internal proof fn shorter_ones_clash_less(
   require one_cut.is_cut_from(one) and other_cut.is_cut_from(other)
   claim if one_cut.clashes_with(other_cut, allowance) { one.clashes_with(other, allowance) }
 
+  // Neither counts on a day that it didn't before.
   prove every date: Date {
     if allowance.is_counted(one_cut.term(), date) { allowance.is_counted(one.term(), date) }
   }
