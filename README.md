@@ -1,5 +1,5 @@
 # allowances
-A Stet package that covers each use from the first matching rules that still have allowance, and spills the remainder onward. It keeps track of periods, rollover, expiry, sharing and reversals. It reads no clock and no files: you pass the dates, and store the entries.
+A Stet package that covers each use from the first matching rules that still have allowance, and spills the remainder onward. It keeps track of periods, rollover, expiry, sharing, subscriptions and reversals. It reads no clock and no files: you pass the dates, and store the entries.
 
 Add it to your program with `stet add PATH/TO/THIS/FOLDER my/allowances`, and then:
 
@@ -38,7 +38,10 @@ That prints `100 under included, 50 under shared pack, 20 under billed`. [demo/m
 | `reverse(id)` | Gives all of a use's units back, with their original expiry. |
 | `balance(allowance, holder, date)` | Says what's left in each lot, and in its `expiries`, when those units expire. |
 | `find(id)`, `history()` | Return one entry, or all of them. |
-| `Ledger.restore(plan, entries)` | Checks saved entries, and rebuilds the ledger from them. |
+| `subscribe(subscription)` | Gives a holder an allowance that's by subscription. It fails with a `SubscriptionError`. |
+| `cancel(id, last_day)` | Gives a subscription a last day. It fails with a `CancellationError`. |
+| `find_subscription(id)`, `subscriptions()` | Return one subscription, or all of them. |
+| `Ledger.restore(plan, entries, subscriptions)` | Checks what was saved, and rebuilds the ledger from it. Leave out `subscriptions` if there are none. |
 
 ## Plans
 - **A rule** matches a use that meets all of its `when` conditions and none of its `unless`. They are `:kind`, `:account`, `:attribute`, `:weekday`, `:on_or_after`, `:on_or_before`, `:at_least` and `:at_most`. It draws on an allowance, which other rules may draw on too, or is `:unlimited`.
@@ -47,14 +50,64 @@ That prints `100 under included, 50 under shared pack, 20 under billed`. [demo/m
 - **A lot** is one period's units for one holder. With a `Rollover`, what's unused lasts for further `periods` (`none` is for good), and `limit` is the most that each lot carries forward. The rest expires with its own period, before the lot's `last_day`. The oldest lot is spent first, and each portion lists the lots that it drew on.
 - **Quantities** are whole numbers from 0 up, so count in your smallest unit. `Units.of(n)` checks a number from outside.
 
-## Saving
-A `Plan` and an `Entry` can be written as JSON. Save `find(id)` after each `record` or `reverse`, in place of any earlier copy with that id, or save all of `history()`. Read them with `json.decode_strict`, so that a misspelled field isn't skipped. An entry keeps a use's portions, but not the reasons that rules were passed over.
+## Subscriptions
+An allowance with `by_subscription` gives units only through subscriptions. Each has its own lots, which name it. With `:own_dates`, periods are counted from the subscription's first day. With `:prorated`, they're the allowance's, and the first lot has a share of the units for the days that remain, rounded down. If the holder has no subscription on a use's date, the rule is passed over with `:no_subscription`.
 
-You can restore under a plan with other rules or more allowances, which is how to add a pack. A plan that changes a lot which has been drawn on is refused, even if it only moves the lot's last day. To replace an allowance, add a new one that starts at the next renewal, with a rule of its own, and end the old rule with `:on_or_before`. The new allowance starts full, and takes over neither what was spent nor what would have rolled over.
+To change a customer's plan, cancel one subscription and start another on the next day:
+
+```stet
+// Ann joins the basic plan in February, and moves to plus in the middle of April.
+import my/allowances { Allowance, Ledger, Plan, Renewal, Rule, Subscription, Use }
+import time { Date }
+
+fn main() {
+  basic = Allowance {
+    name: "basic",
+    units: 100,
+    first_day: Date { year: 2027, month: 1, day: 1 },
+    renewal: Renewal { interval: :months(1) },
+    by_subscription: :prorated,
+  }
+
+  var ledger = Ledger.new(Plan {
+    allowances: [basic, Allowance { ..basic, name: "plus", units: 300 }],
+    rules: [
+      Rule { name: "basic", draws_on: :allowance("basic") },
+      Rule { name: "plus", draws_on: :allowance("plus") },
+      Rule { name: "billed", draws_on: :unlimited },
+    ],
+  })
+
+  joined = Date { year: 2027, month: 2, day: 20 }
+  first = Subscription { id: "s1", allowance: "basic", holder: :account("ann"), first_day: joined }
+  ledger.subscribe(first)
+
+  moved = Date { year: 2027, month: 4, day: 16 }
+  ledger.cancel("s1", Date { year: 2027, month: 4, day: 15 })
+  ledger.subscribe(Subscription { ..first, id: "s2", allowance: "plus", first_day: moved })
+
+  use = Use { id: "call-1", account: "ann", date: moved, kind: "call", quantity: 170 }
+  coverage = ledger.record(use)
+  for passed in coverage.passed_over { Console.print("{passed}") }
+  for portion in coverage.portions { Console.print("{portion}") }
+}
+```
+That prints `passed over basic: it needs a subscription on that date`, `150 under plus` and `20 under billed`. Either call may be refused, and a cancellation can't be undone. So if you aren't sure of them, try both on a copy of the ledger first.
+
+- **Subscribing** may be from a past date, and changes no earlier answer. It's refused for the first of these: a taken id, an allowance that's unknown or isn't by subscription, the wrong holder, a first day outside the allowance's days or after the subscription's last, or an overlap. A holder's subscriptions to one renewing allowance can't overlap, and each counts until the end of the period that holds its last day.
+- **A pack** is an allowance by subscription that doesn't renew. Each subscription gives one full lot, and they may overlap. The one with the earliest first day is spent first, and ties go by id, in text order.
+- **Cancelling** ends all of a subscription's units after its last day, even those that rolled over or are given back. The last period isn't prorated. Balances show the earlier expiry, and entries keep the lots that they were given. It's refused for an unknown id, or a day after the present last day. If unreversed uses drew on the subscription after that day, it fails with `:used_later` and their ids. A day before the first voids the subscription, and its id stays taken.
+
+## Saving
+A `Plan`, an `Entry` and a `Subscription` can be written as JSON. Save `find(id)` after each `record` or `reverse`, and `find_subscription(id)` after each `subscribe` or `cancel`, in place of any earlier copy with that id. Or save all of `history()` and `subscriptions()`. Read them with `json.decode_strict`, so that a misspelled field isn't skipped. An entry keeps a use's portions, but not the reasons that rules were passed over.
+
+You can restore under a plan with other rules or more allowances, which is how to add a kind of pack. A plan that changes a lot which has been drawn on is refused, even if it only moves the lot's last day. To replace an allowance, add a new one that starts at the next renewal, with a rule of its own, and end the old rule with `:on_or_before`. The new allowance starts full, and takes over neither what was spent nor what would have rolled over.
 
 A ledger is a plain value in memory, so tasks that share one have to take turns. In [bench/main.stet](bench/main.stet), a million uses over 10,000 accounts are recorded in about 2.5 s, and the peak is 1.8 GB with a second ledger being restored.
 
-There's no limit on lots, and a use or a balance may look at each one that hasn't expired. With ten years of daily lots that never lapse, a use averages 0.15 ms. A far-off date costs much more, since by the year 9999 there are 2.9 million such lots. A balance then takes about 0.3 s and 0.8 GB, and a use that's large enough to draw on them all takes 1 to 2.5 s and 1.8 GB. So check a date that someone has typed.
+In [bench/subscribers.stet](bench/subscribers.stet), 100,000 holders subscribe in 0.1 s, record a million uses in 3 to 4 s and cancel in 0.2 s. Its peak is 3.4 GB, again with a second ledger being restored. These calls never look at another holder's subscriptions, but may look at all of their own holder's, even those that are over or used up. With 1,000 packs for one holder, a use averages 0.05 ms, and with 100,000 that each last a day, 0.7 ms.
+
+There's no limit on lots, and a use or a balance may look at each one that hasn't expired. With ten years of daily lots that never lapse, a use averages 0.15 ms. A far-off date costs much more, since by the year 9999 there are 2.9 million such lots. A balance then takes about 0.5 s and 0.8 GB, and a use that's large enough to draw on them all takes 2 to 3 s and 2 GB. So check a date that someone has typed.
 
 ## What's proved
 These hold for every plan and every series of calls. Across a restore, they rely on your having saved every change.
@@ -70,17 +123,25 @@ These hold for every plan and every series of calls. Across a restore, they rely
 **Allowances** ([core/lots.stet](core/lots.stet), [core/limits.stet](core/limits.stet))
 - A use draws only on its own holder's lots, and only from the start of their period until they lapse or the allowance ends. That includes short months, leap days and the end of the calendar.
 - Recording a use takes a group's units only if the use names that group, so never if its attribute is missing or empty.
-- An allowance has one lot for each holder and period. That holder's uses never take more than its units, or more than its rollover limit after its own period.
+- An allowance has one lot for each holder and period, or for each subscription and period. That holder's uses never take more than its units, even if they're prorated, or more than its rollover limit after its own period.
 - What's gone from a lot is exactly what the uses that still stand took from it.
 - A balance lists just the lots that have units left on its date, oldest first, with what a use could take from each and in all. It's refused just for an unknown allowance or the wrong holder, and says which. A holder is wrong if it's of another kind, or is the empty group.
-- A balance's expiry dates come true: if nothing more is recorded or reversed, what it says will last until a later day is just what those lots have then.
+- A balance's expiry dates come true: if nothing more is recorded, reversed or cancelled, what it says will last until a later day is just what those lots have then.
+
+**Subscriptions** ([core/ledger.stet](core/ledger.stet), [core/plans.stet](core/plans.stet), [core/limits.stet](core/limits.stet))
+- An unreversed use has units from a subscription only if it's that holder's use, dated within the subscription's days. An allowance by subscription gives no other lots.
+- A prorated first lot has exactly its share of the units, rounded down. Every other lot is full.
+- Subscribing and cancelling are refused just for the faults above, and give the first one. A refused cancellation lists just the uses in its way, in the ledger's order.
+- Neither changes an entry, another subscription or what's been spent. The limits on a lot count its uses from before and after a cancellation together, so cancelling frees no spent units.
+- If a holder may use lots from two subscriptions to a renewing allowance, the earlier lot's period is over before the other starts. So rejoining gives no fresh units within a period already given.
 
 **The ledger** ([core/ledger.stet](core/ledger.stet), [core/laws.stet](core/laws.stet))
 - A plan is kept as it was written, and is refused just for the faults that NOTES.md lists.
 - A reversal gives each lot back just what the use took from it. A use can be reversed once, and no id is recorded twice. A refused reversal says truly whether the use is unknown or was already reversed.
 - Recording gives the answer or the refusal that was previewed. A call that's refused changes nothing.
-- A restored ledger has exactly the entries that it was given, in their order, and all of the rules on allowances above hold for it under its new plan.
-- Under a valid plan, entries are refused just if an id is repeated, portions don't add up, the plan doesn't give a use the very lot that it drew on, or a lot would be overdrawn. So a ledger's own entries can be restored under its own plan in any order, and leave every lot as it was. For a saved use whose attribute is empty, the empty group's lots count as its own.
+- A restored ledger has exactly the entries and subscriptions that it was given, in their order, and all of the rules on allowances above hold for it under its new plan.
+- Under a valid plan, saved subscriptions are refused just as new ones would be, except that they may be void. Entries are then refused just if an id is repeated, portions don't add up, the plan and the subscriptions don't give a use the very lot that it drew on, an unreversed use is dated after its subscription's last day, or a lot would be overdrawn. A lot may have its last day from before a cancellation. For a saved use whose attribute is empty, the empty group's lots count as its own.
+- A ledger's own entries and subscriptions can be restored under its own plan, each in any order. They leave every lot, and every balance's total, as it was.
 - No call panics, unless memory runs out.
 
 ## What's only tested
@@ -88,7 +149,7 @@ These hold for every plan and every series of calls. Across a restore, they rely
 - Which failure is reported, and the name in it, when a plan or a restore is refused. When they're refused is proved.
 - The wording of messages, and writing and reading JSON.
 
-Recording, reversing and balances are also compared with a slow model on random plans, with late uses, as a check on the claims themselves.
+Recording, reversing, subscribing, cancelling, restoring and balances are also compared with a slow model on random plans, with late uses, as a check on the claims themselves.
 
 ## What's checked at run time
-`Ledger.new` checks its plan, and `Ledger.restore` checks every entry. Restoring doesn't compare portions with the rules, which may have changed, so the rules on covering a use are proved only as it's recorded. Nor can it tell that an entry is missing, or is an old copy. A missing entry's units can be spent again, and a use whose reversal wasn't saved can be reversed again, so save every change.
+`Ledger.new` checks its plan, and `Ledger.restore` checks every subscription and entry. Restoring doesn't compare portions with the rules, which may have changed, so the rules on covering a use are proved only as it's recorded. Nor can it always tell that an entry or a subscription is missing, or is an old copy. A missing entry's units can be spent again, a use whose reversal wasn't saved can be reversed again, and a subscription whose cancellation wasn't saved runs on, so save every change.
