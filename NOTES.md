@@ -1,21 +1,27 @@
 # Notes
 
+## Open questions
+- Should a subscription be extended over its holder's other one to the same renewing allowance, as when they've already rejoined? The ticket on extending doesn't list that refusal, but accepting it would give a period twice and leave a ledger that can't be restored, against rules 14 and 15. So it's refused, and the caller has to void the other one first.
+- Does it matter that restoring accepts a plan which only makes a subscription's lots last longer, by a later last day or more periods of rollover? What's saved looks just as it would after an extension, and no spent units are freed. To refuse it, each subscription would have to be saved with its earlier last days.
+
 ## Rules that always hold
 1. The portions of a use add up exactly to its quantity.
 2. No allowance goes below zero, no more rolls over than the plan allows, and a use spends only its own holder's units.
 3. A use falls under the first matching rules that have units left, and an indivisible use falls under just one. Each reason for passing over a rule is true.
-4. Units are never spent before their period begins or after they expire, and they expire when a balance says that they will, unless their subscription is then cancelled.
-5. A reversal returns exactly the units that the use took, to where they came from, with their original expiry, or their subscription's last day if that's now earlier.
+4. Units are never spent before their period begins or after they expire, and they expire when a balance says that they will, unless their subscription is then cancelled or extended.
+5. A reversal returns exactly the units that the use took, to where they came from, with their original expiry. That moves only as the rest of their lot's does, when their subscription is cancelled or extended.
 6. No use is counted twice or given back twice.
 7. A preview says what recording would do. Neither a preview nor a refusal changes anything.
 8. A restored ledger has just the entries and subscriptions that it was given, and only lots that its plan and those subscriptions grant, so a changed plan can't free units that were spent.
 9. A saved ledger that an earlier version could restore can still be restored, with the same entries.
 10. A use that names no group never takes any group's units when it's recorded.
 11. A condition on accounts never reveals another account, in a reason's value or in its text.
-12. An answer that was given never changes, whether after a reversal, a late use, a subscription or a cancellation.
+12. An answer that was given never changes, whether after a reversal, a late use, a subscription, a cancellation or an extension.
 13. An unreversed use has units from a subscription only if it's that holder's use, dated within the subscription's days.
 14. Cancelling never frees spent units, and rejoining a renewing allowance never gives a holder fresh units within a period already given.
 15. A ledger's own subscriptions and entries always restore under its plan, with the same balances.
+16. Extending never frees spent units, and changes no entry and no other subscription.
+17. Cancelling, and then at once extending to the old last day (or to none, if it had none), always succeeds and leaves every balance as it was.
 
 ## Other rules that a user would notice
 - A use that the rules can't cover in full is refused whole, with the shortfall and the reasons.
@@ -39,11 +45,10 @@
 - Saved entries that drew on the empty group restore as they are, and can be reversed. They're refused if they overdraw it.
 - A rule that takes part of a use has a portion, and isn't listed as passed over.
 - A plan is refused if two rules or two allowances have one name, a rule's allowance is missing, or an allowance ends before it starts.
-- Restoring refuses a plan that changes a lot which was drawn on, even by a use that was reversed.
+- Restoring refuses a plan that changes a lot which was drawn on, even by a use that was reversed. The exception is the last day of a subscription's lot, which may be any that cancelling or extending could have left: from the use's date until the plan ends that lot.
 - Saving every change is the caller's job. Restoring needn't notice a lost or outdated entry or subscription.
 - A subscription's last day may be after its allowance's. It's kept as given, and the units end with the allowance.
 - A void subscription is still found and listed, with the last day that voided it. It can be cancelled again to that day or an earlier one.
 - Subscriptions are listed in the order that they were made or restored.
 - A holder whose subscription runs on a use's date, but has nothing left or was prorated to 0, is told that the allowance is used up.
-- A subscription that overlaps several others is refused with the id of the one that starts first.
-- Restoring accepts a subscription's lot with any last day that cancelling could have cut down to its present one.
+- A new or extended subscription that would overlap several others is refused with the id of the one that starts first.
