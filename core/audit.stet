@@ -29,7 +29,7 @@ internal fn is_granted(plan: CheckedPlan, use: Use, lot: Lot) -> Bool {
   allowance = plan.allowance(lot.allowance) else return false
   holder = allowance.holder_for_saved(use) else return false
   present = plan.term(allowance, holder, lot.subscription) else return false
-  term = present.extended_to(lot.last_day)
+  term = present.ending_on(lot.last_day)
   periods = allowance.periods_on(term, use.date)
   periods.start <= lot.period < periods.end and lot == allowance.lot(holder, term, lot.period)
 }

@@ -48,8 +48,8 @@ pub proof fn no_period_is_overspent(
       0
     }
 
-  if any date: Date { allowance.is_open(term.extended_to(none), period, date) } {
-    lot = allowance.lot(holder, term.extended_to(none), period)
+  if any date: Date { allowance.is_open(term.ending_on(none), period, date) } {
+    lot = allowance.lot(holder, term.ending_on(none), period)
     prove every entry in entries {
       used(entry, allowance, holder, term, period) == entry.holds(lot)
     } by {
@@ -72,7 +72,7 @@ pub proof fn no_period_is_overspent(
     )
   } else {
     prove every date: Date { not allowance.is_open(term, period, date) } by {
-      prove not allowance.is_open(term.extended_to(none), period, date)
+      prove not allowance.is_open(term.ending_on(none), period, date)
     }
 
     prove every entry in entries { used(entry, allowance, holder, term, period) == 0 }
@@ -166,9 +166,9 @@ proof fn last_day_is_ignored(
 ) {
   require allowance.is_open(term, period, date)
   require term.subscription is not none or term == all_time
-  claim allowance.is_open(term.extended_to(none), period, date)
+  claim allowance.is_open(term.ending_on(none), period, date)
     and allowance.lot(holder, term, period).key()
-      == allowance.lot(holder, term.extended_to(none), period).key()
+      == allowance.lot(holder, term.ending_on(none), period).key()
 }
 
 proof fn counts_one_lot(
@@ -182,9 +182,9 @@ proof fn counts_one_lot(
   require plan.allowance(allowance.name) == allowance
   require plan.term(allowance, holder, term.subscription) == term
   require every portion in entry.portions { portion.is_granted(plan, entry.use) }
-  require any date: Date { allowance.is_open(term.extended_to(none), period, date) }
+  require any date: Date { allowance.is_open(term.ending_on(none), period, date) }
 
-  spec lot = allowance.lot(holder, term.extended_to(none), period)
+  spec lot = allowance.lot(holder, term.ending_on(none), period)
 
   claim used(entry, allowance, holder, term, period) == entry.holds(lot)
 

@@ -61,16 +61,9 @@ internal fn Term.includes(self, date: Date) -> Bool {
   @first_day <= date and not (@last_day is some(last) and date > last)
 }
 
-// Returns the term as it was if it has been cancelled since it lasted until `last_day`.
-internal fn Term.extended_to(self, last_day: Date?) -> Term {
-  Term {
-    ..self,
-    last_day: if @last_day is some(own) and last_day is some(other) {
-      max(own, other)
-    } else {
-      none
-    },
-  }
+// Returns the term as it would be with another last day. Only a subscription's can be moved.
+internal fn Term.ending_on(self, last_day: Date?) -> Term {
+  if @subscription is none { self } else { Term { ..self, last_day } }
 }
 
 // A holder's terms are ordered by their first days, and then by their subscriptions' ids.
@@ -477,9 +470,9 @@ internal proof fn survives_cancelling(
   lot: Lot,
 ) {
   require if term.last_day is some(last) { last_day <= last }
-  require allowance.grants(lot.holder, term.extended_to(lot.last_day), date, lot)
+  require allowance.grants(lot.holder, term.ending_on(lot.last_day), date, lot)
 
-  spec undone = Term { ..term, last_day }.extended_to(lot.last_day)
+  spec undone = Term { ..term, last_day }.ending_on(lot.last_day)
 
   claim allowance.grants(lot.holder, undone, date, lot)
 

@@ -249,13 +249,13 @@ internal spec fn CheckedPlan.gives(
     and allowance.grants(holder, term, date, lot)
 }
 
-// Whether the plan gives this very lot to a use's own holder, for use on its date, or did before
-// its subscription was cancelled.
+// Whether the plan gives this very lot to a use's own holder, for use on its date, or would if
+// its subscription had another last day.
 internal spec fn CheckedPlan.grants(self, use: Use, lot: Lot) -> Bool {
   @allowance(lot.allowance) is some(allowance)
     and allowance.is_own(lot.holder, use)
     and @term(allowance, lot.holder, lot.subscription) is some(term)
-    and allowance.grants(lot.holder, term.extended_to(lot.last_day), use.date, lot)
+    and allowance.grants(lot.holder, term.ending_on(lot.last_day), use.date, lot)
 }
 
 // Whether a new use may draw on this lot. The empty group's are granted only to saved entries.

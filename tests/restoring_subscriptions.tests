@@ -1,4 +1,6 @@
-import allowances { Entry, Joining, Ledger, Plan, RestoreError, Subscription, SubscriptionError }
+import allowances {
+  Entry, Joining, Ledger, Plan, Renewal, RestoreError, Rollover, Subscription, SubscriptionError,
+}
 import json
 import ../core/helpers { day }
 import ./subscribers {
@@ -96,16 +98,43 @@ test "an entry is refused if its subscription wouldn't have given it that lot" {
     1 => subscriptions[0].first_day = on(each("01-02", "02-10"))
     2 => entries[0].use.account = "bob"
     3 => entries[0].portions[0].draws[0].lot.subscription = none
-    // Cancelling can only have made the lot shorter, and it lapses on February 28 anyway.
-    4 => entries[0].portions[0].draws[0].lot.last_day = on("02-27")
+    // Whenever the subscription ended, the lot lasted until the use, and lapsed by February 28.
+    4 => entries[0].portions[0].draws[0].lot.last_day = each(on("02-08"), on("03-01"), none)
     5 => {
       subscriptions[0].last_day = on("02-20")
-      entries[0].portions[0].draws[0].lot.last_day = each(on("02-19"), on("03-01"), none)
+      entries[0].portions[0].draws[0].lot.last_day = each(on("02-08"), on("03-01"), none)
     }
     else => plan.allowances[0].units = 200
   }
 
   expect Ledger.restore(plan, entries, subscriptions) fails RestoreError.unknown_lot("u2")
+}
+
+test "an entry may be from when its subscription ended sooner" {
+  var entries = used_in_february().history()
+  entries[0].portions[0].draws[0].lot.last_day = on(each("02-09", "02-19", "02-27"))
+  subscription = anns_minutes("s1", "01-01", each(none, "02-20"))
+  ledger = Ledger.restore(minutes_plan(:prorated), entries, [subscription])
+  expect ledger.history() == entries and anns_balance(ledger, "02-20").total == 110
+}
+
+test "a plan may lengthen a subscription's lot, which frees nothing, but may not shorten it" {
+  ledger = used_in_february()
+  var plan = minutes_plan(:prorated)
+  plan.allowances[0].renewal = Renewal {
+    interval: :months(1),
+    rollover: Rollover { periods: 2, limit: 30 },
+  }
+
+  restored = Ledger.restore(plan, ledger.history(), ledger.subscriptions())
+  expect anns_balance(restored, "03-01").lots.map(remainder => remainder.left) == [10, 30, 100]
+
+  plan.allowances[0].last_day = on("02-27")
+  expect Ledger.restore(
+    plan,
+    ledger.history(),
+    ledger.subscriptions(),
+  ) fails RestoreError.unknown_lot("u2")
 }
 
 test "an allowance that was drawn on can't become one by subscription" {
