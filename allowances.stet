@@ -35,6 +35,7 @@ pub type PlanError = plans.PlanError
 pub type Subscription = subscriptions.Subscription
 pub type SubscriptionError = subscriptions.SubscriptionError
 pub type CancellationError = subscriptions.CancellationError
+pub type ExtensionError = subscriptions.ExtensionError
 
 pub type Coverage = coverage.Coverage
 pub type Portion = coverage.Portion

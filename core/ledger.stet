@@ -13,7 +13,9 @@ import ./order {
 }
 import ./plans { CheckedPlan, Plan, PlanError, still_grants }
 import ./stock { Expiry, Spent, Stock }
-import ./subscriptions { CancellationError, Subscription, SubscriptionError, is_ended }
+import ./subscriptions {
+  CancellationError, ExtensionError, Subscription, SubscriptionError, is_given_last_day,
+}
 import ./uses { Units, Use }
 
 pub data Entry { use: Use, portions: List<Portion>, is_reversed: Bool = false }
@@ -350,7 +352,7 @@ pub fn Ledger.cancel(edit self, id: Str, last_day: Date) fails CancellationError
 
   claim if fails { identical(self, old self) }
   claim if succeeds {
-    is_ended((old @plan).roster.by_id, @plan.roster.by_id, id, last_day)
+    is_given_last_day((old @plan).roster.by_id, @plan.roster.by_id, id, last_day)
   }
 
   claim @has_same_books(old self)
@@ -367,6 +369,20 @@ pub fn Ledger.cancel(edit self, id: Str, last_day: Date) fails CancellationError
   } by {
     still_grants(old @plan, @plan, id, last_day, use, lot)
   }
+}
+
+// Gives a subscription a later last day, or none, as though it had always had it. Entries stay as
+// they are, and so does what they spent.
+pub fn Ledger.extend(edit self, id: Str, last_day: Date?) fails ExtensionError {
+  subscription = @find_subscription(id) else fail :unknown_subscription(id)
+  if last_day is some(wanted) {
+    last = subscription.last_day else fail :never_ends
+    if wanted < last { fail :ends_later(last) }
+  }
+
+  extended = Subscription { ..subscription, last_day }
+  if @plan.overlapped_by(extended) is some(other) { fail :overlaps(other) }
+  @plan.extend(id, last_day)
 }
 
 // Returns the ids of the unreversed uses that drew on a subscription after a day.

@@ -86,7 +86,7 @@ pub data Lot {
   rollover_limit: Units,
   // No units can be used after this day, or it's none if the lot never lapses. Those over the
   // rollover limit expire sooner, so to tell someone when theirs do, use a balance's `expiries`.
-  // An entry keeps this as it was, even if the subscription is then cancelled to an earlier day.
+  // An entry keeps this as it was, even if the subscription is then cancelled or extended.
   last_day: Date?,
 }
 
@@ -94,8 +94,8 @@ pub fn Lot.is_usable_on(self, date: Date) -> Bool {
   @first_day <= date and not (@last_day is some(last) and date > last)
 }
 
-// Cancelling moves the last day of a subscription's lots, and entries keep the one that they were
-// given. So what's spent from such a lot is counted under this, which has no last day.
+// Cancelling and extending move the last day of a subscription's lots, and entries keep the one
+// that they were given. So what's spent from such a lot is counted under this, which has none.
 internal fn Lot.key(self) -> Lot {
   if @subscription is none { self } else { Lot { ..self, last_day: none } }
 }

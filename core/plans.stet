@@ -4,7 +4,7 @@ import json { Json }
 import time { Date }
 import ./lots { Allowance, Holder, Lot, Term, all_time, survives_cancelling }
 import ./subscriptions {
-  Roster, Subscription, SubscriptionError, is_ended, shorter_ones_clash_less,
+  Roster, Subscription, SubscriptionError, is_given_last_day, shorter_ones_clash_less,
 }
 import ./uses { Condition, Use }
 
@@ -146,12 +146,22 @@ internal fn CheckedPlan.fault_in(self, subscription: Subscription) -> Subscripti
   if allowance.by_subscription is none { return :not_by_subscription(name) }
   if not allowance.can_be_held_by(subscription.holder) { return :wrong_holder(name) }
   if not allowance.runs_on(subscription.first_day) { return :starts_outside_allowance(name) }
+  :overlaps(try @overlapped_by(subscription))
+}
+
+// Returns the id of the earliest other subscription that its holder can't have beside this one.
+internal fn CheckedPlan.overlapped_by(self, subscription: Subscription) -> Text? {
+  proved require @allowance(subscription.allowance) is some(its) and subscription.suits(its)
+
+  allowance = @allowance(subscription.allowance) else panic("the allowance is known")
   if allowance.renewal is none { return none }
 
   term = subscription.term()
-  others = @roster.terms_of(name, subscription.holder)
-  overlapped = try others.first_where(other => allowance.overlap(term, other))
-  :overlaps(overlapped.subscription else panic("each term in a roster is a subscription's"))
+  terms = @roster.terms_of(subscription.allowance, subscription.holder)
+  overlapped = try terms.first_where(
+    other => allowance.overlap(term, other) and other.subscription != term.subscription
+  )
+  overlapped.subscription else panic("each term in a roster is a subscription's")
 }
 
 internal fn CheckedPlan.add(edit self, subscription: Subscription) {
@@ -170,9 +180,9 @@ internal fn CheckedPlan.end(edit self, id: Str, last_day: Date) {
   proved require @roster.by_id.get(id) is some(subscription)
     and if subscription.last_day is some(last) { last_day <= last }
   claim @has_same_plan(old self)
-  claim is_ended((old @roster).by_id, @roster.by_id, id, last_day)
+  claim is_given_last_day((old @roster).by_id, @roster.by_id, id, last_day)
 
-  @roster.end(id, last_day)
+  @roster.set_last_day(id, last_day)
   prove every one_id, one in @roster.by_id {
     every other_id, other in @roster.by_id {
       if one_id != other_id and @allowances.get(one.allowance) is some(allowance) {
@@ -188,6 +198,12 @@ internal fn CheckedPlan.end(edit self, id: Str, last_day: Date) {
       @allowances[one.allowance],
     )
   }
+}
+
+internal fn CheckedPlan.extend(edit self, id: Str, last_day: Date?) {
+  proved require @roster.by_id.has(id)
+
+  @roster.set_last_day(id, last_day)
 }
 
 // Whether a subscription could stand beside some others.
@@ -294,7 +310,7 @@ internal proof fn still_grants(
   lot: Lot,
 ) {
   require after.has_same_plan(before)
-    and is_ended(before.roster.by_id, after.roster.by_id, id, last_day)
+    and is_given_last_day(before.roster.by_id, after.roster.by_id, id, last_day)
   require if before.roster.by_id.get(id)?.last_day is some(last) { last_day <= last }
   claim if before.grants(use, lot) { after.grants(use, lot) }
 

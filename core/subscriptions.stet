@@ -57,6 +57,27 @@ pub CancellationError is Shown {
   }
 }
 
+// The first of these that applies is the one that's given.
+pub type ExtensionError =
+  | unknown_subscription(id: Text)
+  // Extending can't make a subscription shorter, or give a last day to one that has none.
+  | ends_later(last_day: Date)
+  | never_ends
+  // The holder has this other subscription to the same renewing allowance, and would get a period
+  // from both.
+  | overlaps(subscription: Text)
+
+pub ExtensionError is Shown {
+  fn text(self) -> Text {
+    match self {
+      :unknown_subscription(id) => "no subscription has the id {id}"
+      :ends_later(last_day) => "the subscription already runs until {last_day}"
+      :never_ends => "the subscription already runs with no last day"
+      :overlaps(id) => "the subscription would overlap {id}"
+    }
+  }
+}
+
 // Whether it was cancelled to before its first day. Then it gives nothing and overlaps nothing.
 pub fn Subscription.is_void(self) -> Bool { @last_day is some(last) and last < @first_day }
 
@@ -128,10 +149,10 @@ internal fn Roster.add(edit self, subscription: Subscription) {
   @by_id[subscription.id] = subscription
 }
 
-internal fn Roster.end(edit self, id: Str, last_day: Date) {
+internal fn Roster.set_last_day(edit self, id: Str, last_day: Date?) {
   proved require @by_id.has(id)
   claim never panics
-  claim is_ended(old @by_id, @by_id, id, last_day)
+  claim is_given_last_day(old @by_id, @by_id, id, last_day)
 
   edit subscription = @by_id.get(id) else panic("the id is known")
   edit terms = @terms.get((subscription.allowance, subscription.holder))
@@ -152,11 +173,11 @@ internal fn Roster.end(edit self, id: Str, last_day: Date) {
 }
 
 // Whether one subscription was given a last day, and nothing else changed.
-internal spec fn is_ended(
+internal spec fn is_given_last_day(
   before: Map<Text, Subscription>,
   after: Map<Text, Subscription>,
   id: Str,
-  last_day: Date,
+  last_day: Date?,
 ) -> Bool {
   before.get(id) is some(subscription)
     and after.get(id) == Subscription { ..subscription, last_day }

@@ -1,6 +1,6 @@
 import allowances {
-  AlreadyRecorded, BalanceError, CancellationError, Condition, Ledger, PlanError, Reason,
-  RestoreError, ReversalError, SubscriptionError, Use,
+  AlreadyRecorded, BalanceError, CancellationError, Condition, ExtensionError, Ledger, PlanError,
+  Reason, RestoreError, ReversalError, SubscriptionError, Use,
 }
 import ../core/helpers { day }
 import ./phone { call, phone_plan }
@@ -83,6 +83,14 @@ test "a refused cancellation says what stands in its way" {
     == "the subscription already ends on 2027-01-31"
   expect "{CancellationError.used_later(["u2", "u1"])}"
     == "later uses drew on the subscription: u2, u1"
+}
+
+test "a refused extension says what stands in its way" {
+  expect "{ExtensionError.unknown_subscription("s9")}" == "no subscription has the id s9"
+  expect "{ExtensionError.ends_later(day("2027-01-31"))}"
+    == "the subscription already runs until 2027-01-31"
+  expect "{ExtensionError.never_ends}" == "the subscription already runs with no last day"
+  expect "{ExtensionError.overlaps("s2")}" == "the subscription would overlap s2"
 }
 
 test "a refused restore names the subscription, or the use that drew on it" {
