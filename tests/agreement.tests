@@ -99,8 +99,8 @@ test "the ledger agrees with the model as holders join and leave, and it's saved
   var plan = sample_plan(edit rng)
   require_subscriptions(edit rng, edit plan)
   var ledger = Ledger.new(plan), model = Model.new(plan), standing = List<Text>()
-  for step in 0..80 {
-    match rng.below(16) {
+  for step in 0..100 {
+    match rng.below(20) {
       0..=3 => subscribe_in_both(edit ledger, edit model, sample_subscription(edit rng, plan))
       4..=5 => {
         id = rng.choice(model.subscriptions)?.id else "unknown"
@@ -115,6 +115,12 @@ test "the ledger agrees with the model as holders join and leave, and it's saved
         ledger = restore_shuffled(edit rng, plan, ledger)
         compare_balances(edit rng, plan, ledger, model)
       }
+      8..=10 => {
+        id = rng.choice(model.subscriptions)?.id else "unknown"
+        last_day: Date? = if rng.below(4) == 0 { none } else { sample_date(edit rng, 100) }
+        extend_in_both(edit ledger, edit model, id, last_day)
+      }
+      11 => cancel_and_undo(edit rng, edit ledger)
       else => {
         use = sample_use(edit rng, "{step}")
         if record_in_both(edit ledger, edit model, use) { standing.push(use.id) }
@@ -151,6 +157,28 @@ fn cancel_in_both(edit ledger: Ledger, edit model: Model, id: Str, last_day: Dat
   }
 
   expect expected is none
+}
+
+fn extend_in_both(edit ledger: Ledger, edit model: Model, id: Str, last_day: Date?) {
+  expected = model.extend(id, last_day)
+  ledger.extend(id, last_day) catch fault {
+    expect expected == fault
+    return
+  }
+
+  expect expected is none
+}
+
+// The model isn't told, since this should change nothing.
+fn cancel_and_undo(edit rng: Rng, edit ledger: Ledger) {
+  subscriptions = ledger.subscriptions()
+  chosen = rng.choice(subscriptions) else return
+  date = sample_date(edit rng, 100)
+  before = ledger.balance(chosen.allowance, chosen.holder, date)
+  ledger.cancel(chosen.id, sample_date(edit rng, 100)) catch _ { return }
+  ledger.extend(chosen.id, chosen.last_day)
+  expect ledger.subscriptions() == subscriptions
+  expect ledger.balance(chosen.allowance, chosen.holder, date) == before
 }
 
 fn restore_shuffled(edit rng: Rng, plan: Plan, ledger: Ledger) -> Ledger {

@@ -1,7 +1,7 @@
 // A slow version of the package, written from the spec. It walks the calendar a day at a time, and
 // hands out one unit at a time. It shares only the package's data types.
 import allowances {
-  Allowance, CancellationError, Condition, Holder, Plan, Reason, Rule, Subscription,
+  Allowance, CancellationError, Condition, ExtensionError, Holder, Plan, Reason, Rule, Subscription,
   SubscriptionError, Use,
 }
 import time { Date }
@@ -56,15 +56,22 @@ pub fn Model.subscribe(edit self, wanted: Subscription) -> SubscriptionError? {
     return :ends_before_it_starts
   }
 
-  for other in @held_by(name, wanted.holder) {
+  if @in_the_way_of(wanted) is some(other) { return :overlaps(other) }
+  @subscriptions.push(wanted)
+  none
+}
+
+fn Model.in_the_way_of(self, wanted: Subscription) -> Text? {
+  name = wanted.allowance
+  allowance = @plan.allowances.first_where(it => it.name == name) else panic("the plan has it")
+  for other in @held_by(name, wanted.holder).filter(it => it.id != wanted.id) {
     for date in [wanted.first_day, other.first_day] {
       if counts_on(allowance, other, date) and counts_on(allowance, wanted, date) {
-        return :overlaps(other.id)
+        return other.id
       }
     }
   }
 
-  @subscriptions.push(wanted)
   none
 }
 
@@ -79,6 +86,18 @@ pub fn Model.cancel(edit self, id: Str, last_day: Date) -> CancellationError? {
 
   if not uses.is_empty() { return :used_later(uses) }
   subscription.last_day = last_day
+  none
+}
+
+pub fn Model.extend(edit self, id: Str, last_day: Date?) -> ExtensionError? {
+  at = @subscriptions.find_where(it => it.id == id) else return :unknown_subscription(id)
+  present = @subscriptions[at]
+  if last_day == present.last_day { return none }
+  last = present.last_day else return :never_ends
+  if last_day?.is_before(last) == true { return :ends_later(last) }
+  wanted = Subscription { ..present, last_day }
+  if @in_the_way_of(wanted) is some(other) { return :overlaps(other) }
+  @subscriptions[at] = wanted
   none
 }
 
