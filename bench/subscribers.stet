@@ -1,4 +1,4 @@
-// Times 100,000 subscribers who make a million uses, and are then restored and cancelled.
+// Times 100,000 subscribers who make a million uses, and are then restored, cancelled and extended.
 import allowances { Allowance, Ledger, Plan, Renewal, Rollover, Rule, Subscription, Use }
 import time { Date }
 
@@ -59,4 +59,8 @@ fn main() {
   )
 
   Console.print("{in_the_way.with_commas()} uses stood in the way of cancelling sooner")
+
+  timed("extended", () => for number in 0..subscribers { ledger.extend("{number}", none) })
+  running = ledger.subscriptions().count(subscription => subscription.last_day is none)
+  Console.print("{running.with_commas()} cancellations were undone")
 }

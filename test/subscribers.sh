@@ -7,3 +7,4 @@ trap 'rm -r "$work"' EXIT
 stet build bench/subscribers.stet -o "$work/subscribers"
 timeout 90 "$work/subscribers" > "$work/report"
 grep -x '1,000,000 uses stood in the way of cancelling sooner' "$work/report"
+grep -x '100,000 cancellations were undone' "$work/report"
