@@ -6,7 +6,7 @@ import ./ledger { AlreadyRecorded, Entry, Ledger, are_sound, with_subscriptions 
 import ./lots { Allowance, Holder, Lot, Term }
 import ./plans { CheckedPlan, Plan }
 import ./stock { Stock }
-import ./subscriptions { Subscription }
+import ./subscriptions { Subscription, same_roster }
 import ./uses { Use }
 
 type Answer = covered(Coverage) | uncovered(Uncovered) | repeated(AlreadyRecorded)
@@ -39,6 +39,20 @@ internal fn record_then_reverse(edit ledger: Ledger, use: Use) {
 
   _ = ledger.record(use) catch _ { return }
   _ = ledger.reverse(use.id)
+}
+
+// A cancellation can be undone at once. That leaves the whole ledger as it was, with every balance.
+internal fn cancel_then_extend(edit ledger: Ledger, id: Str, last_day: Date) {
+  claim succeeds
+  claim identical(ledger, old ledger)
+
+  proof maps_go_by_entries()
+  subscription = copy (ledger.find_subscription(id) else return)
+  prove ledger.plan.has_room_for(subscription)
+  ledger.cancel(id, last_day) catch _ { return }
+  prove ledger.plan.has_room_for(subscription)
+  ledger.extend(id, subscription.last_day)
+  proof same_roster(ledger.plan.roster, (old ledger).plan.roster)
 }
 
 // A ledger's own entries and subscriptions are accepted in any order, and leave every lot as it

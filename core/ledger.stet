@@ -362,18 +362,35 @@ pub fn Ledger.cancel(edit self, id: Str, last_day: Date) fails CancellationError
   uses = @uses_after(id, last_day)
   if not uses.is_empty() { fail :used_later(uses) }
   @plan.end(id, last_day)
-  prove every use: Use {
-    every lot: Lot {
-      if (old @plan).grants(use, lot) { @plan.grants(use, lot) }
-    }
-  } by {
-    still_grants(old @plan, @plan, id, last_day, use, lot)
-  }
+  proof still_grants(old @plan, @plan, id, last_day)
 }
 
 // Gives a subscription a later last day, or none, as though it had always had it. Entries stay as
 // they are, and so does what they spent.
 pub fn Ledger.extend(edit self, id: Str, last_day: Date?) fails ExtensionError {
+  claim match (old @plan).roster.by_id.get(id) {
+    none => fails :unknown_subscription(unknown) and unknown == id
+    some(subscription) => if subscription.last_day == last_day {
+      succeeds
+    } else if subscription.last_day is none {
+      fails :never_ends
+    } else if subscription.last_day is some(last) and last_day is some(wanted) and wanted < last {
+      fails :ends_later(day) and day == last
+    } else if (old @plan).has_room_for(Subscription { ..subscription, last_day }) {
+      succeeds
+    } else {
+      fails :overlaps(other)
+        and @plan.is_in_the_way(other, Subscription { ..subscription, last_day })
+    }
+  }
+
+  claim if fails { identical(self, old self) }
+  claim if succeeds {
+    is_given_last_day((old @plan).roster.by_id, @plan.roster.by_id, id, last_day)
+  }
+
+  claim @has_same_books(old self)
+
   subscription = @find_subscription(id) else fail :unknown_subscription(id)
   if last_day is some(wanted) {
     last = subscription.last_day else fail :never_ends
@@ -383,6 +400,7 @@ pub fn Ledger.extend(edit self, id: Str, last_day: Date?) fails ExtensionError {
   extended = Subscription { ..subscription, last_day }
   if @plan.overlapped_by(extended) is some(other) { fail :overlaps(other) }
   @plan.extend(id, last_day)
+  proof still_grants(old @plan, @plan, id, last_day)
 }
 
 // Returns the ids of the unreversed uses that drew on a subscription after a day.

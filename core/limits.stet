@@ -156,7 +156,7 @@ spec fn from_period(portion: Portion, name: Text, term: Term, period: Int) -> In
   })
 }
 
-// Cancelling changes nothing of a lot but its last day, so the last period isn't prorated.
+// A term's last day changes nothing of a lot but its own, so the last period isn't prorated.
 proof fn last_day_is_ignored(
   allowance: Allowance,
   holder: Holder,

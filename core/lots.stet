@@ -460,22 +460,3 @@ spec fn Interval.have_passed(self, count: Int, since: Date, date: Date) -> Bool 
     }
   }
 }
-
-// A lot's own last day is enough to undo any cancelling of its term.
-internal proof fn survives_cancelling(
-  allowance: Allowance,
-  term: Term,
-  last_day: Date,
-  date: Date,
-  lot: Lot,
-) {
-  require if term.last_day is some(last) { last_day <= last }
-  require allowance.grants(lot.holder, term.ending_on(lot.last_day), date, lot)
-
-  spec undone = Term { ..term, last_day }.ending_on(lot.last_day)
-
-  claim allowance.grants(lot.holder, undone, date, lot)
-
-  prove lot.is_usable_on(date)
-  prove allowance.is_open(undone, lot.period, date)
-}

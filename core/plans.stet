@@ -2,7 +2,7 @@
 
 import json { Json }
 import time { Date }
-import ./lots { Allowance, Holder, Lot, Term, all_time, survives_cancelling }
+import ./lots { Allowance, Holder, Lot, Term, all_time }
 import ./subscriptions {
   Roster, Subscription, SubscriptionError, is_given_last_day, shorter_ones_clash_less,
 }
@@ -152,6 +152,9 @@ internal fn CheckedPlan.fault_in(self, subscription: Subscription) -> Subscripti
 // Returns the id of the earliest other subscription that its holder can't have beside this one.
 internal fn CheckedPlan.overlapped_by(self, subscription: Subscription) -> Text? {
   proved require @allowance(subscription.allowance) is some(its) and subscription.suits(its)
+  claim never panics
+  claim (result is none) == @has_room_for(subscription)
+  claim if result is some(other) { @is_in_the_way(other, subscription) }
 
   allowance = @allowance(subscription.allowance) else panic("the allowance is known")
   if allowance.renewal is none { return none }
@@ -161,7 +164,9 @@ internal fn CheckedPlan.overlapped_by(self, subscription: Subscription) -> Text?
   overlapped = try terms.first_where(
     other => allowance.overlap(term, other) and other.subscription != term.subscription
   )
-  overlapped.subscription else panic("each term in a roster is a subscription's")
+  id = overlapped.subscription else panic("each term in a roster is a subscription's")
+  prove @is_in_the_way(id, subscription)
+  id
 }
 
 internal fn CheckedPlan.add(edit self, subscription: Subscription) {
@@ -201,7 +206,10 @@ internal fn CheckedPlan.end(edit self, id: Str, last_day: Date) {
 }
 
 internal fn CheckedPlan.extend(edit self, id: Str, last_day: Date?) {
-  proved require @roster.by_id.has(id)
+  proved require @roster.by_id.get(id) is some(subscription)
+    and @has_room_for(Subscription { ..subscription, last_day })
+  claim @has_same_plan(old self)
+  claim is_given_last_day((old @roster).by_id, @roster.by_id, id, last_day)
 
   @roster.set_last_day(id, last_day)
 }
@@ -217,6 +225,19 @@ internal spec fn CheckedPlan.accepts(
     and every other in others {
       other.id != subscription.id and not subscription.clashes_with(other, allowance)
     }
+}
+
+// Whether a subscription clashes with none but itself.
+internal spec fn CheckedPlan.has_room_for(self, subscription: Subscription) -> Bool {
+  every id, _ in @roster.by_id { not @is_in_the_way(id, subscription) }
+}
+
+// Whether an id is that of another subscription, which clashes with this one.
+internal spec fn CheckedPlan.is_in_the_way(self, id: Text, subscription: Subscription) -> Bool {
+  id != subscription.id
+    and @roster.by_id.get(id) is some(other)
+    and @allowance(subscription.allowance) is some(allowance)
+    and subscription.clashes_with(other, allowance)
 }
 
 // Whether some subscriptions could all stand together.
@@ -300,24 +321,13 @@ internal spec fn Plan.is_valid(self) -> Bool {
     }
 }
 
-// Cancelling leaves every entry's lots accounted for.
-internal proof fn still_grants(
-  before: CheckedPlan,
-  after: CheckedPlan,
-  id: Str,
-  last_day: Date,
-  use: Use,
-  lot: Lot,
-) {
+// Cancelling and extending leave every entry's lots accounted for.
+internal proof fn still_grants(before: CheckedPlan, after: CheckedPlan, id: Str, last_day: Date?) {
   require after.has_same_plan(before)
     and is_given_last_day(before.roster.by_id, after.roster.by_id, id, last_day)
-  require if before.roster.by_id.get(id)?.last_day is some(last) { last_day <= last }
-  claim if before.grants(use, lot) { after.grants(use, lot) }
-
-  if before.allowance(lot.allowance) is some(allowance)
-      and before.term(allowance, lot.holder, lot.subscription) is some(term)
-      and lot.subscription == id
-      and before.grants(use, lot) {
-    survives_cancelling(allowance, term, last_day, use.date, lot)
+  claim every use: Use {
+    every lot: Lot {
+      if before.grants(use, lot) { after.grants(use, lot) }
+    }
   }
 }

@@ -153,6 +153,7 @@ internal fn Roster.set_last_day(edit self, id: Str, last_day: Date?) {
   proved require @by_id.has(id)
   claim never panics
   claim is_given_last_day(old @by_id, @by_id, id, last_day)
+  claim @has_same_holders(old self)
 
   edit subscription = @by_id.get(id) else panic("the id is known")
   edit terms = @terms.get((subscription.allowance, subscription.holder))
@@ -170,6 +171,11 @@ internal fn Roster.set_last_day(edit self, id: Str, last_day: Date?) {
   }
 
   prove terms.has(subscription.term())
+}
+
+// Whether two rosters have indexed the same holders, in the same order.
+internal spec fn Roster.has_same_holders(self, other: Roster) -> Bool {
+  @terms.keys() == other.terms.keys()
 }
 
 // Whether one subscription was given a last day, and nothing else changed.
@@ -230,4 +236,24 @@ internal proof fn shorter_ones_clash_less(
   prove every date: Date {
     if allowance.is_counted(other_cut.term(), date) { allowance.is_counted(other.term(), date) }
   }
+}
+
+// The index holds nothing that the subscriptions don't, apart from the order of its holders.
+internal proof fn same_roster(one: Roster, other: Roster) {
+  require one.by_id.keys() == other.by_id.keys() and one.has_same_holders(other)
+  require every id: Text { one.by_id.get(id) == other.by_id.get(id) }
+  claim identical(one, other)
+
+  maps_go_by_entries()
+  prove identical(one.by_id.entry_list(), other.by_id.entry_list())
+  prove every key, terms in one.terms { other.terms.get(key) == terms } by {
+    prove other.terms.has(key)
+    other_terms = other.terms_of(key.0, key.1)
+    prove terms == one.terms_of(key.0, key.1)
+    prove every term in terms { other_terms.has(term) }
+    prove every term in other_terms { terms.has(term) }
+    same_members_sorted(terms, other_terms, (a, b) => a.precedes(b))
+  }
+
+  prove identical(one.terms.entry_list(), other.terms.entry_list())
 }
