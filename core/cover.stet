@@ -237,11 +237,14 @@ fn draw_oldest_first(
   for done, term in terms {
     // Each of the claims above holds of the terms that are done.
     invariant draws.sum(draw => draw.units) == total
+
+    // They've given all that they can of what's wanted.
     invariant total == min(wanted, stock.left_for(allowance, holder, terms[..done], date))
     invariant every draw in draws {
       draw.units > 0 and terms[..done].any(seen => allowance.grants(holder, seen, date, draw.lot))
     }
 
+    // Their lots were drawn on oldest first.
     invariant every at, draw in draws {
       every earlier in draws[..at] { earlier.lot.is_older_than(draw.lot) }
     }

@@ -46,7 +46,6 @@ internal fn cancel_then_extend(edit ledger: Ledger, id: Str, last_day: Date) {
   claim succeeds
   claim identical(ledger, old ledger)
 
-  proof maps_go_by_entries()
   subscription = copy (ledger.find_subscription(id) else return)
   prove ledger.plan.has_room_for(subscription)
   ledger.cancel(id, last_day) catch _ { return }
@@ -137,7 +136,6 @@ proof fn accepts_own(checked: CheckedPlan, plan: Plan, subscriptions: [Subscript
   require checked.is_from(plan) and is_permutation(subscriptions, checked.roster.by_id.values())
   claim plan.accepts_all(subscriptions)
 
-  permutation_has_same_items(subscriptions, checked.roster.by_id.values())
   prove every it in subscriptions { checked.roster.by_id.get(it.id) == it }
 }
 
