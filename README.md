@@ -40,6 +40,7 @@ That prints `100 under included, 50 under shared pack, 20 under billed`. [demo/m
 | `find(id)`, `history()` | Return one entry, or all of them. |
 | `subscribe(subscription)` | Gives a holder an allowance that's by subscription. It fails with a `SubscriptionError`. |
 | `cancel(id, last_day)` | Gives a subscription a last day. It fails with a `CancellationError`. |
+| `extend(id, last_day)` | Gives a subscription a later last day, or with `none`, no last day. It fails with an `ExtensionError`. |
 | `find_subscription(id)`, `subscriptions()` | Return one subscription, or all of them. |
 | `Ledger.restore(plan, entries, subscriptions)` | Checks what was saved, and rebuilds the ledger from it. Leave out `subscriptions` if there are none. |
 
@@ -92,20 +93,52 @@ fn main() {
   for portion in coverage.portions { Console.print("{portion}") }
 }
 ```
-That prints `passed over basic: it needs a subscription on that date`, `150 under plus` and `20 under billed`. Either call may be refused, and a cancellation can't be undone. So if you aren't sure of them, try both on a copy of the ledger first.
+That prints `passed over basic: it needs a subscription on that date`, `150 under plus` and `20 under billed`. Either call may be refused, so if you aren't sure of them, try both on a copy of the ledger first.
 
 - **Subscribing** may be from a past date, and changes no earlier answer. It's refused for the first of these: a taken id, an allowance that's unknown or isn't by subscription, the wrong holder, a first day outside the allowance's days or after the subscription's last, or an overlap. A holder's subscriptions to one renewing allowance can't overlap, and each counts until the end of the period that holds its last day.
 - **A pack** is an allowance by subscription that doesn't renew. Each subscription gives one full lot, and they may overlap. The one with the earliest first day is spent first, and ties go by id, in text order.
 - **Cancelling** ends all of a subscription's units after its last day, even those that rolled over or are given back. The last period isn't prorated. Balances show the earlier expiry, and entries keep the lots that they were given. It's refused for an unknown id, or a day after the present last day. If unreversed uses drew on the subscription after that day, it fails with `:used_later` and their ids. A day before the first voids the subscription, and its id stays taken.
+- **Extending** makes a subscription run as though it had always had its new last day. Unspent units can be used again, and balances show the later expiry, even for units that are given back. A pack gets no more units, a void subscription comes back once its last day reaches its first, and the allowance's last day still ends everything. A use that was billed meanwhile stays billed. Asking for the present last day changes nothing.
+- **An extension is refused** for the first of these: an unknown id, a day before the present last day (`:ends_later`), any day if there's no last day (`:never_ends`), or an overlap, as for subscribing (`:overlaps`). So if the holder has rejoined the same renewing allowance, the old subscription can't take in a period that reaches the new one until that's voided.
+
+To undo a cancellation, extend the subscription to the last day that it had before:
+
+```stet
+// Ann has used 60 of her year's 1,200 units when she's cancelled by mistake.
+import my/allowances { Allowance, Ledger, Plan, Renewal, Rule, Subscription, Use }
+import time { Date }
+
+fn main() {
+  first_day = Date { year: 2027, month: 1, day: 1 }
+  renewal = Renewal { interval: :months(12) }
+  var ledger = Ledger.new(Plan {
+    allowances: [
+      Allowance { name: "yearly", units: 1200, first_day, renewal, by_subscription: :own_dates },
+    ],
+    rules: [Rule { name: "included", draws_on: :allowance("yearly") }],
+  })
+
+  subscription = Subscription { id: "s1", allowance: "yearly", holder: :account("ann"), first_day }
+  ledger.subscribe(subscription)
+  _ = ledger.record(Use { id: "u1", account: "ann", date: first_day, kind: "call", quantity: 60 })
+
+  today = Date { year: 2027, month: 1, day: 25 }
+  ledger.cancel("s1", Date { year: 2027, month: 1, day: 20 })
+  Console.print("cancelled: {ledger.balance("yearly", :account("ann"), today).total} left")
+  ledger.extend("s1", none)
+  Console.print("extended: {ledger.balance("yearly", :account("ann"), today).total} left")
+}
+```
+That prints `cancelled: 0 left` and `extended: 1140 left`.
 
 ## Saving
-A `Plan`, an `Entry` and a `Subscription` can be written as JSON. Save `find(id)` after each `record` or `reverse`, and `find_subscription(id)` after each `subscribe` or `cancel`, in place of any earlier copy with that id. Or save all of `history()` and `subscriptions()`. Read them with `json.decode_strict`, so that a misspelled field isn't skipped. An entry keeps a use's portions, but not the reasons that rules were passed over.
+A `Plan`, an `Entry` and a `Subscription` can be written as JSON. Save `find(id)` after each `record` or `reverse`, and `find_subscription(id)` after each `subscribe`, `cancel` or `extend`, in place of any earlier copy with that id. Or save all of `history()` and `subscriptions()`. Read them with `json.decode_strict`, so that a misspelled field isn't skipped. An entry keeps a use's portions, but not the reasons that rules were passed over.
 
-You can restore under a plan with other rules or more allowances, which is how to add a kind of pack. A plan that changes a lot which has been drawn on is refused, even if it only moves the lot's last day. To replace an allowance, add a new one that starts at the next renewal, with a rule of its own, and end the old rule with `:on_or_before`. The new allowance starts full, and takes over neither what was spent nor what would have rolled over.
+You can restore under a plan with other rules or more allowances, which is how to add a kind of pack. A plan that changes a lot which has been drawn on is refused, even if it only moves the lot's last day. The exception is one that only makes a subscription's lot last longer, as extending does. To replace an allowance, add a new one that starts at the next renewal, with a rule of its own, and end the old rule with `:on_or_before`. The new allowance starts full, and takes over neither what was spent nor what would have rolled over.
 
 A ledger is a plain value in memory, so tasks that share one have to take turns. In [bench/main.stet](bench/main.stet), a million uses over 10,000 accounts are recorded in about 2.5 s, and the peak is 1.8 GB with a second ledger being restored.
 
-In [bench/subscribers.stet](bench/subscribers.stet), 100,000 holders subscribe in 0.1 s, record a million uses in 3 to 4 s and cancel in 0.2 s. Its peak is 3.4 GB, again with a second ledger being restored. These calls never look at another holder's subscriptions, but may look at all of their own holder's, even those that are over or used up. With 1,000 packs for one holder, a use averages 0.05 ms, and with 100,000 that each last a day, 0.7 ms.
+In [bench/subscribers.stet](bench/subscribers.stet), 100,000 holders subscribe in 0.1 s, record a million uses in 3 to 4 s and cancel in 0.2 s. Extending them all takes about as long as subscribing. Its peak is 3.4 GB, again with a second ledger being restored. These calls never look at another holder's subscriptions, but may look at all of their own holder's, even those that are over or used up. With 1,000 packs for one holder, a use averages 0.05 ms, and with 100,000 that each last a day, 0.7 ms.
 
 There's no limit on lots, and a use or a balance may look at each one that hasn't expired. With ten years of daily lots that never lapse, a use averages 0.15 ms. A far-off date costs much more, since by the year 9999 there are 2.9 million such lots. A balance then takes about 0.5 s and 0.8 GB, and a use that's large enough to draw on them all takes 2 to 3 s and 2 GB. So check a date that someone has typed.
 
@@ -126,30 +159,32 @@ These hold for every plan and every series of calls. Across a restore, they rely
 - An allowance has one lot for each holder and period, or for each subscription and period. That holder's uses never take more than its units, even if they're prorated, or more than its rollover limit after its own period.
 - What's gone from a lot is exactly what the uses that still stand took from it.
 - A balance lists just the lots that have units left on its date, oldest first, with what a use could take from each and in all. It's refused just for an unknown allowance or the wrong holder, and says which. A holder is wrong if it's of another kind, or is the empty group.
-- A balance's expiry dates come true: if nothing more is recorded, reversed or cancelled, what it says will last until a later day is just what those lots have then.
+- A balance's expiry dates come true: if nothing more is recorded, reversed, cancelled or extended, what it says will last until a later day is just what those lots have then.
 
-**Subscriptions** ([core/ledger.stet](core/ledger.stet), [core/plans.stet](core/plans.stet), [core/limits.stet](core/limits.stet))
+**Subscriptions** ([core/ledger.stet](core/ledger.stet), [core/plans.stet](core/plans.stet), [core/limits.stet](core/limits.stet), [core/laws.stet](core/laws.stet))
 - An unreversed use has units from a subscription only if it's that holder's use, dated within the subscription's days. An allowance by subscription gives no other lots.
 - A prorated first lot has exactly its share of the units, rounded down. Every other lot is full.
-- Subscribing and cancelling are refused just for the faults above, and give the first one. A refused cancellation lists just the uses in its way, in the ledger's order.
-- Neither changes an entry, another subscription or what's been spent. The limits on a lot count its uses from before and after a cancellation together, so cancelling frees no spent units.
-- If a holder may use lots from two subscriptions to a renewing allowance, the earlier lot's period is over before the other starts. So rejoining gives no fresh units within a period already given.
+- Subscribing, cancelling and extending are refused just for the faults above, and give the first one. A refused cancellation lists just the uses in its way, in the ledger's order.
+- None of them changes an entry, another subscription or what's been spent. Cancelling and extending change just a subscription's last day, and it keeps its place in the list. The limits on a lot count its uses from before and after either call together, so neither frees spent units.
+- Cancelling, and then at once extending to the old last day or to none if it had none, always succeeds. It leaves the whole ledger as it was, and so every balance.
+- If a holder may use lots from two subscriptions to a renewing allowance, the earlier lot's period is over before the other starts. So neither rejoining nor extending gives fresh units within a period already given.
 
 **The ledger** ([core/ledger.stet](core/ledger.stet), [core/laws.stet](core/laws.stet))
 - A plan is kept as it was written, and is refused just for the faults that NOTES.md lists.
 - A reversal gives each lot back just what the use took from it. A use can be reversed once, and no id is recorded twice. A refused reversal says truly whether the use is unknown or was already reversed.
 - Recording gives the answer or the refusal that was previewed. A call that's refused changes nothing.
 - A restored ledger has exactly the entries and subscriptions that it was given, in their order, and all of the rules on allowances above hold for it under its new plan.
-- Under a valid plan, saved subscriptions are refused just as new ones would be, except that they may be void. Entries are then refused just if an id is repeated, portions don't add up, the plan and the subscriptions don't give a use the very lot that it drew on, an unreversed use is dated after its subscription's last day, or a lot would be overdrawn. A lot may have its last day from before a cancellation. For a saved use whose attribute is empty, the empty group's lots count as its own.
+- Under a valid plan, saved subscriptions are refused just as new ones would be, except that they may be void. Entries are then refused just if an id is repeated, portions don't add up, the plan and the subscriptions don't give a use the very lot that it drew on, an unreversed use is dated after its subscription's last day, or a lot would be overdrawn. A subscription's lot may be as it would have been with any other last day for that subscription, from the use's date on. For a saved use whose attribute is empty, the empty group's lots count as its own.
 - A ledger's own entries and subscriptions can be restored under its own plan, each in any order. They leave every lot, and every balance's total, as it was.
 - No call panics, unless memory runs out.
 
 ## What's only tested
 - What each condition means. The proofs take the code's word for whether a condition is met.
 - Which failure is reported, and the name in it, when a plan or a restore is refused. When they're refused is proved.
+- Which subscription a refusal names, if several overlap. That it's one of them is proved.
 - The wording of messages, and writing and reading JSON.
 
-Recording, reversing, subscribing, cancelling, restoring and balances are also compared with a slow model on random plans, with late uses, as a check on the claims themselves.
+Recording, reversing, subscribing, cancelling, extending, restoring and balances are also compared with a slow model on random plans, with late uses, as a check on the claims themselves.
 
 ## What's checked at run time
-`Ledger.new` checks its plan, and `Ledger.restore` checks every subscription and entry. Restoring doesn't compare portions with the rules, which may have changed, so the rules on covering a use are proved only as it's recorded. Nor can it always tell that an entry or a subscription is missing, or is an old copy. A missing entry's units can be spent again, a use whose reversal wasn't saved can be reversed again, and a subscription whose cancellation wasn't saved runs on, so save every change.
+`Ledger.new` checks its plan, and `Ledger.restore` checks every subscription and entry. Restoring doesn't compare portions with the rules, which may have changed, so the rules on covering a use are proved only as it's recorded. Nor can it always tell that an entry or a subscription is missing, or is an old copy. A missing entry's units can be spent again, a use whose reversal wasn't saved can be reversed again, and a subscription whose cancellation wasn't saved runs on. One whose extension wasn't saved ends early, and restoring is refused if an unreversed use drew on it after that. So save every change.
