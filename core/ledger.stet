@@ -196,8 +196,6 @@ fn Ledger.admit(edit self, entry: Entry) fails AlreadyRecorded | RestoreError {
       fail RestoreError.unknown_lot(use.id)
     }
 
-    // Without this, the ledger's claim about its entries takes a long search.
-    prove portion.is_granted(@plan, use)
     if not entry.is_reversed
         and portion.draws.any(draw => audit.has_ended(@plan, draw.lot, use.date)) {
       fail RestoreError.after_subscription(use.id)
