@@ -143,7 +143,7 @@ In [bench/subscribers.stet](bench/subscribers.stet), 100,000 holders subscribe i
 There's no limit on lots, and a use or a balance may look at each one that hasn't expired. With ten years of daily lots that never lapse, a use averages 0.15 ms. A far-off date costs much more, since by the year 9999 there are 2.9 million such lots. A balance then takes about 0.5 s and 0.8 GB, and a use that's large enough to draw on them all takes 2 to 3 s and 2 GB. So check a date that someone has typed.
 
 ## What's proved
-These hold for every plan and every series of calls. Across a restore, they rely on your having saved every change.
+These hold for every plan and every series of calls. Across a restore, they rely on your having saved every change. Restoring under a changed plan can change balances, and when units expire.
 
 **Covering a use** ([core/order.stet](core/order.stet))
 - The rules take their turns in order. Each one that matches takes all that it can of what's still wanted, from what the use's own holder has left. An indivisible use goes whole to the first that has enough.
@@ -159,24 +159,28 @@ These hold for every plan and every series of calls. Across a restore, they rely
 - An allowance has one lot for each holder and period, or for each subscription and period. That holder's uses never take more than its units, even if they're prorated, or more than its rollover limit after its own period.
 - What's gone from a lot is exactly what the uses that still stand took from it.
 - A balance lists just the lots that have units left on its date, oldest first, with what a use could take from each and in all. It's refused just for an unknown allowance or the wrong holder, and says which. A holder is wrong if it's of another kind, or is the empty group.
-- A balance's expiry dates come true: if nothing more is recorded, reversed, cancelled or extended, what it says will last until a later day is just what those lots have then.
+- A balance's expiry dates come true: on any later day, its lots have just the units that it said would last until then. That's if the plan stays the same, and nothing more is recorded, reversed, cancelled or extended.
 
 **Subscriptions** ([core/ledger.stet](core/ledger.stet), [core/plans.stet](core/plans.stet), [core/limits.stet](core/limits.stet), [core/laws.stet](core/laws.stet))
 - An unreversed use has units from a subscription only if it's that holder's use, dated within the subscription's days. An allowance by subscription gives no other lots.
 - A prorated first lot has exactly its share of the units, rounded down. Every other lot is full.
-- Subscribing, cancelling and extending are refused just for the faults above, and give the first one. A refused cancellation lists just the uses in its way, in the ledger's order.
+- Subscribing, cancelling and extending are refused just for the faults above, and give the first one. The check that a new subscription doesn't end before it starts is only tested. A refused cancellation lists just the uses in its way, in the ledger's order.
 - None of them changes an entry, another subscription or what's been spent. Cancelling and extending change just a subscription's last day, and it keeps its place in the list. The limits on a lot count its uses from before and after either call together, so neither frees spent units.
 - Cancelling, and then at once extending to the old last day or to none if it had none, always succeeds. It leaves the whole ledger as it was, and so every balance.
-- If a holder may use lots from two subscriptions to a renewing allowance, the earlier lot's period is over before the other starts. So neither rejoining nor extending gives fresh units within a period already given.
+- Neither rejoining a renewing allowance nor extending gives a holder fresh units within a period that another of their subscriptions gives. A void subscription gives no period.
 
 **The ledger** ([core/ledger.stet](core/ledger.stet), [core/laws.stet](core/laws.stet))
 - A plan is kept as it was written, and is refused just for the faults that NOTES.md lists.
 - A reversal gives each lot back just what the use took from it. A use can be reversed once, and no id is recorded twice. A refused reversal says truly whether the use is unknown or was already reversed.
 - Recording gives the answer or the refusal that was previewed. A call that's refused changes nothing.
-- A restored ledger has exactly the entries and subscriptions that it was given, in their order, and all of the rules on allowances above hold for it under its new plan.
-- Under a valid plan, saved subscriptions are refused just as new ones would be, except that they may be void. Entries are then refused just if an id is repeated, portions don't add up, the plan and the subscriptions don't give a use the very lot that it drew on, an unreversed use is dated after its subscription's last day, or a lot would be overdrawn. A subscription's lot may be as it would have been with any other last day for that subscription, from the use's date on. For a saved use whose attribute is empty, the empty group's lots count as its own.
-- A ledger's own entries and subscriptions can be restored under its own plan, each in any order. They leave every lot, and every balance's total, as it was.
 - No call panics, unless memory runs out.
+
+**Restoring** ([core/ledger.stet](core/ledger.stet), [core/laws.stet](core/laws.stet))
+- A ledger's own entries and subscriptions can be restored under its own plan, each in any order. They leave every lot, and every balance's total, as it was.
+- A restored ledger has exactly the entries and subscriptions that it was given, in their order, and all of the rules on allowances above hold for it under its new plan.
+- Under a valid plan, saved subscriptions are refused just as new ones would be, except that they may be void.
+- Entries are then refused just for a repeated id, portions that don't add up, a lot that the plan and the subscriptions don't give to that use, an unreversed use after its subscription's last day, or an overdrawn lot. A saved use with an empty group may have drawn on the empty group's lots.
+- A plan that changes a lot which was drawn on is refused. The gap is the last day of a subscription's lot: the plan only has to let that lot last as long as its entries say. So after an extension, a plan that takes the added days away again can be accepted ([REVIEWS.md](REVIEWS.md) has an example).
 
 ## What's only tested
 - What each condition means. The proofs take the code's word for whether a condition is met.
