@@ -1,6 +1,10 @@
-// Times 100,000 subscribers who make a million uses, and are then restored, cancelled and extended.
-import allowances { Allowance, Ledger, Plan, Renewal, Rollover, Rule, Subscription, Use }
+// Times 100,000 subscribers who make a million uses, and are then restored, cancelled, extended and
+// moved to another plan.
+import allowances {
+  Allowance, Ledger, Plan, Renewal, Rollover, Rule, Subscription, SubscriptionError, Use,
+}
 import time { Date }
+import ../demo/changing_plan { change_plan }
 
 const first_day = Date { year: 2027, month: 1, day: 1 }
 const subscribers = 100_000
@@ -18,10 +22,9 @@ fn timed<E>(title: Str, work: fn() fails E) {
 
 fn main() {
   renewal = Renewal { interval: :months(1), rollover: Rollover { limit: 30 } }
+  own = Allowance { name: "own", units: 100, first_day, renewal, by_subscription: :prorated }
   plan = Plan {
-    allowances: [
-      Allowance { name: "own", units: 100, first_day, renewal, by_subscription: :prorated },
-    ],
+    allowances: [own, Allowance { ..own, name: "plus" }],
     rules: [Rule { name: "own", draws_on: :allowance("own") }],
   }
 
@@ -63,4 +66,17 @@ fn main() {
   timed("extended", () => for number in 0..subscribers { ledger.extend("{number}", none) })
   running = ledger.subscriptions().count(subscription => subscription.last_day is none)
   Console.print("{running.with_commas()} cancellations were undone")
+
+  // Each change is refused once, for a taken id, and then accepted.
+  var refused = 0
+  timed(
+    "changed plan",
+    () => for present in ledger.subscriptions() {
+      next = Subscription { ..present, allowance: "plus", first_day: day_of(365) }
+      change_plan(edit ledger, present.id, next) catch SubscriptionError.id_taken { refused += 1 }
+      change_plan(edit ledger, present.id, Subscription { ..next, id: "{present.id} plus" })
+    },
+  )
+
+  Console.print("{refused.with_commas()} changes of plan were refused, and then made")
 }

@@ -2,6 +2,15 @@
 import allowances { Allowance, Ledger, Plan, Renewal, Rule, Subscription, Use }
 import time { Date }
 
+// Ends a subscription on the day before another starts. If either call is refused, nothing changes.
+pub fn change_plan(edit ledger: Ledger, id: Str, next: Subscription) {
+  eve = next.first_day.plus_days(-1) else panic("there's an earlier date")
+  var trial = copy ledger
+  trial.cancel(id, eve)
+  trial.subscribe(next)
+  ledger = trial
+}
+
 fn main() {
   basic = Allowance {
     name: "basic",
@@ -25,8 +34,8 @@ fn main() {
   ledger.subscribe(first)
 
   moved = Date { year: 2027, month: 4, day: 16 }
-  ledger.cancel("s1", Date { year: 2027, month: 4, day: 15 })
-  ledger.subscribe(Subscription { ..first, id: "s2", allowance: "plus", first_day: moved })
+  second = Subscription { ..first, id: "s2", allowance: "plus", first_day: moved }
+  change_plan(edit ledger, "s1", second)
 
   use = Use { id: "call-1", account: "ann", date: moved, kind: "call", quantity: 170 }
   coverage = ledger.record(use)
