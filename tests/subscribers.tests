@@ -27,6 +27,19 @@ pub fn pack_plan(joining: Joining? = :own_dates) -> Plan {
   })
 }
 
+// Adds a like allowance named "new" from March, with a rule that comes just before "billed".
+pub fn with_replacement(take plan: Plan, units: Units) -> Plan {
+  plan.allowances.push(Allowance {
+    ..plan.allowances[0],
+    name: "new",
+    units,
+    first_day: on("03-01"),
+  })
+
+  plan.rules.insert(1, Rule { name: "new", draws_on: :allowance("new") })
+  plan
+}
+
 fn plan_of(rule: Str, allowance: Allowance) -> Plan {
   Plan {
     allowances: [allowance],
