@@ -34,7 +34,7 @@ That prints `100 under included, 50 under shared pack, 20 under billed`. [demo/m
 |-|-|
 | `Ledger.new(plan)` | Checks a plan, and starts with nothing spent. |
 | `record(use)` | Spends the units. It returns each rule's `portions`, and the rules that were `passed_over`, each with its reason. It fails with `Uncovered` if the rules can't cover all of the use, and with `AlreadyRecorded` if its id is taken. |
-| `preview(use)` | Gives the same answer, and spends nothing. To preview a series, record it in a copy of the ledger. |
+| `preview(use)` | Gives the same answer, and spends nothing. To preview a series, record it in a copy of the ledger. Copying takes time and memory in step with the ledger's size: about 0.5 s and 1.2 GB with a million uses. |
 | `reverse(id)` | Gives all of a use's units back, with their original expiry. |
 | `balance(allowance, holder, date)` | Says what's left in each lot, and in its `expiries`, when those units expire. |
 | `find(id)`, `history()` | Return one entry, or all of them. |
@@ -54,12 +54,23 @@ That prints `100 under included, 50 under shared pack, 20 under billed`. [demo/m
 ## Subscriptions
 An allowance with `by_subscription` gives units only through subscriptions. Each has its own lots, which name it. With `:own_dates`, periods are counted from the subscription's first day. With `:prorated`, they're the allowance's, and the first lot has a share of the units for the days that remain, rounded down. If the holder has no subscription on a use's date, the rule is passed over with `:no_subscription`.
 
-To change a customer's plan, cancel one subscription and start another on the next day:
+To change a customer's plan, cancel one subscription and start another on the next day. If the new one is refused, undo the cancellation by extending:
 
 ```stet
 // Ann joins the basic plan in February, and moves to plus in the middle of April.
 import my/allowances { Allowance, Ledger, Plan, Renewal, Rule, Subscription, Use }
 import time { Date }
+
+// Ends a subscription on the day before another starts. If either call is refused, nothing changes.
+pub fn change_plan(edit ledger: Ledger, id: Str, next: Subscription) {
+  eve = next.first_day.plus_days(-1) else panic("there's an earlier date")
+  last_day = ledger.find_subscription(id)?.last_day
+  ledger.cancel(id, eve)
+  ledger.subscribe(next) catch refusal {
+    ledger.extend(id, last_day)
+    fail refusal
+  }
+}
 
 fn main() {
   basic = Allowance {
@@ -84,8 +95,8 @@ fn main() {
   ledger.subscribe(first)
 
   moved = Date { year: 2027, month: 4, day: 16 }
-  ledger.cancel("s1", Date { year: 2027, month: 4, day: 15 })
-  ledger.subscribe(Subscription { ..first, id: "s2", allowance: "plus", first_day: moved })
+  second = Subscription { ..first, id: "s2", allowance: "plus", first_day: moved }
+  change_plan(edit ledger, "s1", second)
 
   use = Use { id: "call-1", account: "ann", date: moved, kind: "call", quantity: 170 }
   coverage = ledger.record(use)
@@ -93,7 +104,7 @@ fn main() {
   for portion in coverage.portions { Console.print("{portion}") }
 }
 ```
-That prints `passed over basic: it needs a subscription on that date`, `150 under plus` and `20 under billed`. Either call may be refused, so if you aren't sure of them, try both on a copy of the ledger first.
+That prints `passed over basic: it needs a subscription on that date`, `150 under plus` and `20 under billed`. Extending at once to the old last day always succeeds. After a change, save both subscriptions together.
 
 - **Subscribing** may be from a past date, and changes no earlier answer. It's refused for the first of these: a taken id, an allowance that's unknown or isn't by subscription, the wrong holder, a first day outside the allowance's days or after the subscription's last, or an overlap. A holder's subscriptions to one renewing allowance can't overlap, and each counts until the end of the period that holds its last day.
 - **A pack** is an allowance by subscription that doesn't renew. Each subscription gives one full lot, and they may overlap. The one with the earliest first day is spent first, and ties go by id, in text order.
@@ -138,7 +149,7 @@ You can restore under a plan with other rules or more allowances, which is how t
 
 A ledger is a plain value in memory, so tasks that share one have to take turns. In [bench/main.stet](bench/main.stet), a million uses over 10,000 accounts are recorded in about 2.5 s, and the peak is 1.8 GB with a second ledger being restored.
 
-In [bench/subscribers.stet](bench/subscribers.stet), 100,000 holders subscribe in 0.1 s, record a million uses in 3 to 4 s and cancel in 0.2 s. Extending them all takes about as long as subscribing. Its peak is 3.4 GB, again with a second ledger being restored. These calls never look at another holder's subscriptions, but may look at all of their own holder's, even those that are over or used up. With 1,000 packs for one holder, a use averages 0.05 ms, and with 100,000 that each last a day, 0.7 ms.
+In [bench/subscribers.stet](bench/subscribers.stet), 100,000 holders subscribe in 0.1 s, record a million uses in 3 to 4 s and cancel in 0.2 s. Extending them all takes about as long as subscribing, and changing all of their plans, each after one refusal, takes under 0.2 s. Its peak is 3.4 GB, again with a second ledger being restored. These calls never look at another holder's subscriptions, but may look at all of their own holder's, even those that are over or used up. With 1,000 packs for one holder, a use averages 0.05 ms, and with 100,000 that each last a day, 0.7 ms.
 
 There's no limit on lots, and a use or a balance may look at each one that hasn't expired. With ten years of daily lots that never lapse, a use averages 0.15 ms. A far-off date costs much more, since by the year 9999 there are 2.9 million such lots. A balance then takes about 0.5 s and 0.8 GB, and a use that's large enough to draw on them all takes 2 to 3 s and 2 GB. So check a date that someone has typed.
 

@@ -5,10 +5,12 @@ import time { Date }
 // Ends a subscription on the day before another starts. If either call is refused, nothing changes.
 pub fn change_plan(edit ledger: Ledger, id: Str, next: Subscription) {
   eve = next.first_day.plus_days(-1) else panic("there's an earlier date")
-  var trial = copy ledger
-  trial.cancel(id, eve)
-  trial.subscribe(next)
-  ledger = trial
+  last_day = ledger.find_subscription(id)?.last_day
+  ledger.cancel(id, eve)
+  ledger.subscribe(next) catch refusal {
+    ledger.extend(id, last_day)
+    fail refusal
+  }
 }
 
 fn main() {
