@@ -27,6 +27,11 @@ pub fn pack_plan(joining: Joining? = :own_dates) -> Plan {
   })
 }
 
+// Each account can buy packs of 50. The rest is billed.
+pub fn own_pack_plan() -> Plan {
+  plan_of("included", Allowance { ..pack_plan().allowances[0], sharing: :per_account })
+}
+
 // Adds a like allowance named "new" from March, with a rule that comes just before "billed".
 pub fn with_replacement(take plan: Plan, units: Units) -> Plan {
   plan.allowances.push(Allowance {
@@ -61,6 +66,10 @@ pub fn anns_minutes(id: Str, first_day: Str, last_day: Str? = none) -> Subscript
     first_day: on(first_day),
     last_day: last_day.map(last => on(last)),
   }
+}
+
+pub fn anns_pack(id: Str, first_day: Str) -> Subscription {
+  Subscription { ..anns_minutes(id, first_day), allowance: "pack" }
 }
 
 pub fn lees_pack(id: Str, first_day: Str, last_day: Str? = none) -> Subscription {
