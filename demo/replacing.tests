@@ -1,5 +1,7 @@
-import allowances { Joining, Subscription, Units }
-import ../tests/phone { split }
+import allowances { Interval, Joining, Renewal, Rollover, Subscription, Units }
+import random { Rng }
+import time { Date }
+import ../tests/phone { call, split }
 import ../tests/subscribers { ann_uses, anns_minutes, anns_pack, minutes_plan, on, own_pack_plan }
 
 // Replaces a plan's one allowance from March, as README.md says to.
@@ -29,4 +31,48 @@ test "a pack that was bought is still usable once it's replaced, and is spent fi
   expect split(ann_uses(edit ledger, "u1", "03-05", 20)) == "included=20"
   ledger.subscribe(Subscription { ..anns_pack("k2", "03-06"), allowance: "new" })
   expect split(ann_uses(edit ledger, "u2", "03-07", 50)) == "included=30 new=20"
+}
+
+fn sample_day(edit rng: Rng, span: Int) -> Date {
+  on("01-01").plus_days(rng.below(span)) else panic("it's in the calendar")
+}
+
+// How much of a very large use of Ann's would fall under a rule.
+fn offered(ledger: Ledger, rule: Str, date: Date) -> Units {
+  coverage = ledger.preview(call("probe", "ann", "{date}", 100_000))
+  coverage.portions.first_where(portion => portion.rule == rule)?.quantity else 0
+}
+
+// Ann's renewals are read from a ledger that's left alone, and not worked out as the recipe does.
+test "each subscribed day is under the old allowance until a renewal, and then just the new" (
+  seed: u64,
+) {
+  var rng = random.new(seed)
+  var plan = minutes_plan(Joining.all[rng.below(2)])
+  intervals: List<Interval?> = [none, :days(1), :days(20), :months(1), :months(1), :months(2)]
+  plan.allowances[0].renewal =
+    intervals[rng.below(6)].map(interval => Renewal { interval, rollover: Rollover { limit: 30 } })
+  plan.allowances[0].first_day = sample_day(edit rng, 31)
+  first_day = max(plan.allowances[0].first_day, sample_day(edit rng, 90))
+  var unused = Ledger.new(plan)
+  unused.subscribe(Subscription { ..anns_minutes("s1", "01-01"), first_day })
+  if rng.below(2) == 0 { unused.cancel("s1", sample_day(edit rng, 150)) }
+
+  var before = copy unused, last_drawn = on("01-01")
+  for number in 0..rng.below(4) {
+    date = sample_day(edit rng, 100)
+    coverage = before.record(call("{number}", "ann", "{date}", 1 + rng.below(150)))
+    if coverage.portions[0].rule == "included" { last_drawn = max(last_drawn, date) }
+  }
+
+  after = replaced(before, plan, 200)
+  var has_moved = false
+  for date in on("01-01").through(on("06-30")) {
+    lots = unused.balance("minutes", :account("ann"), date).lots
+    is_renewal = lots.any(it => it.lot.first_day == date and it.lot.renews_on is not none)
+    if is_renewal and date >= on("03-01") and date > last_drawn { has_moved = true }
+    expect offered(after, "included", date)
+      == if has_moved { 0 } else { offered(before, "included", date) }
+    expect (offered(after, "new", date) > 0) == (has_moved and not lots.is_empty())
+  }
 }
