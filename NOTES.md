@@ -46,6 +46,7 @@
 - A rule that takes part of a use has a portion, and isn't listed as passed over.
 - A plan is refused if two rules or two allowances have one name, a rule's allowance is missing, or an allowance ends before it starts.
 - Restoring refuses a plan that changes a lot which was drawn on, even by a use that was reversed. The exception is the last day of a subscription's lot, which may be any that cancelling or extending could have left: from the use's date until the plan ends that lot.
+- When an allowance by subscription is replaced as README.md says, a subscriber who has already drawn on the period that they'd move at moves at the first renewal after those uses.
 - Saving every change is the caller's job. Restoring needn't notice a lost or outdated entry or subscription.
 - A subscription's last day may be after its allowance's. It's kept as given, and the units end with the allowance.
 - A void subscription is still found and listed, with the last day that voided it. It can be cancelled again to that day or an earlier one.

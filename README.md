@@ -145,8 +145,97 @@ That prints `cancelled: 0 left` and `extended: 1140 left`.
 ## Saving
 A `Plan`, an `Entry` and a `Subscription` can be written as JSON. Save `find(id)` after each `record` or `reverse`, and `find_subscription(id)` after each `subscribe`, `cancel` or `extend`, in place of any earlier copy with that id. Or save all of `history()` and `subscriptions()`. Read them with `json.decode_strict`, so that a misspelled field isn't skipped. An entry keeps a use's portions, but not the reasons that rules were passed over.
 
-You can restore under a plan with other rules or more allowances, which is how to add a kind of pack. A plan that changes a lot which has been drawn on is refused, even if it only moves the lot's last day. The exception is one that only makes a subscription's lot last longer, as extending does. To replace an allowance, add a new one that starts at the next renewal, with a rule of its own, and end the old rule with `:on_or_before`. The new allowance starts full, and takes over neither what was spent nor what would have rolled over.
+You can restore under a plan with other rules or more allowances, which is how to add a kind of pack. A plan that changes a lot which has been drawn on is refused, even if it only moves the lot's last day. The exception is one that only makes a subscription's lot last longer, as extending does.
 
+## Replacing an allowance
+Restore under a plan that also has the new allowance, with a like rule just after each of the old one's. Don't change the old allowance or give it a last day. The rest depends on its kind:
+
+- **Not by subscription:** start the new one at the next renewal, and end the old rule on the day before with `:on_or_before`. The new allowance starts full.
+- **A pack:** leave the old rule, and sell only the new pack. Those that were bought stay usable, and are spent first.
+- **Renewing, on own dates or prorated:** leave the old rule, and move each subscriber at their own next renewal, as below. Nobody has the new allowance until they're subscribed to it. If it's prorated, start it on one of the old one's renewals, so that its first lot is full.
+
+```stet
+// From March, 100 units a month become 200. Ann renews on the 15th, so that's when she moves.
+import my/allowances { Allowance, CancellationError, Ledger, Plan, Renewal, Rule, Subscription, Use }
+import time { Date }
+import ./changing_plan { change_plan }
+
+// Moves a subscription to a new allowance, at its first renewal on or after that one's first day.
+// Packs stay as they are, and so do subscriptions that end before then or are to other allowances.
+fn move_at_renewal(edit ledger: Ledger, present: Subscription, from: Allowance, to: Allowance) {
+  if present.allowance != from.name { return }
+  renewal = from.renewal else return
+  origin = if from.by_subscription == :own_dates { present.first_day } else { from.first_day }
+  for period in 0..Int.max_value() {
+    start = match renewal.interval {
+      :days(days) => origin.plus_days(period * days)
+      :months(months) => origin.plus_months(period * months)
+    }
+
+    first_day = max(start else return, present.first_day)
+    if present.last_day is some(last) and last < first_day { return }
+    if first_day < to.first_day { continue }
+    next = Subscription { ..present, id: "{present.id} {to.name}", allowance: to.name, first_day }
+
+    // If this period or a later one has already been drawn on, try the next.
+    change_plan(edit ledger, present.id, next) catch CancellationError(:used_later(_)) { continue }
+    return
+  }
+}
+
+fn main() {
+  small = Allowance {
+    name: "small",
+    units: 100,
+    first_day: Date { year: 2027, month: 1, day: 1 },
+    renewal: Renewal { interval: :months(1) },
+    by_subscription: :own_dates,
+  }
+
+  var plan = Plan {
+    allowances: [small],
+    rules: [
+      Rule { name: "small", draws_on: :allowance("small") },
+      Rule { name: "billed", draws_on: :unlimited },
+    ],
+  }
+
+  var ledger = Ledger.new(plan)
+  first_day = Date { year: 2027, month: 1, day: 15 }
+  ledger.subscribe(Subscription {
+    id: "s1",
+    allowance: "small",
+    holder: :account("ann"),
+    first_day,
+  })
+
+  // The old allowance and its rule stay as they are, and the new rule comes next.
+  march = Date { year: 2027, month: 3, day: 1 }
+  large = Allowance { ..small, name: "large", units: 200, first_day: march }
+  plan.allowances.push(large)
+  plan.rules.insert(1, Rule { name: "large", draws_on: :allowance("large") })
+  ledger = Ledger.restore(plan, ledger.history(), ledger.subscriptions())
+  for subscription in ledger.subscriptions() {
+    move_at_renewal(edit ledger, subscription, small, large) catch refusal {
+      Console.print("{subscription.id} stays as it was: {refusal}")
+    }
+  }
+
+  for day in [14, 15] {
+    date = march.with_day(day)
+    coverage = ledger.record(Use { id: "{day}", account: "ann", date, kind: "call", quantity: 60 })
+    for portion in coverage.portions { Console.print("{date}: {portion}") }
+  }
+}
+```
+That prints `2027-03-14: 60 under small` and `2027-03-15: 60 under large`. `change_plan` is the function under Subscriptions.
+
+- A renewing allowance's replacement takes over neither what was spent nor what would have rolled over.
+- The new subscription has the old one's last day. From then on, cancel or extend the new one. Extending the old one would cover days twice, since subscriptions to different allowances may overlap.
+- A subscription that starts on or after the new allowance's first day moves whole, unless it's been drawn on. Moving everyone again is safe, and picks up anyone who has since joined the old allowance, or been extended before they were moved.
+- On own dates, the new periods are counted from the day of the move. So someone who renews on the 31st, and moves on April 30, renews on the 30th from then on.
+
+## Time and memory
 A ledger is a plain value in memory, so tasks that share one have to take turns. In [bench/main.stet](bench/main.stet), a million uses over 10,000 accounts are recorded in about 2.5 s, and the peak is 1.8 GB with a second ledger being restored.
 
 In [bench/subscribers.stet](bench/subscribers.stet), 100,000 holders subscribe in 0.1 s, record a million uses in 3 to 4 s and cancel in 0.2 s. Extending them all takes about as long as subscribing, and changing all of their plans, each after one refusal, takes under 0.2 s. Its peak is 3.4 GB, again with a second ledger being restored. These calls never look at another holder's subscriptions, but may look at all of their own holder's, even those that are over or used up. With 1,000 packs for one holder, a use averages 0.05 ms, and with 100,000 that each last a day, 0.7 ms.

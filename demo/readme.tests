@@ -3,10 +3,11 @@
 
 const readme: [u8] = embed "../README.md"
 const changing_plan: [u8] = embed "changing_plan.stet"
+const replacing: [u8] = embed "replacing.stet"
 const undoing: [u8] = embed "undoing.stet"
 
 test "README.md shows each recipe as it's tested" {
-  source = each(changing_plan, undoing).utf8_lossy()
+  source = each(changing_plan, replacing, undoing).utf8_lossy()
   shown = source.replace("import allowances", "import my/allowances")
   expect readme.contains("```stet\n{shown}```\n")
 }

@@ -1,13 +1,30 @@
-import allowances { Interval, Joining, Renewal, Rollover, Subscription, Units }
+import allowances { Interval, Joining, Rollover, SubscriptionError, Units }
 import random { Rng }
-import time { Date }
+import system { FakeLog, FakeStdout }
 import ../tests/phone { call, split }
-import ../tests/subscribers { ann_uses, anns_minutes, anns_pack, minutes_plan, on, own_pack_plan }
+import ../tests/subscribers {
+  ann_uses, anns_minutes, anns_pack, minutes_plan, on, own_pack_plan, with_replacement,
+}
+
+test "a customer has the old allowance until the eve of her renewal, and the new one from then" {
+  var stdout = FakeStdout.new()
+  code = with Console = edit stdout, Log = FakeLog.new() { main() }
+  expect code == 0
+  expect stdout.out.utf8_lossy() == "2027-03-14: 60 under small\n2027-03-15: 60 under large\n"
+}
 
 // Replaces a plan's one allowance from March, as README.md says to.
 fn replaced(ledger: Ledger, plan: Plan, units: Units) -> Ledger {
-  new = Allowance { ..plan.allowances[0], name: "new", units, first_day: on("03-01") }
-  replace_allowance(ledger, plan, new)
+  both = with_replacement(plan, units)
+  var restored = Ledger.restore(both, ledger.history(), ledger.subscriptions())
+  move_everyone(edit restored, both)
+  restored
+}
+
+fn move_everyone(edit ledger: Ledger, both: Plan) {
+  for subscription in ledger.subscriptions() {
+    move_at_renewal(edit ledger, subscription, both.allowances[0], both.allowances[1])
+  }
 }
 
 test "a subscriber moves to the new allowance at her own next renewal" {
@@ -31,6 +48,32 @@ test "a pack that was bought is still usable once it's replaced, and is spent fi
   expect split(ann_uses(edit ledger, "u1", "03-05", 20)) == "included=20"
   ledger.subscribe(Subscription { ..anns_pack("k2", "03-06"), allowance: "new" })
   expect split(ann_uses(edit ledger, "u2", "03-07", 50)) == "included=30 new=20"
+}
+
+test "moving everyone again moves only those who have since joined or been extended" {
+  both = with_replacement(minutes_plan(:own_dates), 200)
+  var ledger = Ledger.new(both)
+  ledger.subscribe(anns_minutes("s1", "01-31", "02-10"))
+  move_everyone(edit ledger, both)
+  expect ledger.subscriptions() == [anns_minutes("s1", "01-31", "02-10")]
+
+  ledger.extend("s1", on("06-10"))
+  for _ in 0..2 {
+    move_everyone(edit ledger, both)
+    expect ledger.subscriptions() == [
+      anns_minutes("s1", "01-31", "03-30"),
+      Subscription { ..anns_minutes("s1 new", "03-31", "06-10"), allowance: "new" },
+    ]
+  }
+}
+
+test "a subscriber whose move is refused keeps the old allowance" {
+  both = with_replacement(minutes_plan(:own_dates), 200)
+  var ledger = Ledger.new(both)
+  ledger.subscribe(anns_minutes("s1", "01-15"))
+  ledger.subscribe(Subscription { ..anns_minutes("s1 new", "01-15"), holder: :account("bob") })
+  expect move_everyone(edit ledger, both) fails SubscriptionError.id_taken
+  expect split(ann_uses(edit ledger, "u1", "03-15", 60)) == "included=60"
 }
 
 fn sample_day(edit rng: Rng, span: Int) -> Date {
