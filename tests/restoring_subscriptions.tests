@@ -1,22 +1,9 @@
 import allowances {
-  Entry, Joining, Ledger, Plan, Renewal, RestoreError, Rollover, Subscription, SubscriptionError,
+  Joining, Ledger, Renewal, RestoreError, Rollover, Subscription, SubscriptionError,
 }
-import json
 import ../core/helpers { day }
 import ./subscribers {
-  ann_uses, anns_balance, anns_minutes, lees_pack, minutes_plan, on, pack_plan,
-}
-
-fn through_json(plan: Plan, ledger: Ledger) -> Ledger {
-  restored = Ledger.restore(
-    json.decode_strict<Plan>(json.encode(plan)),
-    json.decode_strict<List<Entry>>(json.encode(ledger.history())),
-    json.decode_strict<List<Subscription>>(json.encode(ledger.subscriptions())),
-  )
-
-  expect restored.history() == ledger.history()
-    and restored.subscriptions() == ledger.subscriptions()
-  restored
+  ann_uses, anns_balance, anns_minutes, lees_pack, minutes_plan, on, pack_plan, through_json,
 }
 
 // Ann has used 20 of January's minutes in February.

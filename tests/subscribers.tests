@@ -1,6 +1,8 @@
 import allowances {
-  Allowance, Balance, Coverage, Joining, Ledger, Plan, Renewal, Rollover, Rule, Subscription, Units,
+  Allowance, Balance, Coverage, Entry, Joining, Ledger, Plan, Renewal, Rollover, Rule, Subscription,
+  Units,
 }
+import json
 import time { Date }
 import ../core/helpers { day }
 import ./phone { call }
@@ -83,6 +85,19 @@ pub fn ann_uses(edit ledger: Ledger, id: Str, date: Str, quantity: Units) -> Cov
 
 pub fn anns_balance(ledger: Ledger, date: Str) -> Balance {
   ledger.balance("minutes", :account("ann"), on(date))
+}
+
+// Saves a ledger, and restores it under a plan.
+pub fn through_json(plan: Plan, ledger: Ledger) -> Ledger {
+  restored = Ledger.restore(
+    json.decode_strict<Plan>(json.encode(plan)),
+    json.decode_strict<List<Entry>>(json.encode(ledger.history())),
+    json.decode_strict<List<Subscription>>(json.encode(ledger.subscriptions())),
+  )
+
+  expect restored.history() == ledger.history()
+    and restored.subscriptions() == ledger.subscriptions()
+  restored
 }
 
 // When the units of each lot expire.
