@@ -41,6 +41,29 @@ internal fn record_then_reverse(edit ledger: Ledger, use: Use) {
   _ = ledger.reverse(use.id)
 }
 
+// No plan moves the expiry of a lot that a use drew on. `later` is any ledger that has the use's
+// portions, after whatever reversals, cancellations, extensions and restores under other plans.
+internal fn record_then_change_plan(edit ledger: Ledger, use: Use, later: Ledger) -> Coverage {
+  claim if succeeds and later.entries.get(use.id)?.portions == result.portions {
+    every portion in result.portions {
+      every draw in portion.draws {
+        every date: Date {
+          lets_last(later.plan, draw.lot, date) == lets_last(ledger.plan, draw.lot, date)
+        }
+      }
+    }
+  }
+
+  ledger.record(use)
+}
+
+// Whether a plan would let a lot be used on a date, if its subscription had no last day.
+spec fn lets_last(plan: CheckedPlan, lot: Lot, date: Date) -> Bool {
+  plan.allowance(lot.allowance) is some(allowance)
+    and plan.term(allowance, lot.holder, lot.subscription) is some(term)
+    and allowance.is_open(term.ending_on(none), lot.period, date)
+}
+
 // A cancellation can be undone at once. That leaves the whole ledger as it was, with every balance.
 internal fn cancel_then_extend(edit ledger: Ledger, id: Str, last_day: Date) {
   claim succeeds

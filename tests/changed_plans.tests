@@ -1,8 +1,13 @@
 // A changed plan mustn't move the day on which a drawn lot expires, whatever last days its
 // subscription has had.
-import allowances { Count, Entry, Ledger, Plan, Renewal, RestoreError, Rollover, Subscription }
+import allowances { Count, Entry, Ledger, Lot, Plan, Renewal, RestoreError, Rollover, Subscription }
 import json
+import random { Rng }
+import time { Date }
 import ./phone { split }
+import ./samples {
+  require_subscriptions, sample_date, sample_plan, sample_subscription, sample_use,
+}
 import ./subscribers {
   ann_uses, anns_balance, anns_minutes, anns_pack, expiries, minutes_plan, on, own_pack_plan,
   through_json,
@@ -79,4 +84,81 @@ test "an entry from an earlier version restores as it did, and a new one on its 
   restored = through_json(own_pack_plan(), ledger)
   expect restored.balance("pack", :account("ann"), on("04-10")).total == 0
   expect through_json(shorter, ledger) fails RestoreError.unknown_lot("u2")
+}
+
+// Refusals are expected, and change nothing.
+fn sample_ledger(edit rng: Rng, plan: Plan) -> Ledger {
+  var ledger = Ledger.new(plan)
+  for step in 0..40 {
+    id = rng.choice(ledger.subscriptions())?.id else "unknown"
+    last_day = sample_date(edit rng, 100)
+    match rng.below(10) {
+      0..=2 => ledger.subscribe(sample_subscription(edit rng, plan)) catch _ {}
+      3 => ledger.cancel(id, last_day) catch _ {}
+      4 => ledger.extend(id, if rng.below(2) == 0 { none } else { last_day }) catch _ {}
+      5 => _ = ledger.reverse("{rng.below(40)}") catch _ {}
+      else => _ = ledger.record(sample_use(edit rng, "{step}")) catch _ {}
+    }
+  }
+
+  ledger
+}
+
+// Changes when one allowance's lots end. No sample subscription starts after its new last day.
+fn with_other_end(edit rng: Rng, take plan: Plan) -> Plan {
+  edit allowance = plan.allowances[rng.below(3)]
+  if rng.below(2) == 0
+      and edit allowance.renewal is some(renewal)
+      and edit renewal.rollover is some(rollover) {
+    rollover.periods = if rng.below(4) == 0 { none } else { 1 + rng.below(3) }
+  } else {
+    allowance.last_day = if rng.below(4) == 0 {
+      none
+    } else {
+      sample_date(edit rng, 100).plus_days(70)
+    }
+  }
+
+  plan
+}
+
+// The lot as a plan would give it on a date, if nothing were spent and its subscription never
+// ended.
+fn whole_lot(plan: Plan, ledger: Ledger, lot: Lot, date: Date) -> Lot? {
+  var fresh = Ledger.new(plan)
+  if lot.subscription is some(id) and ledger.find_subscription(id) is some(subscription) {
+    fresh.subscribe(Subscription { ..subscription, last_day: none })
+  }
+
+  lots = fresh.balance(lot.allowance, lot.holder, date).lots
+  lots.first_where(remainder => remainder.lot.period == lot.period)?.lot
+}
+
+test "a plan is refused just if it changes a drawn lot, whatever the subscriptions' last days" (
+  seed: u64,
+) {
+  var rng = random.new(seed)
+  var plan = sample_plan(edit rng)
+  require_subscriptions(edit rng, edit plan)
+  ledger = sample_ledger(edit rng, plan)
+  for _ in 0..5 {
+    changed = with_other_end(edit rng, plan)
+    var moved = List<Text>()
+    for entry in ledger.history() {
+      for draw in entry.portions.flat_map(portion => portion.draws) {
+        before = whole_lot(plan, ledger, draw.lot, entry.use.date)
+        expect before is not none
+        if whole_lot(changed, ledger, draw.lot, entry.use.date) != before {
+          moved.push(entry.use.id)
+        }
+      }
+    }
+
+    _ = through_json(changed, ledger) catch RestoreError(:unknown_lot(id)) {
+      expect moved.first() == id
+      continue
+    }
+
+    expect moved.is_empty()
+  }
 }
