@@ -1,8 +1,7 @@
 # Notes
 
 ## Open questions
-- Should a subscription be extended over its holder's other one to the same renewing allowance, as when they've already rejoined? The ticket on extending doesn't list that refusal, but accepting it would give a period twice and leave a ledger that can't be restored, against rules 14 and 15. So it's refused, and the caller has to void the other one first.
-- Does it matter that restoring accepts a plan which only makes a subscription's lots last longer, by a later last day or more periods of rollover? What's saved looks just as it would after an extension, and no spent units are freed. To refuse it, each subscription would have to be saved with its earlier last days.
+None.
 
 ## Rules that always hold
 1. The portions of a use add up exactly to its quantity.
@@ -13,7 +12,7 @@
 6. No use is counted twice or given back twice.
 7. A preview says what recording would do. Neither a preview nor a refusal changes anything.
 8. A restored ledger has just the entries and subscriptions that it was given, and only lots that its plan and those subscriptions grant, so a changed plan can't free units that were spent.
-9. A saved ledger that an earlier version could restore can still be restored, with the same entries.
+9. A saved ledger that an earlier version could restore can still be restored, with the same entries and balances.
 10. A use that names no group never takes any group's units when it's recorded.
 11. A condition on accounts never reveals another account, in a reason's value or in its text.
 12. An answer that was given never changes, whether after a reversal, a late use, a subscription, a cancellation or an extension.
@@ -22,6 +21,7 @@
 15. A ledger's own subscriptions and entries always restore under its plan, with the same balances.
 16. Extending never frees spent units, and changes no entry and no other subscription.
 17. Cancelling, and then at once extending to the old last day (or to none, if it had none), always succeeds and leaves every balance as it was.
+18. A changed plan never moves the expiry of a lot that a use drew on, however its subscription is cancelled or extended. Only entries that were saved without their lots' lifetimes are left out.
 
 ## Other rules that a user would notice
 - A use that the rules can't cover in full is refused whole, with the shortfall and the reasons.
@@ -45,11 +45,13 @@
 - Saved entries that drew on the empty group restore as they are, and can be reversed. They're refused if they overdraw it.
 - A rule that takes part of a use has a portion, and isn't listed as passed over.
 - A plan is refused if two rules or two allowances have one name, a rule's allowance is missing, or an allowance ends before it starts.
-- Restoring refuses a plan that changes a lot which was drawn on, even by a use that was reversed. The exception is the last day of a subscription's lot, which may be any that cancelling or extending could have left: from the use's date until the plan ends that lot.
+- Restoring refuses a plan that changes a lot which was drawn on, even by a use that was reversed. That includes moving the day on which the plan itself ends the lot, sooner or later. A subscription's own last day, past or present, makes no difference, even if it's over, since it could be extended.
+- Restoring never adds a lifetime to a draw that was saved without one. Such a draw's lot may have any last day that cancelling or extending could have left: from the use's date until the plan ends that lot.
 - When an allowance by subscription is replaced as README.md says, a subscriber who has already drawn on the period that they'd move at moves at the first renewal after those uses.
 - Saving every change is the caller's job. Restoring needn't notice a lost or outdated entry or subscription.
 - A subscription's last day may be after its allowance's. It's kept as given, and the units end with the allowance.
 - A void subscription is still found and listed, with the last day that voided it. It can be cancelled again to that day or an earlier one.
 - Subscriptions are listed in the order that they were made or restored.
 - A holder whose subscription runs on a use's date, but has nothing left or was prorated to 0, is told that the allowance is used up.
+- An extension that would overlap the holder's other subscription to the same renewing allowance is refused. The caller has to void the other one first.
 - A new or extended subscription that would overlap several others is refused with the id of the one that starts first.

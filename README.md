@@ -145,7 +145,10 @@ That prints `cancelled: 0 left` and `extended: 1140 left`.
 ## Saving
 A `Plan`, an `Entry` and a `Subscription` can be written as JSON. Save `find(id)` after each `record` or `reverse`, and `find_subscription(id)` after each `subscribe`, `cancel` or `extend`, in place of any earlier copy with that id. Or save all of `history()` and `subscriptions()`. Read them with `json.decode_strict`, so that a misspelled field isn't skipped. An entry keeps a use's portions, but not the reasons that rules were passed over.
 
-You can restore under a plan with other rules or more allowances, which is how to add a kind of pack. A plan that changes a lot which has been drawn on is refused, even if it only moves the lot's last day. The exception is one that only makes a subscription's lot last longer, as extending does.
+You can restore under a plan with other rules or more allowances, which is how to add a kind of pack. A plan that changes a lot which has been drawn on is refused, even if it only moves the day on which the plan ends that lot, sooner or later. A subscription's own last day makes no difference, even if it's over. For this, each draw on a subscription's lot has a `lifetime`, so save that too if you store entries field by field. The check has two limits:
+
+- **Lots that nobody has drawn on follow a changed plan unchecked, even packs that were bought.** Fewer units or an earlier last day takes them from their holders with no warning. So replace an allowance, as below, and don't change it.
+- **Entries that an earlier version recorded have no `lifetime`,** and don't gain one by being saved again. For them, the plan only has to let a subscription's lot last as long as the entry says. So until a new use draws on that lot, a plan is accepted that makes it last longer, or takes away days that an extension added.
 
 ## Replacing an allowance
 Restore under a plan that also has the new allowance, with a like rule just after each of the old one's. Don't change the old allowance or give it a last day. The rest depends on its kind:
@@ -243,7 +246,7 @@ In [bench/subscribers.stet](bench/subscribers.stet), 100,000 holders subscribe i
 There's no limit on lots, and a use or a balance may look at each one that hasn't expired. With ten years of daily lots that never lapse, a use averages 0.15 ms. A far-off date costs much more, since by the year 9999 there are 2.9 million such lots. A balance then takes about 0.5 s and 0.8 GB, and a use that's large enough to draw on them all takes 2 to 3 s and 2 GB. So check a date that someone has typed.
 
 ## What's proved
-These hold for every plan and every series of calls. Across a restore, they rely on your having saved every change. Restoring under a changed plan can change balances, and when units expire.
+These hold for every plan and every series of calls. Across a restore, they rely on your having saved every change. Restoring under a changed plan can change lots that nobody has drawn on, and so balances and when units expire. Saving gives the limits.
 
 **Covering a use** ([core/order.stet](core/order.stet))
 - The rules take their turns in order. Each one that matches takes all that it can of what's still wanted, from what the use's own holder has left. An indivisible use goes whole to the first that has enough.
@@ -279,8 +282,8 @@ These hold for every plan and every series of calls. Across a restore, they rely
 - A ledger's own entries and subscriptions can be restored under its own plan, each in any order. They leave every lot, and every balance's total, as it was.
 - A restored ledger has exactly the entries and subscriptions that it was given, in their order, and all of the rules on allowances above hold for it under its new plan.
 - Under a valid plan, saved subscriptions are refused just as new ones would be, except that they may be void.
-- Entries are then refused just for a repeated id, portions that don't add up, a lot that the plan and the subscriptions don't give to that use, an unreversed use after its subscription's last day, or an overdrawn lot. A saved use with an empty group may have drawn on the empty group's lots.
-- A plan that changes a lot which was drawn on is refused. The gap is the last day of a subscription's lot: the plan only has to let that lot last as long as its entries say. So after an extension, a plan that takes the added days away again can be accepted ([REVIEWS.md](REVIEWS.md) has an example).
+- Entries are then refused just for a repeated id, portions that don't add up, a lot that the plan and the subscriptions don't give to that use or give another lifetime, an unreversed use after its subscription's last day, or an overdrawn lot. A saved use with an empty group may have drawn on the empty group's lots.
+- A plan that changes a lot which was drawn on is refused. Once a use is recorded, no plan that it's restored under moves the day on which its lots expire, however their subscriptions are cancelled or extended. That leaves out entries from an earlier version, as Saving says.
 
 ## What's only tested
 - What each condition means. The proofs take the code's word for whether a condition is met.

@@ -26,6 +26,7 @@ pub type Sharing = lots.Sharing
 pub type Joining = lots.Joining
 pub type Holder = lots.Holder
 pub type Lot = lots.Lot
+pub type Lifetime = lots.Lifetime
 
 pub type Plan = plans.Plan
 pub type Rule = plans.Rule

@@ -2,7 +2,7 @@
 // since those may have changed since.
 
 import time { Date }
-import ./coverage { Portion, adds_up, drawn_from, taken_from }
+import ./coverage { Draw, Portion, adds_up, drawn_from, taken_from }
 import ./lots { Lot }
 import ./plans { CheckedPlan }
 import ./stock { Stock }
@@ -21,17 +21,21 @@ internal fn is_whole(use: Use, portions: [Portion]) -> Bool {
     })
 }
 
-// Whether the plan gives this very lot to a use. If an allowance had been changed under its old
-// uses, they'd count against lots that no longer exist, and their units could be spent again.
-internal fn is_granted(plan: CheckedPlan, use: Use, lot: Lot) -> Bool {
-  claim result == plan.grants(use, lot)
+// Whether the plan gives a draw's very lot to a use, and for as long. If an allowance had been
+// changed under its old uses, they'd count against lots that no longer exist, and their units could
+// be spent again.
+internal fn is_granted(plan: CheckedPlan, use: Use, draw: Draw) -> Bool {
+  claim result == draw.is_granted(plan, use)
 
+  lot = draw.lot
   allowance = plan.allowance(lot.allowance) else return false
   holder = allowance.holder_for_saved(use) else return false
   present = plan.term(allowance, holder, lot.subscription) else return false
   term = present.ending_on(lot.last_day)
   periods = allowance.periods_on(term, use.date)
-  periods.start <= lot.period < periods.end and lot == allowance.lot(holder, term, lot.period)
+  periods.start <= lot.period < periods.end
+    and lot == allowance.lot(holder, term, lot.period)
+    and (draw.lifetime is none or draw.lifetime == allowance.lifetime(present, lot.period))
 }
 
 // Whether the subscription that a lot names is there, if it names one.

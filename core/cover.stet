@@ -325,7 +325,10 @@ fn draw_on_term(
     if total == wanted { break }
     lot = allowance.lot(holder, term, period)
     units = min(stock.left_in(lot, date), wanted - total)
-    if units > 0 { draws.push(Draw { lot, units }) }
+    if units > 0 {
+      draws.push(Draw { lot, units, lifetime: allowance.lifetime(term, period) })
+    }
+
     total += units
   }
 

@@ -2,11 +2,17 @@
 
 import json { Json }
 import time { Date }
-import ./lots { Lot }
+import ./lots { Lifetime, Lot }
 import ./plans { CheckedPlan, Source }
 import ./uses { Condition, Units, Use }
 
-pub data Draw { lot: Lot, units: Units }
+pub data Draw {
+  lot: Lot,
+  units: Units,
+  // A subscription may hide the day on which the plan ends its lot, so this keeps it for restoring
+  // to check. It's none for other lots, and in entries that an earlier version recorded.
+  lifetime: Lifetime? = none,
+}
 
 pub data Portion {
   rule: Text,
@@ -125,10 +131,16 @@ internal spec fn Portion.is_backed(self) -> Bool {
 
 // Whether a portion draws only on lots that the plan gives to a use.
 internal spec fn Portion.is_granted(self, plan: CheckedPlan, use: Use) -> Bool {
-  every draw in @draws { plan.grants(use, draw.lot) }
+  every draw in @draws { draw.is_granted(plan, use) }
 }
 
-// Whether a portion draws only on lots that a new use may draw on.
+internal spec fn Draw.is_granted(self, plan: CheckedPlan, use: Use) -> Bool {
+  plan.grants(use, @lot) and (@lifetime is none or @lifetime == plan.lifetime_of(@lot))
+}
+
+// Whether a portion draws only on lots that a new use may draw on, and keeps their lifetimes.
 internal spec fn Portion.is_offered(self, plan: CheckedPlan, use: Use) -> Bool {
-  every draw in @draws { plan.offers(use, draw.lot) }
+  every draw in @draws {
+    plan.offers(use, draw.lot) and draw.lifetime == plan.lifetime_of(draw.lot)
+  }
 }

@@ -192,7 +192,7 @@ fn Ledger.admit(edit self, entry: Entry) fails AlreadyRecorded | RestoreError {
       fail RestoreError.unknown_subscription(use.id)
     }
 
-    if not portion.draws.all(draw => audit.is_granted(@plan, use, draw.lot)) {
+    if not portion.draws.all(draw => audit.is_granted(@plan, use, draw)) {
       fail RestoreError.unknown_lot(use.id)
     }
 

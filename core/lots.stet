@@ -90,6 +90,9 @@ pub data Lot {
   last_day: Date?,
 }
 
+// How long the plan itself lets a lot last. Its subscription may end it sooner.
+pub type Lifetime = until(last_day: Date) | for_good
+
 pub fn Lot.is_usable_on(self, date: Date) -> Bool {
   @first_day <= date and not (@last_day is some(last) and date > last)
 }
@@ -233,6 +236,13 @@ internal fn Allowance.lot(self, holder: Holder, term: Term, period: Size) -> Lot
   if renewal.rollover is some(rollover) { lot.rollover_limit = rollover.limit else @units }
   lot.last_day = sooner(lot.last_day, renewal.lapses_after(origin, period))
   lot
+}
+
+// Returns none for a lot that isn't a subscription's, whose own last day says as much.
+internal fn Allowance.lifetime(self, term: Term, period: Size) -> Lifetime? {
+  if term.subscription is none { return none }
+  lapse = @renewal?.lapses_after(@origin(term), period)
+  if sooner(@last_day, lapse) is some(last) { :until(last) } else { :for_good }
 }
 
 // Whether one holder can't have both of two terms. Packs never overlap in this sense.

@@ -2,7 +2,7 @@
 
 import json { Json }
 import time { Date }
-import ./lots { Allowance, Holder, Lot, Term, all_time }
+import ./lots { Allowance, Holder, Lifetime, Lot, Term, all_time }
 import ./subscriptions {
   Roster, Subscription, SubscriptionError, is_given_last_day, shorter_ones_clash_less,
 }
@@ -293,6 +293,11 @@ internal spec fn CheckedPlan.grants(self, use: Use, lot: Lot) -> Bool {
     and allowance.is_own(lot.holder, use)
     and @term(allowance, lot.holder, lot.subscription) is some(term)
     and allowance.grants(lot.holder, term.ending_on(lot.last_day), use.date, lot)
+}
+
+internal spec fn CheckedPlan.lifetime_of(self, lot: Lot) -> Lifetime? {
+  allowance = try @allowance(lot.allowance)
+  allowance.lifetime(try @term(allowance, lot.holder, lot.subscription), lot.period)
 }
 
 // Whether a new use may draw on this lot. The empty group's are granted only to saved entries.

@@ -105,21 +105,24 @@ test "an entry may be from when its subscription ended sooner" {
   expect ledger.history() == entries and anns_balance(ledger, "02-20").total == 110
 }
 
-test "a plan may lengthen a subscription's lot, which frees nothing, but may not shorten it" {
+test "a plan may lengthen a subscription's lot only if its draws are from an earlier version" {
   ledger = used_in_february()
+  var earlier = ledger.history()
+  for edit entry in earlier { entry.portions[0].draws[0].lifetime = none }
   var plan = minutes_plan(:prorated)
   plan.allowances[0].renewal = Renewal {
     interval: :months(1),
     rollover: Rollover { periods: 2, limit: 30 },
   }
 
-  restored = Ledger.restore(plan, ledger.history(), ledger.subscriptions())
+  expect through_json(plan, ledger) fails RestoreError.unknown_lot("u2")
+  restored = Ledger.restore(plan, earlier, ledger.subscriptions())
   expect anns_balance(restored, "03-01").lots.map(remainder => remainder.left) == [10, 30, 100]
 
   plan.allowances[0].last_day = on("02-27")
   expect Ledger.restore(
     plan,
-    ledger.history(),
+    each(earlier, ledger.history()),
     ledger.subscriptions(),
   ) fails RestoreError.unknown_lot("u2")
 }

@@ -1,9 +1,10 @@
 // JSON as callers have already saved it. A round trip would still pass if a field or a case were
 // renamed, and their ledgers could then no longer be read.
-import allowances { Entry, Ledger, Plan, Subscription, Use }
+import allowances { Entry, Ledger, Plan, Portion, Subscription, Use }
 import json
 import ../core/helpers { day }
 import ./phone { call, split }
+import ./subscribers { ann_uses, anns_pack, on, own_pack_plan }
 
 const saved_plan = `
   {"allowances": [
@@ -90,4 +91,21 @@ test "saved subscriptions, and an entry from before a cancellation, still mean w
   ledger = Ledger.restore(plan, entries, subscriptions)
   expect ledger.balance("minutes", :account("ann"), day("2027-02-25")).total == 30
   expect ledger.balance("pack", :account("ann"), day("2027-02-25")).total == 50
+}
+
+test "a saved draw's lifetime still means what it did" {
+  var plan = own_pack_plan()
+  (last_day, lifetime) = each((none, `"for_good"`), (some(on("04-30")), `{"until": "2027-04-30"}`))
+  plan.allowances[0].last_day = last_day
+  var ledger = Ledger.new(plan)
+  ledger.subscribe(anns_pack("k1", "03-01"))
+  ledger.cancel("k1", on("03-31"))
+  saved = `
+    {"rule": "included", "source": {"allowance": "pack"}, "quantity": 20, "draws": [
+      {"lot": {"allowance": "pack", "holder": {"account": "ann"}, "subscription": "k1", "period": 0,
+        "units": 50, "first_day": "2027-03-01", "rollover_limit": 0, "last_day": "2027-03-31"},
+      "units": 20, "lifetime": LIFETIME}]}
+    `
+  expect ann_uses(edit ledger, "u1", "03-10", 20).portions
+    == [json.decode_strict<Portion>(saved.replace("LIFETIME", lifetime))]
 }
