@@ -215,7 +215,7 @@ fn draw_oldest_first(
   claim result.0.sum(draw => draw.units) == result.1
   claim result.1 == min(wanted, stock.left_for(allowance, holder, terms, date))
   claim every at, draw in result.0 {
-    terms.any(term => allowance.grants(holder, term, date, draw.lot))
+    terms.any(term => is_drawn_on(draw, allowance, holder, term, date))
       and draw.units > 0
       and every earlier in result.0[..at] { earlier.lot.is_older_than(draw.lot) }
   }
@@ -241,7 +241,7 @@ fn draw_oldest_first(
     // They've given all that they can of what's wanted.
     invariant total == min(wanted, stock.left_for(allowance, holder, terms[..done], date))
     invariant every draw in draws {
-      draw.units > 0 and terms[..done].any(seen => allowance.grants(holder, seen, date, draw.lot))
+      draw.units > 0 and terms[..done].any(seen => is_drawn_on(draw, allowance, holder, seen, date))
     }
 
     // Their lots were drawn on oldest first.
@@ -285,7 +285,7 @@ fn draw_on_term(
   claim result.0.sum(draw => draw.units) == result.1
   claim result.1 == min(wanted, stock.left_in_term(allowance, holder, term, date))
   claim every at, draw in result.0 {
-    allowance.grants(holder, term, date, draw.lot)
+    is_drawn_on(draw, allowance, holder, term, date)
       and draw.units > 0
       and every earlier in result.0[..at] { earlier.lot.period < draw.lot.period }
   }
@@ -333,6 +333,18 @@ fn draw_on_term(
   }
 
   (draws, total)
+}
+
+// Whether a draw is on one of a term's lots, and keeps that lot's lifetime.
+spec fn is_drawn_on(
+  draw: Draw,
+  allowance: Allowance,
+  holder: Holder,
+  term: Term,
+  date: Date,
+) -> Bool {
+  allowance.grants(holder, term, date, draw.lot)
+    and draw.lifetime == allowance.lifetime(term, draw.lot.period)
 }
 
 // Whether a portion has some units, and falls under a rule that matches the use.

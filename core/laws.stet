@@ -1,7 +1,7 @@
 // Rules about several calls. This file is only here for its proofs.
 
 import time { Date }
-import ./coverage { Coverage, Uncovered }
+import ./coverage { Coverage, Draw, Uncovered }
 import ./ledger { AlreadyRecorded, Entry, Ledger, are_sound, with_subscriptions }
 import ./lots { Allowance, Holder, Lot, Term }
 import ./plans { CheckedPlan, Plan }
@@ -54,7 +54,28 @@ internal fn record_then_change_plan(edit ledger: Ledger, use: Use, later: Ledger
     }
   }
 
-  ledger.record(use)
+  coverage = ledger.record(use)
+  proof draws_say_how_long(ledger.plan)
+  proof draws_say_how_long(later.plan)
+  coverage
+}
+
+// A new draw says, by itself, on which days any plan that grants it lets its lot last.
+proof fn draws_say_how_long(plan: CheckedPlan) {
+  claim every use: Use {
+    every draw: Draw {
+      is_new = draw.lot.subscription is none or draw.lifetime is not none
+      if is_new and draw.is_granted(plan, use) {
+        every date: Date {
+          lets_last(plan, draw.lot, date) == match draw.lifetime {
+            none => draw.lot.is_usable_on(date)
+            some(:until(last)) => draw.lot.first_day <= date <= last
+            some(:for_good) => draw.lot.first_day <= date
+          }
+        }
+      }
+    }
+  }
 }
 
 // Whether a plan would let a lot be used on a date, if its subscription had no last day.
