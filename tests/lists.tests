@@ -1,0 +1,77 @@
+// Callers put reasons on bills, so a reason mustn't grow with a rule's list.
+import allowances { Condition, Coverage, Ledger, Plan, Rule, Use }
+import ./phone { call, split }
+import ./subscribers { reasons }
+
+fn values(count: Size) -> List<Text> { List.filled_by(count, at => "v{at + 1}") }
+
+fn only_if(condition: Condition) -> Rule {
+  Rule { name: "listed", when: [condition], draws_on: :unlimited }
+}
+
+fn except_if(condition: Condition) -> Rule {
+  Rule { name: "listed", unless: [condition], draws_on: :unlimited }
+}
+
+fn of_kind(kind: Str) -> Use { Use { ..call("1", "ann", "2027-01-10", 5), kind } }
+
+fn in_zone(zone: Str) -> Use {
+  Use { ..of_kind("call"), attributes: Map.of_pairs([("zone", zone)]) }
+}
+
+// What's recorded, and previewed, if this rule comes before "billed".
+fn answer(rule: Rule, use: Use) -> Coverage {
+  rules: List<Rule> = [rule, Rule { name: "billed", draws_on: :unlimited }]
+  var ledger = Ledger.new(Plan { allowances: [], rules })
+  previewed = ledger.preview(use)
+  expect ledger.record(use) == previewed
+  previewed
+}
+
+test "a use that misses a long list of values is told only its own" {
+  rule = only_if(:attribute("zone", values(each(11, 5000))))
+  expect split(answer(rule, in_zone("v7"))) == "listed=5"
+
+  mars = answer(rule, in_zone("mars"))
+  expect split(mars) == "billed=5"
+  expect reasons(mars) == "passed over listed: zone mars isn't on its list"
+
+  nowhere = answer(rule, of_kind("call"))
+  expect split(nowhere) == "billed=5"
+  expect reasons(nowhere) == "passed over listed: the use has no zone"
+}
+
+test "a use that misses a long list of kinds is told only its own" {
+  text = answer(only_if(:kind(values(each(11, 5000)))), of_kind("text"))
+  expect reasons(text) == "passed over listed: the kind text isn't on its list"
+}
+
+test "a use that a long list excludes is told only its own item" {
+  long = values(each(11, 5000))
+  zone = answer(except_if(:attribute("zone", long)), in_zone("v7"))
+  expect reasons(zone) == "passed over listed: it doesn't apply if zone is v7"
+  expect zone.passed_over[0].reason == :excluded(:attribute("zone", ["v7"]))
+
+  kind = answer(except_if(:kind(long)), of_kind("v7"))
+  expect reasons(kind) == "passed over listed: it doesn't apply if the kind is v7"
+  expect kind.passed_over[0].reason == :excluded(:kind(["v7"]))
+}
+
+test "a list of ten is quoted whole" {
+  ten = values(10).join(" or ")
+  zones = Condition.attribute("zone", values(10))
+  expect reasons(answer(only_if(zones), each(in_zone("mars"), of_kind("call"))))
+    == "passed over listed: it only applies if zone is {ten}"
+  expect reasons(answer(except_if(zones), in_zone("v7")))
+    == "passed over listed: it doesn't apply if zone is {ten}"
+  expect reasons(answer(only_if(:kind(values(10))), of_kind("text")))
+    == "passed over listed: it only applies if the kind is {ten}"
+  expect reasons(answer(except_if(:kind(values(10))), of_kind("v7")))
+    == "passed over listed: it doesn't apply if the kind is {ten}"
+}
+
+test "a list's items are counted as written, even if they repeat" {
+  rule = only_if(:kind(List.filled_by(11, _ => "call")))
+  expect reasons(answer(rule, of_kind("text")))
+    == "passed over listed: the kind text isn't on its list"
+}
