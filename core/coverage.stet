@@ -103,6 +103,15 @@ internal spec fn names_no_stranger(passed_over: [PassedOver], use: Use) -> Bool 
   }
 }
 
+// Whether some reasons are short enough for a bill: none quotes more than ten kinds or values.
+internal spec fn quotes_no_long_list(passed_over: [PassedOver]) -> Bool {
+  every passed in passed_over {
+    if passed.reason is :unmet(condition) | :excluded(condition) {
+      if condition is :kind(items) | :attribute(_, items) { items.size <= 10 }
+    }
+  }
+}
+
 // The units that some draws take from one lot.
 internal spec fn drawn_from(lot: Lot, draws: [Draw]) -> Int {
   draws.sum(draw => if draw.lot.key() == lot.key() { draw.units } else { 0 })

@@ -5,7 +5,8 @@ import time { Date }
 import ./audit
 import ./cover { cover, is_allowed }
 import ./coverage {
-  Coverage, Portion, Uncovered, adds_up, drawn_from, names_no_stranger, taken_from,
+  Coverage, Portion, Uncovered, adds_up, drawn_from, names_no_stranger, quotes_no_long_list,
+  taken_from,
 }
 import ./lots { Allowance, Holder, Lot, Term }
 import ./order {
@@ -218,6 +219,8 @@ pub fn Ledger.preview(self, use: Use) -> Coverage fails AlreadyRecorded | Uncove
   claim if fails Uncovered(refusal) { is_right_refusal(refusal, @plan, @stock, use) }
   claim if succeeds { names_no_stranger(result.passed_over, use) }
   claim if fails Uncovered(refusal) { names_no_stranger(refusal.passed_over, use) }
+  claim if succeeds { quotes_no_long_list(result.passed_over) }
+  claim if fails Uncovered(refusal) { quotes_no_long_list(refusal.passed_over) }
   claim if @entries.has(use.id) { fails AlreadyRecorded(_) } else { never fails AlreadyRecorded(_) }
 
   if @entries.has(use.id) { fail AlreadyRecorded { id: use.id } }
@@ -231,6 +234,8 @@ pub fn Ledger.record(edit self, use: Use) -> Coverage fails AlreadyRecorded | Un
   claim if fails Uncovered(refusal) { is_right_refusal(refusal, @plan, old @stock, use) }
   claim if succeeds { names_no_stranger(result.passed_over, use) }
   claim if fails Uncovered(refusal) { names_no_stranger(refusal.passed_over, use) }
+  claim if succeeds { quotes_no_long_list(result.passed_over) }
+  claim if fails Uncovered(refusal) { quotes_no_long_list(refusal.passed_over) }
   claim if succeeds {
     (use.is_indivisible or wastes_no_rule(result.portions, @plan, old @stock, use))
       and every portion in result.portions { is_oldest_first(portion, @plan, old @stock, use) }

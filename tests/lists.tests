@@ -1,6 +1,8 @@
 // Callers put reasons on bills, so a reason mustn't grow with a rule's list.
 import allowances { Condition, Coverage, Ledger, Plan, Rule, Use }
+import random
 import ./phone { call, split }
+import ./samples { sample_plan, sample_use }
 import ./subscribers { reasons }
 
 fn values(count: Size) -> List<Text> { List.filled_by(count, at => "v{at + 1}") }
@@ -74,4 +76,36 @@ test "a list's items are counted as written, even if they repeat" {
   rule = only_if(:kind(List.filled_by(11, _ => "call")))
   expect reasons(answer(rule, of_kind("text")))
     == "passed over listed: the kind text isn't on its list"
+}
+
+// Adds some items to each of a plan's lists of kinds or values.
+fn padded(take plan: Plan, others: [Text]) -> Plan {
+  for edit rule in plan.rules {
+    rule.when = rule.when.map(condition => with_others(condition, others))
+    rule.unless = rule.unless.map(condition => with_others(condition, others))
+  }
+
+  plan.rules.push(Rule { name: "billed", draws_on: :unlimited })
+  plan
+}
+
+fn with_others(condition: Condition, others: [Text]) -> Condition {
+  match condition {
+    :kind(kinds) => :kind(others + kinds)
+    :attribute(name, listed) => :attribute(name, listed + others)
+    else => condition
+  }
+}
+
+test "an answer is the same whatever else is on the long lists" (seed: u64, names: List<Text>) {
+  var rng = random.new(seed)
+  plan = sample_plan(edit rng)
+  short = Ledger.new(padded(plan, []))
+  long = Ledger.new(padded(plan, values(11)))
+  other = Ledger.new(padded(plan, (names + values(11)).map(name => "other {name}")))
+  for step in 0..10 {
+    use = sample_use(edit rng, "{step}")
+    expect long.preview(use) == other.preview(use)
+    expect long.preview(use).portions == short.preview(use).portions
+  }
 }
