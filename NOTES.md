@@ -39,6 +39,7 @@ None.
 - Monthly periods that begin on a day which a month lacks begin on that month's last day, and then go back to their own day.
 - An allowance's last day also ends what had rolled over.
 - Text is compared exactly. A condition with an empty list is never met, and nor is one on an attribute that the use lacks.
+- A list's repeated items count toward the ten that a reason may quote. A use whose value is empty has that attribute, so it's told that its value isn't on a long list.
 - `:at_least` and `:at_most` look at the whole use, and not at what earlier rules left of it.
 - Only the empty text is a blank group. Nothing is trimmed, so one space names a group. A condition may match an empty value, an empty account is an account, and an entry keeps its use as it was given.
 - A balance for the empty group is refused as the wrong holder.

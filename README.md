@@ -46,7 +46,7 @@ That prints `100 under included, 50 under shared pack, 20 under billed`. [demo/m
 
 ## Plans
 - **A rule** matches a use that meets all of its `when` conditions and none of its `unless`. They are `:kind`, `:account`, `:attribute`, `:weekday`, `:on_or_after`, `:on_or_before`, `:at_least` and `:at_most`. It draws on an allowance, which other rules may draw on too, or is `:unlimited`.
-- **A reason** for a rule that doesn't match gives the first condition that stood in the way. One for an `:account` condition holds only the use's own account: it's `:unlisted("eve")` for a `when` list, and `:excluded(:account(["cy"]))` for an `unless` list. A reason for an attribute still quotes all of its values, so don't list any that a customer shouldn't read.
+- **A reason** for a rule that doesn't match gives the first condition that stood in the way. One for an `:account` condition holds only the use's own account: it's `:unlisted("eve")` for a `when` list, and `:excluded(:account(["cy"]))` for an `unless` list. A list of up to ten kinds or values is quoted whole, so don't list any that a customer shouldn't read. With more than ten as written, the reason holds only the use's own: it's `:unlisted_kind("text")`, `:unlisted_value("zone", "mars")` or `:no_attribute("zone")` for a `when` list, and an `unless` list is cut down as for accounts.
 - **An allowance** gives its `units` once, or in each period of so many `:days` or `:months`. It runs from its `first_day` through its `last_day`, if it has one. Its `sharing` is `:per_account`, `:everyone`, or `:per_group("family")` for uses that have the same value of that attribute. A use whose attribute is missing or empty names no group, and passes over that allowance's rules.
 - **A lot** is one period's units for one holder. With a `Rollover`, what's unused lasts for further `periods` (`none` is for good), and `limit` is the most that each lot carries forward. The rest expires with its own period, before the lot's `last_day`. The oldest lot is spent first, and each portion lists the lots that it drew on.
 - **Quantities** are whole numbers from 0 up, so count in your smallest unit. `Units.of(n)` checks a number from outside.
@@ -254,6 +254,7 @@ These hold for every plan and every series of calls. Across a restore, they rely
 - The portions add up exactly to the quantity. An indivisible use has one portion, or none if its quantity is 0.
 - Each rule that was tried and took nothing is listed, in order, with a reason that's true.
 - A reason that comes from a condition on accounts holds only the use's own account, in a recording, a preview or a refusal. Its text is only tested.
+- A reason that comes from a list of more than ten kinds or values holds none but the use's own. Its text too is only tested.
 - A use with a new id is refused just when the rules can't cover it, so never if an unlimited rule matches it. The refusal has the exact shortfall, and true reasons.
 
 **Allowances** ([core/lots.stet](core/lots.stet), [core/limits.stet](core/limits.stet))

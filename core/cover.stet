@@ -10,7 +10,7 @@ import ./order {
 }
 import ./plans { CheckedPlan, Rule }
 import ./stock { Stock }
-import ./uses { Units, Use }
+import ./uses { Condition, Units, Use }
 
 type Offer = covers(Portion) | passes(Reason)
 
@@ -195,11 +195,37 @@ fn mismatch(rule: Rule, use: Use) -> Reason? {
   claim (result is none) == matches(rule, use)
 
   if rule.when.first_where(condition => not condition.is_met_by(use)) is some(condition) {
-    return if condition is :account(_) { :unlisted(use.account) } else { :unmet(condition) }
+    return why_unmet(condition, use)
   }
 
   exclusion = try rule.unless.first_where(condition => condition.is_met_by(use))
-  :excluded(if exclusion is :account(_) { :account([use.account]) } else { exclusion })
+  :excluded(as_quoted(exclusion, use))
+}
+
+// A longer list of kinds or values wouldn't fit on a bill.
+const most_quoted = 10
+
+fn why_unmet(condition: Condition, use: Use) -> Reason {
+  match condition {
+    :account(_) => :unlisted(use.account)
+    :kind(kinds) if kinds.size > most_quoted => :unlisted_kind(use.kind)
+    :attribute(name, values) if values.size > most_quoted =>
+      :unlisted_value(name, use.attributes.get(name) else return :no_attribute(name))
+    else => :unmet(condition)
+  }
+}
+
+// Returns as much of a condition that a use meets as its reason may hold.
+fn as_quoted(condition: Condition, use: Use) -> Condition {
+  proved require condition.is_met_by(use)
+
+  match condition {
+    :account(_) => :account([use.account])
+    :kind(kinds) if kinds.size > most_quoted => :kind([use.kind])
+    :attribute(name, values) if values.size > most_quoted =>
+      :attribute(name, [use.attributes.get(name) else panic("the use has a listed value")])
+    else => condition
+  }
 }
 
 // Returns draws for as much of what's wanted as the holder has, and their total.

@@ -22,14 +22,20 @@ pub data Portion {
   draws: List<Draw>,
 }
 
-// Customers read these, so none holds an account other than the use's own.
+// Customers read these, so none holds an account other than the use's own, or more than ten kinds
+// or values.
 pub type Reason =
-  // The first of the rule's `when` conditions that the use doesn't meet, unless it's on accounts.
+  // The first of the rule's `when` conditions that the use doesn't meet, if it can be quoted.
   | unmet(Condition)
   // That condition is a list of accounts, and the use's account isn't on it.
   | unlisted(account: Text)
-  // The first of the rule's `unless` conditions that the use meets. A list of accounts is cut down
-  // to the use's own.
+  // That condition is a list of more than ten kinds, and the use's kind isn't on it.
+  | unlisted_kind(kind: Text)
+  // That condition is a list of more than ten values, and the use has another, or has none.
+  | unlisted_value(attribute: Text, value: Text)
+  | no_attribute(attribute: Text)
+  // The first of the rule's `unless` conditions that the use meets. A list of accounts, or of more
+  // than ten kinds or values, is cut down to the use's own.
   | excluded(Condition)
   | not_started(first_day: Date)
   | expired(last_day: Date)
@@ -55,6 +61,9 @@ pub Reason is Shown {
     match self {
       :unmet(condition) => "it only applies if {condition}"
       :unlisted(account) => "the account {account} isn't on its list"
+      :unlisted_kind(kind) => "the kind {kind} isn't on its list"
+      :unlisted_value(attribute, value) => "{attribute} {value} isn't on its list"
+      :no_attribute(attribute) => "the use has no {attribute}"
       :excluded(condition) => "it doesn't apply if {condition}"
       :not_started(first_day) => "its allowance starts on {first_day}"
       :expired(last_day) => "its allowance ended on {last_day}"
@@ -97,6 +106,7 @@ internal spec fn names_no_stranger(passed_over: [PassedOver], use: Use) -> Bool 
         accounts == [use.account]
       }
       :unlisted(account) => account == use.account
+      :unlisted_kind(_) | :unlisted_value(_, _) | :no_attribute(_) => true
       :not_started(_) | :expired(_) | :no_group | :no_subscription | :used_up | :too_little(_) =>
         true
     }

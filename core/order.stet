@@ -113,11 +113,26 @@ internal spec fn is_true(reason: Reason, pass: Pass, plan: CheckedPlan, use: Use
   rule = pass.rule
   if rule.when.first_where(condition => not condition.is_met_by(use)) is some(condition) {
     if condition is :account(_) { return reason == :unlisted(use.account) }
+    if condition is :kind(kinds) and kinds.size > 10 { return reason == :unlisted_kind(use.kind) }
+    if condition is :attribute(name, values) and values.size > 10 {
+      value = use.attributes.get(name) else return reason == :no_attribute(name)
+      return reason == :unlisted_value(name, value)
+    }
+
     return reason == :unmet(condition)
   }
 
   if rule.unless.first_where(condition => condition.is_met_by(use)) is some(condition) {
     if condition is :account(_) { return reason == :excluded(:account([use.account])) }
+    if condition is :kind(kinds) and kinds.size > 10 {
+      return reason == :excluded(:kind([use.kind]))
+    }
+
+    if condition is :attribute(name, values) and values.size > 10 {
+      return use.attributes.get(name) is some(value)
+        and reason == :excluded(:attribute(name, [value]))
+    }
+
     return reason == :excluded(condition)
   }
 
@@ -134,6 +149,7 @@ internal spec fn is_true(reason: Reason, pass: Pass, plan: CheckedPlan, use: Use
 
   match reason {
     :unmet(_) | :unlisted(_) | :excluded(_) => false
+    :unlisted_kind(_) | :unlisted_value(_, _) | :no_attribute(_) => false
     :not_started(first_day) => first_day == allowance.first_day and use.date < first_day
     :expired(last_day) => last_day == allowance.last_day and use.date > last_day
     :no_group => allowance.sharing is :per_group(_) and allowance.group_named_by(use) is none

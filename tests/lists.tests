@@ -37,15 +37,19 @@ test "a use that misses a long list of values is told only its own" {
   mars = answer(rule, in_zone("mars"))
   expect split(mars) == "billed=5"
   expect reasons(mars) == "passed over listed: zone mars isn't on its list"
+  expect mars.passed_over[0].reason == :unlisted_value("zone", "mars")
+  expect answer(rule, in_zone("")).passed_over[0].reason == :unlisted_value("zone", "")
 
   nowhere = answer(rule, of_kind("call"))
   expect split(nowhere) == "billed=5"
   expect reasons(nowhere) == "passed over listed: the use has no zone"
+  expect nowhere.passed_over[0].reason == :no_attribute("zone")
 }
 
 test "a use that misses a long list of kinds is told only its own" {
   text = answer(only_if(:kind(values(each(11, 5000)))), of_kind("text"))
   expect reasons(text) == "passed over listed: the kind text isn't on its list"
+  expect text.passed_over[0].reason == :unlisted_kind("text")
 }
 
 test "a use that a long list excludes is told only its own item" {

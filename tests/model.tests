@@ -127,13 +127,18 @@ fn Model.apply(edit self, rule: Rule, use: Use, edit taken: List<Unit>) -> Reaso
   for condition in rule.when {
     if holds(condition, use) { continue }
     if condition is :account(_) { return :unlisted(use.account) }
-    return :unmet(condition)
+    if not is_long(condition) { return :unmet(condition) }
+    :attribute(name, _) = condition else return :unlisted_kind(use.kind)
+    if not use.attributes.has(name) { return :no_attribute(name) }
+    return :unlisted_value(name, use.attributes[name])
   }
 
   for condition in rule.unless {
     if not holds(condition, use) { continue }
     if condition is :account(_) { return :excluded(:account([use.account])) }
-    return :excluded(condition)
+    if not is_long(condition) { return :excluded(condition) }
+    :attribute(name, _) = condition else return :excluded(:kind([use.kind]))
+    return :excluded(:attribute(name, [use.attributes[name]]))
   }
 
   :allowance(name) = rule.draws_on else {
@@ -284,6 +289,10 @@ fn period_starts(allowance: Allowance, date: Date) -> List<Date> {
   }
 
   starts
+}
+
+fn is_long(condition: Condition) -> Bool {
+  condition is :kind(items) | :attribute(_, items) and items.size >= 11
 }
 
 fn holds(condition: Condition, use: Use) -> Bool {

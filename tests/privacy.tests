@@ -55,7 +55,7 @@ test "the first condition in the way is reported, whether or not it's on account
     == ["passed over staff: the account eve isn't on its list"]
 }
 
-test "a reason for an attribute quotes all of its values" {
+test "a reason for an attribute quotes all of a short list of values" {
   var plan = staff_plan()
   plan.rules[0].when = [:attribute("family", ["wu", "ito"])]
   expect reasons(Ledger.new(plan).preview(use_by("eve")))

@@ -96,13 +96,20 @@ fn sample_allowance(edit rng: Rng, name: Str) -> Allowance {
 
 fn sample_condition(edit rng: Rng) -> Condition {
   match rng.below(8) {
-    0 => :kind(["call"])
+    0 => :kind(sample_list(edit rng, "call"))
     1 => :account(["cy", "bo"])
-    2 => :attribute("team", ["red"])
+    2 => :attribute("team", sample_list(edit rng, "red"))
     3 => :weekday([:monday, :wednesday, :sunday])
     4 => :on_or_after(sample_date(edit rng, 100))
     5 => :on_or_before(sample_date(edit rng, 100))
     6 => :at_least(rng.below(12))
     else => :at_most(rng.below(12))
   }
+}
+
+// A list that holds an item, and may be just short enough to quote or just too long.
+fn sample_list(edit rng: Rng, item: Str) -> List<Text> {
+  var items = List.filled_by([0, 0, 9, 10][rng.below(4)], _ => "unused {rng.below(20)}")
+  items.insert(rng.below(items.size + 1), item)
+  items
 }
