@@ -239,9 +239,11 @@ That prints `2027-03-14: 60 under small` and `2027-03-15: 60 under large`. `chan
 - On own dates, the new periods are counted from the day of the move. So someone who renews on the 31st, and moves on April 30, renews on the 30th from then on.
 
 ## Time and memory
-A ledger is a plain value in memory, so tasks that share one have to take turns. In [bench/main.stet](bench/main.stet), a million uses over 10,000 accounts are recorded in about 2.5 s, and the peak is 1.8 GB with a second ledger being restored.
+A ledger is a plain value in memory, so tasks that share one have to take turns. In [bench/main.stet](bench/main.stet), a million uses over 10,000 accounts are recorded in about 2.5 s, and the peak is 1.9 GB with a second ledger being restored.
 
-In [bench/subscribers.stet](bench/subscribers.stet), 100,000 holders subscribe in 0.1 s, record a million uses in 3 to 4 s and cancel in 0.2 s. Extending them all takes about as long as subscribing, and changing all of their plans, each after one refusal, takes under 0.2 s. Its peak is 3.4 GB, again with a second ledger being restored. These calls never look at another holder's subscriptions, but may look at all of their own holder's, even those that are over or used up. With 1,000 packs for one holder, a use averages 0.05 ms, and with 100,000 that each last a day, 0.7 ms.
+In [bench/subscribers.stet](bench/subscribers.stet), 100,000 holders subscribe in 0.1 s, record a million uses in 3 to 4 s and cancel in 0.2 s. Extending them all takes about as long as subscribing, and changing all of their plans, each after one refusal, takes under 0.2 s. Its peak is 3.6 GB, again with a second ledger being restored. These calls never look at another holder's subscriptions, but may look at all of their own holder's, even those that are over or used up. With 1,000 packs for one holder, a use averages 0.05 ms, and with 100,000 that each last a day, 0.7 ms.
+
+A plan's lists are indexed when a ledger is made or restored. In [bench/lists.stet](bench/lists.stet), a use takes as long with 5,000 kinds, accounts or values as with 2.
 
 There's no limit on lots, and a use or a balance may look at each one that hasn't expired. With ten years of daily lots that never lapse, a use averages 0.15 ms. A far-off date costs much more, since by the year 9999 there are 2.9 million such lots. A balance then takes about 0.5 s and 0.8 GB, and a use that's large enough to draw on them all takes 2 to 3 s and 2 GB. So check a date that someone has typed.
 
@@ -287,9 +289,10 @@ These hold for every plan and every series of calls. Across a restore, they rely
 - A plan that changes a lot which was drawn on is refused. Once a use is recorded, no plan that it's restored under moves the day on which its lots expire, however their subscriptions are cancelled or extended. That leaves out entries from an earlier version, as Saving says.
 
 ## What's only tested
-- What each condition means. The proofs take the code's word for whether a condition is met.
+- What each condition means. The proofs take the word of `Condition.is_met_by` for that, and show that the indexed lists agree with it.
 - Which failure is reported, and the name in it, when a plan or a restore is refused. When they're refused is proved.
 - Which subscription a refusal names, if several overlap. That it's one of them is proved.
+- The ways shown above to change a customer's plan and to replace an allowance.
 - The wording of messages, and writing and reading JSON.
 
 Recording, reversing, subscribing, cancelling, extending, restoring and balances are also compared with a slow model on random plans, with late uses, as a check on the claims themselves.

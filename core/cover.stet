@@ -2,6 +2,7 @@
 
 import time { Date }
 import ./coverage { Coverage, Draw, PassedOver, Portion, Reason, Uncovered, drawn_from, taken_from }
+import ./filters { Filter }
 import ./lots { Allowance, Holder, Lot, Term }
 import ./order {
   Pass, are_shares, can_cover, explains, is_drained, is_oldest_first, is_right_coverage,
@@ -97,7 +98,7 @@ internal fn cover(plan: CheckedPlan, stock: Stock, use: Use) -> Coverage fails U
       break
     }
 
-    match take offer(plan, stock, use, rule, wanted, emptied) {
+    match take offer(plan, stock, use, rule, plan.filters[at], wanted, emptied) {
       :passes(reason) => passed_over.push(PassedOver { rule: rule.name, reason })
       :covers(portion) => {
         if portion.source is :allowance(name) { emptied.add(name) }
@@ -117,10 +118,12 @@ fn offer(
   stock: Stock,
   use: Use,
   rule: Rule,
+  filter: Filter,
   wanted: Units,
   emptied: Set<Text>,
 ) -> Offer {
   require wanted > 0
+  proved require filter.is_for(rule)
   proved require if rule.draws_on is :allowance(name) { plan.allowance(name) is not none }
   proved require if use.is_indivisible { wanted == use.quantity }
   spec is_emptied = rule.draws_on is :allowance(name) and emptied.has(name)
@@ -161,7 +164,7 @@ fn offer(
 
   claim if rule.draws_on is :unlimited and matches(rule, use) { result is :covers(_) }
 
-  if mismatch(rule, use) is some(reason) { return :passes(reason) }
+  if mismatch(rule, filter, use) is some(reason) { return :passes(reason) }
   :allowance(name) = rule.draws_on else return :covers(Portion {
     rule: rule.name,
     source: :unlimited,
@@ -191,15 +194,12 @@ fn offer(
   :covers(Portion { rule: rule.name, source: rule.draws_on, quantity, draws })
 }
 
-fn mismatch(rule: Rule, use: Use) -> Reason? {
+fn mismatch(rule: Rule, filter: Filter, use: Use) -> Reason? {
+  proved require filter.is_for(rule)
   claim (result is none) == matches(rule, use)
 
-  if rule.when.first_where(condition => not condition.is_met_by(use)) is some(condition) {
-    return why_unmet(condition, use)
-  }
-
-  exclusion = try rule.unless.first_where(condition => condition.is_met_by(use))
-  :excluded(as_quoted(exclusion, use))
+  if filter.first_unmet(use) is some(at) { return why_unmet(rule.when[at], use) }
+  :excluded(as_quoted(rule.unless[try filter.first_exclusion(use)], use))
 }
 
 // A longer list of kinds or values wouldn't fit on a bill.

@@ -2,6 +2,7 @@
 
 import json { Json }
 import time { Date }
+import ./filters { Filter }
 import ./lots { Allowance, Holder, Lifetime, Lot, Term, all_time }
 import ./subscriptions {
   Roster, Subscription, SubscriptionError, is_given_last_day, shorter_ones_clash_less,
@@ -43,9 +44,11 @@ pub PlanError is Shown {
 // A plan and who has subscribed to it, which together say what lots there are.
 internal type CheckedPlan {
   internal readonly rules: List<Rule>,
+  internal readonly filters: List<Filter>,
   allowances: Map<Text, Allowance>,
   internal readonly roster: Roster,
 }
+  claim @filters.size == @rules.size and every at, rule in @rules { @filters[at].is_for(rule) }
   claim every name, allowance in @allowances { allowance.name == name }
   claim every rule in @rules {
     if rule.draws_on is :allowance(name) { @allowances.has(name) }
@@ -99,7 +102,8 @@ internal fn CheckedPlan.new(plan: Plan) -> CheckedPlan fails PlanError {
     }
   }
 
-  CheckedPlan { rules: plan.rules, allowances, roster: Roster.new() }
+  filters = plan.rules.map(rule => Filter.of(rule))
+  CheckedPlan { rules: plan.rules, filters, allowances, roster: Roster.new() }
 }
 
 internal fn CheckedPlan.allowance(self, name: Str) -> read Allowance? {
@@ -271,7 +275,9 @@ internal spec fn CheckedPlan.is_first_fault(
 
 // Whether only the subscriptions may differ.
 internal spec fn CheckedPlan.has_same_plan(self, other: CheckedPlan) -> Bool {
-  @rules == other.rules and identical(@allowances, other.allowances)
+  @rules == other.rules
+    and identical(@filters, other.filters)
+    and identical(@allowances, other.allowances)
 }
 
 // Whether this very lot is one that a holder has of an allowance, for use on a date.
