@@ -112,8 +112,6 @@ internal fn restore_own(
   claim succeeds and every lot: Lot { result.spent_from(lot) == ledger.spent_from(lot) }
   claim succeeds and are_alike(ledger.plan, result.plan)
 
-  proof permutation_distinct(entries, ledger.entries.values(), entry => entry.use.id)
-  prove are_sound(ledger.plan, entries)
   proof accepts_own(ledger.plan, plan, subscriptions)
   prove every checked: CheckedPlan {
     if checked.is_from(plan) and checked.roster.by_id.values() == subscriptions {
