@@ -48,7 +48,7 @@ None.
 - A plan is refused if two rules or two allowances have one name, a rule's allowance is missing, or an allowance ends before it starts.
 - Restoring refuses a plan that changes a lot which was drawn on, even by a use that was reversed. That includes moving the day on which the plan itself ends the lot, sooner or later. A subscription's own last day, past or present, makes no difference, even if it's over, since it could be extended.
 - Restoring never adds a lifetime to a draw that was saved without one. Such a draw's lot may have any last day that cancelling or extending could have left: from the use's date until the plan ends that lot.
-- When an allowance by subscription is replaced as README.md says, a subscriber who has already drawn on the period that they'd move at moves at the first renewal after those uses.
+- When an allowance by subscription is replaced as README.md says, a subscriber who has already drawn on it on or after the day of their move is moved instead at the first renewal after those uses.
 - Saving every change is the caller's job. Restoring needn't notice a lost or outdated entry or subscription.
 - A subscription's last day may be after its allowance's. It's kept as given, and the units end with the allowance.
 - A void subscription is still found and listed, with the last day that voided it. It can be cancelled again to that day or an earlier one.
