@@ -1,7 +1,8 @@
 import allowances { CancellationError, SubscriptionError }
 import system { FakeLog, FakeStdout }
-import ../tests/subscribers {
-  ann_uses, anns_balance, anns_minutes, expiries, minutes_plan, on, with_replacement,
+import ../tests/helpers/general { expiries }
+import ../tests/helpers/subscribers {
+  ann_uses, anns_balance, anns_minutes, minutes_plan, with_replacement,
 }
 
 test "a customer who changes plan has only the new one's share of the month" {

@@ -1,15 +1,15 @@
 import allowances {
   Allowance, Coverage, Entry, Holder, Ledger, Lot, Plan, Renewal, Rollover, Rule, Subscription,
-  Uncovered, Units, Use,
+  Uncovered, Use,
 }
 import json
 import random { Rng }
 import time { Date }
 import ../core/helpers { day }
-import ./model { Model, Unit }
-import ./samples {
+import ./helpers/samples {
   require_subscriptions, sample_date, sample_plan, sample_subscription, sample_use,
 }
+import ./model { Model, Unit }
 
 test "the ledger agrees with the model, with late uses and reversals" (seed: u64) {
   var rng = random.new(seed)

@@ -1,6 +1,7 @@
 import allowances { Holder, Ledger, Renewal, Rollover, Sharing }
 import ../core/helpers { day }
-import ./phone { call, phone_plan }
+import ./helpers/general { call }
+import ./helpers/phone { phone_plan }
 
 test "a balance lists what's left in each lot, and when it expires" {
   var ledger = Ledger.new(phone_plan())

@@ -1,7 +1,8 @@
 import allowances { CancellationError, Ledger }
-import ./phone { split }
-import ./subscribers {
-  ann_uses, anns_balance, anns_minutes, expiries, lees_pack, minutes_plan, on, pack_plan, reasons,
+import ../core/helpers { split }
+import ./helpers/general { expiries, on, reasons }
+import ./helpers/subscribers {
+  ann_uses, anns_balance, anns_minutes, lees_pack, minutes_plan, pack_plan,
 }
 
 fn subscribed_from_new_year() -> Ledger {

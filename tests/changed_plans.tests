@@ -4,13 +4,13 @@ import allowances { Count, Entry, Ledger, Lot, Plan, Renewal, RestoreError, Roll
 import json
 import random { Rng }
 import time { Date }
-import ./phone { split }
-import ./samples {
+import ../core/helpers { split }
+import ./helpers/general { expiries, on, through_json }
+import ./helpers/samples {
   require_subscriptions, sample_date, sample_plan, sample_subscription, sample_use,
 }
-import ./subscribers {
-  ann_uses, anns_balance, anns_minutes, anns_pack, expiries, minutes_plan, on, own_pack_plan,
-  through_json,
+import ./helpers/subscribers {
+  ann_uses, anns_balance, anns_minutes, anns_pack, minutes_plan, own_pack_plan,
 }
 
 fn ending_on(take plan: Plan, last_day: Str) -> Plan {

@@ -1,8 +1,8 @@
 // Customer records often hold an empty text for "no family".
 import allowances { Allowance, Entry, Ledger, Plan, RestoreError, Rule, Uncovered, Units, Use }
 import json
-import ../core/helpers { day }
-import ./phone { call, split }
+import ../core/helpers { day, split }
+import ./helpers/general { call }
 
 fn family_plan() -> Plan {
   first_day = day("2027-01-01")

@@ -1,9 +1,9 @@
 // Callers put reasons on bills, so a reason mustn't grow with a rule's list.
 import allowances { Condition, Coverage, Ledger, Plan, Rule, Use }
 import random
-import ./phone { call, split }
-import ./samples { sample_plan, sample_use }
-import ./subscribers { reasons }
+import ../core/helpers { split }
+import ./helpers/general { call, reasons }
+import ./helpers/samples { sample_plan, sample_use }
 
 fn values(count: Size) -> List<Text> { List.filled_by(count, at => "v{at + 1}") }
 

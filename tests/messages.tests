@@ -3,7 +3,8 @@ import allowances {
   Reason, RestoreError, ReversalError, SubscriptionError, Use,
 }
 import ../core/helpers { day }
-import ./phone { call, phone_plan }
+import ./helpers/general { call }
+import ./helpers/phone { phone_plan }
 
 test "a coverage explains itself" {
   coverage = Ledger.new(phone_plan()).preview(call("1", "ann", "2027-02-05", 140))

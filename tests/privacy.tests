@@ -1,8 +1,9 @@
 // Callers put reasons on bills, so a reason mustn't tell one customer about another.
 import allowances { Condition, Coverage, Ledger, PassedOver, Plan, Rule, Uncovered, Use }
 import random
-import ./phone { call, split }
-import ./samples { sample_plan, sample_use }
+import ../core/helpers { split }
+import ./helpers/general { call }
+import ./helpers/samples { sample_plan, sample_use }
 
 fn staff_plan() -> Plan {
   Plan {

@@ -1,5 +1,7 @@
 import allowances { AlreadyRecorded, Ledger, Uncovered, Use }
-import ./phone { call, phone_plan, split }
+import ../core/helpers { split }
+import ./helpers/general { call }
+import ./helpers/phone { phone_plan }
 
 test "each account has its own minutes, and a family has one pack" {
   var ledger = Ledger.new(phone_plan())

@@ -4,9 +4,10 @@ import allowances {
 }
 import json
 import random
-import ../core/helpers { day }
-import ./phone { call, phone_plan, split }
-import ./samples { sample_plan, sample_use }
+import ../core/helpers { day, split }
+import ./helpers/general { call }
+import ./helpers/phone { phone_plan }
+import ./helpers/samples { sample_plan, sample_use }
 
 // It took 100 minutes, 50 from the pack, and 20 that were billed.
 fn saved_entry() -> Entry {

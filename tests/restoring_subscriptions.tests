@@ -2,8 +2,9 @@ import allowances {
   Joining, Ledger, Renewal, RestoreError, Rollover, Subscription, SubscriptionError,
 }
 import ../core/helpers { day }
-import ./subscribers {
-  ann_uses, anns_balance, anns_minutes, lees_pack, minutes_plan, on, pack_plan, through_json,
+import ./helpers/general { on, through_json }
+import ./helpers/subscribers {
+  ann_uses, anns_balance, anns_minutes, lees_pack, minutes_plan, pack_plan,
 }
 
 // Ann has used 20 of January's minutes in February.

@@ -1,5 +1,7 @@
 import allowances { AlreadyRecorded, Ledger }
-import ./phone { call, phone_plan, split }
+import ../core/helpers { split }
+import ./helpers/general { call }
+import ./helpers/phone { phone_plan }
 
 test "a reversal returns units to every allowance that they came from" {
   var ledger = Ledger.new(phone_plan())

@@ -2,9 +2,9 @@
 // renamed, and their ledgers could then no longer be read.
 import allowances { Entry, Ledger, Plan, Portion, Subscription, Use }
 import json
-import ../core/helpers { day }
-import ./phone { call, split }
-import ./subscribers { ann_uses, anns_pack, on, own_pack_plan }
+import ../core/helpers { day, split }
+import ./helpers/general { call, on }
+import ./helpers/subscribers { ann_uses, anns_pack, own_pack_plan }
 
 const saved_plan = `
   {"allowances": [

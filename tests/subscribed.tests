@@ -1,8 +1,8 @@
 import allowances { Coverage, Joining, Ledger, Subscription, Use }
-import ../core/helpers { day }
-import ./phone { call, split }
-import ./subscribers {
-  ann_uses, anns_balance, anns_minutes, expiries, lees_pack, minutes_plan, on, pack_plan, reasons,
+import ../core/helpers { day, split }
+import ./helpers/general { call, expiries, on, reasons }
+import ./helpers/subscribers {
+  ann_uses, anns_balance, anns_minutes, lees_pack, minutes_plan, pack_plan,
 }
 
 test "only a subscriber has units, and they renew on her own dates" {

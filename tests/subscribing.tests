@@ -1,7 +1,7 @@
 import allowances { Joining, Ledger, Subscription }
 import ../core/helpers { day }
-import ./phone { call }
-import ./subscribers { anns_minutes, lees_pack, minutes_plan, on, pack_plan }
+import ./helpers/general { call, on }
+import ./helpers/subscribers { anns_minutes, lees_pack, minutes_plan, pack_plan }
 
 test "subscriptions are found by id, and listed in the order that they were made" {
   var ledger = Ledger.new(pack_plan())

@@ -1,5 +1,6 @@
-import allowances { Allowance, Coverage, Plan, Renewal, Rollover, Rule, Units, Use }
-import ../core/helpers { day }
+// A plan with no subscriptions.
+import allowances { Allowance, Plan, Renewal, Rollover, Rule }
+import ../../core/helpers { day }
 
 // Each account has 100 minutes a month, of which 30 may roll over once. Then there's a pack that
 // each family shares for data and calls, and the rest is billed.
@@ -26,13 +27,4 @@ pub fn phone_plan() -> Plan {
       Rule { name: "billed", unless: [:kind(["premium"])], draws_on: :unlimited },
     ],
   }
-}
-
-pub fn call(id: Str, account: Str, date: Str, quantity: Units) -> Use {
-  attributes = Map<Text, Text>.of_pairs([("family", "lee")])
-  Use { id, account, date: day(date), kind: "call", quantity, attributes }
-}
-
-pub fn split(coverage: Coverage) -> Text {
-  coverage.portions.map(portion => "{portion.rule}={portion.quantity}").join(" ")
 }

@@ -1,11 +1,8 @@
+// Plans that are by subscription, and their subscribers.
 import allowances {
-  Allowance, Balance, Coverage, Entry, Joining, Ledger, Plan, Renewal, Rollover, Rule, Subscription,
-  Units,
+  Allowance, Balance, Coverage, Joining, Ledger, Plan, Renewal, Rollover, Rule, Subscription, Units,
 }
-import json
-import time { Date }
-import ../core/helpers { day }
-import ./phone { call }
+import ./general { call, on }
 
 // Each subscriber has 100 minutes a month, of which 30 may roll over once. The rest is billed.
 pub fn minutes_plan(joining: Joining) -> Plan {
@@ -57,9 +54,6 @@ fn plan_of(rule: Str, allowance: Allowance) -> Plan {
   }
 }
 
-// A day of 2027.
-pub fn on(month_and_day: Str) -> Date { day("2027-{month_and_day}") }
-
 pub fn anns_minutes(id: Str, first_day: Str, last_day: Str? = none) -> Subscription {
   Subscription {
     id,
@@ -85,33 +79,4 @@ pub fn ann_uses(edit ledger: Ledger, id: Str, date: Str, quantity: Units) -> Cov
 
 pub fn anns_balance(ledger: Ledger, date: Str) -> Balance {
   ledger.balance("minutes", :account("ann"), on(date))
-}
-
-// Saves a ledger, and restores it under a plan.
-pub fn through_json(plan: Plan, ledger: Ledger) -> Ledger {
-  restored = Ledger.restore(
-    json.decode_strict<Plan>(json.encode(plan)),
-    json.decode_strict<List<Entry>>(json.encode(ledger.history())),
-    json.decode_strict<List<Subscription>>(json.encode(ledger.subscriptions())),
-  )
-
-  expect restored.history() == ledger.history()
-    and restored.subscriptions() == ledger.subscriptions()
-  restored
-}
-
-// When the units of each lot expire.
-pub fn expiries(balance: Balance) -> List<Text> {
-  balance.lots.map(
-    remainder => remainder.expiries
-      .map(expiry => {
-        how_long = if expiry.last_day is some(last) { "until {last}" } else { "for good" }
-        "{expiry.units} {how_long}"
-      })
-      .join(", ")
-  )
-}
-
-pub fn reasons(coverage: Coverage) -> Text {
-  coverage.passed_over.map(passed => "{passed}").join("; ")
 }

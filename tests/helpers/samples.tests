@@ -5,7 +5,7 @@ import allowances {
 }
 import random { Rng }
 import time { Date }
-import ../core/helpers { day }
+import ../../core/helpers { day }
 
 pub fn sample_plan(edit rng: Rng) -> Plan {
   var plan = Plan { allowances: [], rules: [] }
