@@ -1,4 +1,4 @@
-import ./helpers { day }
+import ./helpers { day, split }
 import ./lots { Renewal, Rollover }
 import ./plans { Plan }
 
@@ -18,21 +18,15 @@ fn first_use(allowances: List<Allowance>, rules: List<Rule>, use: Use) -> Covera
   cover(CheckedPlan.new(Plan { allowances, rules }), Stock.new(), use)
 }
 
-fn Coverage.split(self) -> Text {
-  @portions.map(part => "{part.rule}={part.quantity}").join(" ")
-}
-
-fn Coverage.reasons(self) -> List<Reason> { @passed_over.map(passed => passed.reason) }
-
 fn tiered(use: Use) -> Coverage {
   rules: List<Rule> = [rule_on("own"), rule_on("pack"), default_rule()]
   first_use([pack("own", 100), pack("pack", 150)], rules, use)
 }
 
 test "the remainder spills from rule to rule" {
-  expect tiered(call(100)).split() == "own=100"
-  expect tiered(call(101)).split() == "own=100 pack=1"
-  expect tiered(call(Int.max_value())).split() == "own=100 pack=150 default={Int.max_value() - 250}"
+  expect split(tiered(call(100))) == "own=100"
+  expect split(tiered(call(101))) == "own=100 pack=1"
+  expect split(tiered(call(Int.max_value()))) == "own=100 pack=150 default={Int.max_value() - 250}"
 }
 
 test "a use of nothing has no portions" {
@@ -40,24 +34,27 @@ test "a use of nothing has no portions" {
 }
 
 test "an indivisible use goes to the first rule that can take all of it" {
-  expect tiered(call(100, true)).split() == "own=100"
-  expect tiered(call(101, true)).split() == "pack=101"
-  expect tiered(call(151, true)).split() == "default=151"
-  expect tiered(call(151, true)).reasons() == [:too_little(100), :too_little(150)]
+  expect split(tiered(call(100, true))) == "own=100"
+  expect split(tiered(call(101, true))) == "pack=101"
+  expect split(tiered(call(151, true))) == "default=151"
+  expect tiered(call(151, true)).passed_over == [
+    PassedOver { rule: "own", reason: :too_little(100) },
+    PassedOver { rule: "pack", reason: :too_little(150) },
+  ]
 }
 
 test "an indivisible use may take several of one allowance's lots, oldest first" {
   renewal = Renewal { interval: :months(1), rollover: Rollover {} }
   covered =
     first_use([Allowance { ..pack("own", 100), renewal }], [rule_on("own")], call(130, true))
-  expect covered.split() == "own=130"
+  expect split(covered) == "own=130"
   expect covered.portions[0].draws.map(draw => (draw.lot.period, draw.units)) == [(0, 100), (1, 30)]
 }
 
 test "two rules can't both spend the same units" {
   rules: List<Rule> = [rule_on("own"), Rule { ..rule_on("own"), name: "again" }, default_rule()]
   covered = first_use([pack("own", 100)], rules, call(130))
-  expect covered.split() == "own=100 default=30"
+  expect split(covered) == "own=100 default=30"
   expect covered.passed_over == [PassedOver { rule: "again", reason: :used_up }]
 }
 
@@ -81,13 +78,13 @@ test "each rule that's passed over says why" {
   for allowance in allowances { rules.push(rule_on(allowance.name)) }
   rules.push(default_rule())
   rules.push(Rule { ..default_rule(), name: "never tried" })
-  expect first_use(allowances, rules, call(1)).reasons() == [
-    :unmet(:kind(["text"])),
-    :excluded(:account(["ann"])),
-    :not_started(day("2027-02-11")),
-    :expired(day("2027-02-09")),
-    :no_group,
-    :used_up,
+  expect first_use(allowances, rules, call(1)).passed_over == [
+    PassedOver { rule: "texts", reason: :unmet(:kind(["text"])) },
+    PassedOver { rule: "others", reason: :excluded(:account(["ann"])) },
+    PassedOver { rule: "later", reason: :not_started(day("2027-02-11")) },
+    PassedOver { rule: "over", reason: :expired(day("2027-02-09")) },
+    PassedOver { rule: "family", reason: :no_group },
+    PassedOver { rule: "empty", reason: :used_up },
   ]
 }
 

@@ -1,9 +1,7 @@
 import allowances { CancellationError, SubscriptionError }
 import system { FakeLog, FakeStdout }
-import ../tests/helpers/general { expiries }
-import ../tests/helpers/subscribers {
-  ann_uses, anns_balance, anns_minutes, minutes_plan, with_replacement,
-}
+import ../tests/helpers/general { ann_uses, anns_balance, expiries }
+import ../tests/helpers/subscribers { anns_minutes, minutes_plan, with_replacement }
 
 test "a customer who changes plan has only the new one's share of the month" {
   var stdout = FakeStdout.new()

@@ -2,9 +2,9 @@ import allowances { Interval, Joining, Rollover, SubscriptionError, Units }
 import random { Rng }
 import system { FakeLog, FakeStdout }
 import ../core/helpers { split }
-import ../tests/helpers/general { call, on }
+import ../tests/helpers/general { ann_uses, call, on }
 import ../tests/helpers/subscribers {
-  ann_uses, anns_minutes, anns_pack, minutes_plan, own_pack_plan, with_replacement,
+  anns_minutes, anns_pack, minutes_plan, own_pack_plan, with_replacement,
 }
 
 test "a customer has the old allowance until the eve of her renewal, and the new one from then" {

@@ -1,11 +1,12 @@
 import allowances {
-  Allowance, Coverage, Entry, Holder, Ledger, Lot, Plan, Renewal, Rollover, Rule, Subscription,
-  Uncovered, Use,
+  Allowance, Coverage, Entry, Holder, Ledger, Lot, Plan, Renewal, Rollover, Subscription, Uncovered,
+  Use,
 }
 import json
 import random { Rng }
 import time { Date }
 import ../core/helpers { day }
+import ./helpers/general { plan_of }
 import ./helpers/samples {
   require_subscriptions, sample_date, sample_plan, sample_subscription, sample_use,
 }
@@ -195,13 +196,8 @@ type Few = Int where 0 <= it <= 25
 test "rollover agrees with closing the books each day" (limit: Few, quantities: List<Few>) {
   renewal = Renewal { interval: :days(1), rollover: Rollover { periods: 2, limit } }
   first_day = day("2027-01-01")
-  var ledger = Ledger.new(Plan {
-    allowances: [Allowance { name: "daily", units: 10, first_day, renewal }],
-    rules: [
-      Rule { name: "daily", draws_on: :allowance("daily") },
-      Rule { name: "billed", draws_on: :unlimited },
-    ],
-  })
+  var ledger =
+    Ledger.new(plan_of("daily", Allowance { name: "daily", units: 10, first_day, renewal }))
 
   var buckets = [0, 0, 10]
   for number, quantity in quantities {

@@ -1,6 +1,6 @@
 import allowances { Holder, Ledger, Renewal, Rollover, Sharing }
 import ../core/helpers { day }
-import ./helpers/general { call }
+import ./helpers/general { anns_balance, call, expiries }
 import ./helpers/phone { phone_plan }
 
 test "a balance lists what's left in each lot, and when it expires" {
@@ -19,40 +19,32 @@ fn ledger_with(rollover: Rollover?) -> Ledger {
   Ledger.new(plan)
 }
 
-// When Ann's minutes will expire, as her balance on a date has it.
-fn expiries(ledger: Ledger, date: Str) -> List<Text> {
-  balance = ledger.balance("minutes", :account("ann"), day(date))
-  balance.lots.flat_map(remainder => remainder.expiries).map(expiry => {
-    how_long = if expiry.last_day is some(last) { "until {last}" } else { "for good" }
-    "{expiry.units} {how_long}"
-  })
-}
-
 test "units over the rollover limit expire with their own period" {
-  date = each("2027-01-01", "2027-01-31")
-  expect expiries(ledger_with(Rollover { limit: 30 }), date)
-    == ["70 until 2027-01-31", "30 until 2027-02-28"]
-  expect expiries(ledger_with(Rollover { periods: none, limit: 30 }), date)
-    == ["70 until 2027-01-31", "30 for good"]
-  expect expiries(ledger_with(Rollover { limit: 0 }), date) == ["100 until 2027-01-31"]
+  date = each("01-01", "01-31")
+  expect expiries(anns_balance(ledger_with(Rollover { limit: 30 }), date))
+    == ["70 until 2027-01-31, 30 until 2027-02-28"]
+  expect expiries(anns_balance(ledger_with(Rollover { periods: none, limit: 30 }), date))
+    == ["70 until 2027-01-31, 30 for good"]
+  expect expiries(anns_balance(ledger_with(Rollover { limit: 0 }), date))
+    == ["100 until 2027-01-31"]
 }
 
 test "a lot's units expire together if the limit makes no difference" {
-  expect expiries(ledger_with(none), "2027-01-10") == ["100 until 2027-01-31"]
-  expect expiries(ledger_with(Rollover { limit: each(none, 100, 101) }), "2027-01-10")
+  expect expiries(anns_balance(ledger_with(none), "01-10")) == ["100 until 2027-01-31"]
+  expect expiries(anns_balance(ledger_with(Rollover { limit: each(none, 100, 101) }), "01-10"))
     == ["100 until 2027-02-28"]
 
   var plan = phone_plan()
   plan.allowances[0].last_day = day("2027-01-31")
-  expect expiries(Ledger.new(plan), "2027-01-10") == ["100 until 2027-01-31"]
+  expect expiries(anns_balance(Ledger.new(plan), "01-10")) == ["100 until 2027-01-31"]
 }
 
 test "a later use leaves less room for an earlier balance to roll over" {
   var ledger = Ledger.new(phone_plan())
   _ = ledger.record(call("1", "ann", "2027-02-05", 20))
-  expect expiries(ledger, "2027-01-10") == ["70 until 2027-01-31", "10 until 2027-02-28"]
-  expect expiries(ledger, "2027-02-01")
-    == ["10 until 2027-02-28", "70 until 2027-02-28", "30 until 2027-03-31"]
+  expect expiries(anns_balance(ledger, "01-10")) == ["70 until 2027-01-31, 10 until 2027-02-28"]
+  expect expiries(anns_balance(ledger, "02-01"))
+    == ["10 until 2027-02-28", "70 until 2027-02-28, 30 until 2027-03-31"]
 }
 
 test "a lot that's empty or expired isn't listed" {

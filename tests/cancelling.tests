@@ -1,24 +1,8 @@
-import allowances { CancellationError, Ledger }
+import allowances { Ledger }
 import ../core/helpers { split }
-import ./helpers/general { expiries, on, reasons }
+import ./helpers/general { ann_uses, anns_balance, expiries, on, reasons, refusal }
 import ./helpers/subscribers {
-  ann_uses, anns_balance, anns_minutes, lees_pack, minutes_plan, pack_plan,
-}
-
-fn subscribed_from_new_year() -> Ledger {
-  var ledger = Ledger.new(minutes_plan(:prorated))
-  ledger.subscribe(anns_minutes("s1", "01-01"))
-  ledger
-}
-
-fn refusal(edit ledger: Ledger, id: Str, last_day: Str) -> CancellationError? {
-  before = ledger.subscriptions()
-  ledger.cancel(id, on(last_day)) catch e {
-    expect ledger.subscriptions() == before
-    return e
-  }
-
-  none
+  anns_minutes, lees_pack, minutes_plan, pack_plan, subscribed_from_new_year, used_in_february,
 }
 
 test "cancelling ends what's left, keeps what was spent, and bars the rest of the period" {
@@ -52,34 +36,32 @@ test "cancelling ends units that rolled over" {
 }
 
 test "later uses stop a cancellation until they're reversed" {
-  var ledger = subscribed_from_new_year()
-  _ = ann_uses(edit ledger, "u2", "02-09", 10)
-  _ = ann_uses(edit ledger, "u1", "02-05", 10)
-  expect refusal(edit ledger, "s1", "01-31") == :used_later(["u2", "u1"])
-  expect refusal(edit ledger, "s1", "02-05") == :used_later(["u2"])
+  var ledger = used_in_february()
+  expect refusal(edit ledger, it => it.cancel("s1", on("01-31"))) == :used_later(["u2", "u1"])
+  expect refusal(edit ledger, it => it.cancel("s1", on("02-05"))) == :used_later(["u2"])
   for id in ["u1", "u2"] { _ = ledger.reverse(id) }
   for _ in 0..2 {
     ledger.cancel("s1", on("01-31"))
     expect ledger.subscriptions() == [anns_minutes("s1", "01-01", "01-31")]
   }
 
-  expect refusal(edit ledger, "s1", "02-10") == :ends_sooner(on("01-31"))
-  expect refusal(edit ledger, "u1", "01-31") == :unknown_subscription("u1")
+  expect refusal(edit ledger, it => it.cancel("s1", on("02-10"))) == :ends_sooner(on("01-31"))
+  expect refusal(edit ledger, it => it.cancel("u1", on("01-31"))) == :unknown_subscription("u1")
 }
 
 test "a use is listed once however many lots it drew on, and not if it was only billed" {
   var ledger = subscribed_from_new_year()
   _ = ann_uses(edit ledger, "both lots", "02-09", 130)
   _ = ann_uses(edit ledger, "billed", "02-10", 1)
-  expect refusal(edit ledger, "s1", "02-08") == :used_later(["both lots"])
-  expect refusal(edit ledger, "s1", "02-09") is none
+  expect refusal(edit ledger, it => it.cancel("s1", on("02-08"))) == :used_later(["both lots"])
+  expect refusal(edit ledger, it => it.cancel("s1", on("02-09"))) is none
 }
 
 test "a use stops just the packs that it drew on from being voided" {
   var ledger = Ledger.new(pack_plan())
   for id in ["k1", "k2", "k3"] { ledger.subscribe(lees_pack(id, "03-01")) }
   _ = ann_uses(edit ledger, "u1", "03-01", 51)
-  expect refusal(edit ledger, each("k1", "k2"), "02-28") == :used_later(["u1"])
+  expect refusal(edit ledger, it => it.cancel(each("k1", "k2"), on("02-28"))) == :used_later(["u1"])
   ledger.cancel("k3", on("02-28"))
   expect ledger.balance("pack", :group("lee"), on("03-01")).total == 49
 }
@@ -90,7 +72,7 @@ test "a void subscription gives nothing and overlaps nothing, but keeps its id" 
   ledger.cancel("s1", on("05-20"))
   expect ledger.find_subscription("s1")?.is_void() == true
   expect anns_balance(ledger, "06-01").total == 0
-  expect refusal(edit ledger, "s1", "05-21") == :ends_sooner(on("05-20"))
+  expect refusal(edit ledger, it => it.cancel("s1", on("05-21"))) == :ends_sooner(on("05-20"))
   expect ledger.subscribe(anns_minutes("s1", "06-01")) fails :id_taken
   ledger.subscribe(anns_minutes("s2", "06-01"))
   expect anns_balance(ledger, "06-01").total == 100

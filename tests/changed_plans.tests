@@ -5,13 +5,11 @@ import json
 import random { Rng }
 import time { Date }
 import ../core/helpers { split }
-import ./helpers/general { expiries, on, through_json }
+import ./helpers/general { ann_uses, anns_balance, expiries, on, through_json }
 import ./helpers/samples {
   require_subscriptions, sample_date, sample_plan, sample_subscription, sample_use,
 }
-import ./helpers/subscribers {
-  ann_uses, anns_balance, anns_minutes, anns_pack, minutes_plan, own_pack_plan,
-}
+import ./helpers/subscribers { anns_minutes, anns_pack, minutes_plan, own_pack_plan }
 
 fn ending_on(take plan: Plan, last_day: Str) -> Plan {
   plan.allowances[0].last_day = on(last_day)

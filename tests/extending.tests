@@ -1,27 +1,17 @@
-import allowances { ExtensionError, Ledger, Subscription }
+import allowances { Ledger, Subscription }
+import time { Date }
 import ../core/helpers { split }
-import ./helpers/general { expiries, on, reasons }
+import ./helpers/general { ann_uses, anns_balance, expiries, on, reasons, refusal }
 import ./helpers/subscribers {
-  ann_uses, anns_balance, anns_minutes, lees_pack, minutes_plan, pack_plan,
+  anns_minutes, lees_pack, minutes_plan, pack_plan, subscribed_from_new_year,
 }
 
 // Ann had used 60 of January's minutes when she was cancelled on the 20th.
 fn cancelled_in_january() -> Ledger {
-  var ledger = Ledger.new(minutes_plan(:prorated))
-  ledger.subscribe(anns_minutes("s1", "01-01"))
+  var ledger = subscribed_from_new_year()
   _ = ann_uses(edit ledger, "u1", "01-10", 60)
   ledger.cancel("s1", on("01-20"))
   ledger
-}
-
-fn refusal(edit ledger: Ledger, id: Str, last_day: Str?) -> ExtensionError? {
-  before = ledger.subscriptions()
-  ledger.extend(id, last_day.map(last => on(last))) catch e {
-    expect ledger.subscriptions() == before
-    return e
-  }
-
-  none
 }
 
 test "extending undoes a cancellation, and keeps what was spent" {
@@ -96,8 +86,9 @@ test "extending can't shorten a subscription, or make its units outlast the allo
   plan.allowances[0].last_day = on("02-10")
   var ledger = Ledger.new(plan)
   ledger.subscribe(anns_minutes("s1", "01-01", "01-31"))
-  expect refusal(edit ledger, "s9", each(none, "02-28")) == :unknown_subscription("s9")
-  expect refusal(edit ledger, "s1", "01-30") == :ends_later(on("01-31"))
+  expect refusal(edit ledger, it => it.extend("s9", each(none, on("02-28"))))
+    == :unknown_subscription("s9")
+  expect refusal(edit ledger, it => it.extend("s1", on("01-30"))) == :ends_later(on("01-31"))
   ledger.extend("s1", on("01-31"))
   expect ledger.subscriptions() == [anns_minutes("s1", "01-01", "01-31")]
   for _ in 0..2 {
@@ -105,7 +96,7 @@ test "extending can't shorten a subscription, or make its units outlast the allo
     expect ledger.subscriptions() == [anns_minutes("s1", "01-01")]
   }
 
-  expect refusal(edit ledger, "s1", "12-31") == :never_ends
+  expect refusal(edit ledger, it => it.extend("s1", on("12-31"))) == :never_ends
   last = anns_balance(ledger, "02-10")
   expect last.total == 130 and expiries(last) == ["30 until 2027-02-10", "100 until 2027-02-10"]
   expect anns_balance(ledger, "02-11").total == 0
@@ -118,11 +109,12 @@ test "a holder who has rejoined can't be given that period twice" {
   ledger.subscribe(Subscription { ..anns_minutes("bob's", "01-01"), holder: :account("bob") })
 
   // Even February 1 would give her all of February's units, on top of her share from the 20th.
-  expect refusal(edit ledger, "s1", each(none, "02-01", "02-20", "04-01")) == :overlaps("s2")
+  too_late: Date? = each(none, on("02-01"), on("02-20"), on("04-01"))
+  expect refusal(edit ledger, it => it.extend("s1", too_late)) == :overlaps("s2")
   ledger.extend("s1", on("01-31"))
 
   ledger.cancel("s2", on("02-19"))
-  expect refusal(edit ledger, "s1", none) == :overlaps("s3")
+  expect refusal(edit ledger, it => it.extend("s1", none)) == :overlaps("s3")
   ledger.extend("s1", on("03-31"))
   expect anns_balance(ledger, "02-20").total == 130
 }
@@ -133,8 +125,8 @@ test "a void subscription can't come back beside the one that replaced it" {
   ledger.cancel("s1", on("05-20"))
   (first_day, last_day) = each(("06-01", "06-02"), ("06-10", "06-10"), ("07-09", "07-20"))
   ledger.subscribe(anns_minutes("s2", first_day, last_day))
-  expect refusal(edit ledger, "s1", each(none, "06-10")) == :overlaps("s2")
-  expect refusal(edit ledger, "s1", "06-09") is none
+  expect refusal(edit ledger, it => it.extend("s1", each(none, on("06-10")))) == :overlaps("s2")
+  expect refusal(edit ledger, it => it.extend("s1", on("06-09"))) is none
 }
 
 test "a use from before an extension restores, and its reversed units last as their lot does" {

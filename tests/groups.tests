@@ -2,19 +2,15 @@
 import allowances { Allowance, Entry, Ledger, Plan, RestoreError, Rule, Uncovered, Units, Use }
 import json
 import ../core/helpers { day, split }
-import ./helpers/general { call }
+import ./helpers/general { call, on, plan_of, reasons }
 
 fn family_plan() -> Plan {
-  first_day = day("2027-01-01")
-  Plan {
-    allowances: [
-      Allowance { name: "family", units: 100, first_day, sharing: :per_group("family") },
-    ],
-    rules: [
-      Rule { name: "family", draws_on: :allowance("family") },
-      Rule { name: "billed", draws_on: :unlimited },
-    ],
-  }
+  plan_of("family", Allowance {
+    name: "family",
+    units: 100,
+    first_day: on("01-01"),
+    sharing: :per_group("family"),
+  })
 }
 
 fn family_call(id: Str, account: Str, family: Str, quantity: Units) -> Use {
@@ -28,8 +24,8 @@ test "strangers with an empty family share nothing" {
   for use in [family_call("1", "ann", "", 80), family_call("2", "bob", "", 50)] {
     previewed = ledger.preview(use)
     expect split(previewed) == "billed={use.quantity}"
-    expect previewed.passed_over.map(passed => "{passed}")
-      == ["passed over family: its allowance is shared by groups, and the use names none"]
+    expect reasons(previewed)
+      == "passed over family: its allowance is shared by groups, and the use names none"
     expect ledger.record(use) == previewed
     expect ledger.find(use.id)?.use == use
   }

@@ -2,7 +2,7 @@
 import allowances { Condition, Coverage, Ledger, Plan, Rule, Use }
 import random
 import ../core/helpers { split }
-import ./helpers/general { call, reasons }
+import ./helpers/general { call, reasons, then_billed }
 import ./helpers/samples { sample_plan, sample_use }
 
 fn values(count: Size) -> List<Text> { List.filled_by(count, at => "v{at + 1}") }
@@ -23,8 +23,7 @@ fn in_zone(zone: Str) -> Use {
 
 // What's recorded, and previewed, if this rule comes before "billed".
 fn answer(rule: Rule, use: Use) -> Coverage {
-  rules: List<Rule> = [rule, Rule { name: "billed", draws_on: :unlimited }]
-  var ledger = Ledger.new(Plan { allowances: [], rules })
+  var ledger = Ledger.new(then_billed(rule))
   previewed = ledger.preview(use)
   expect ledger.record(use) == previewed
   previewed

@@ -1,8 +1,8 @@
 // Callers put reasons on bills, so a reason mustn't tell one customer about another.
-import allowances { Condition, Coverage, Ledger, PassedOver, Plan, Rule, Uncovered, Use }
+import allowances { Condition, Ledger, PassedOver, Plan, Rule, Uncovered, Use }
 import random
 import ../core/helpers { split }
-import ./helpers/general { call }
+import ./helpers/general { call, reasons }
 import ./helpers/samples { sample_plan, sample_use }
 
 fn staff_plan() -> Plan {
@@ -17,13 +17,11 @@ fn staff_plan() -> Plan {
 
 fn use_by(account: Str) -> Use { call("1", account, "2027-01-10", 5) }
 
-fn reasons(coverage: Coverage) -> List<Text> { coverage.passed_over.map(passed => "{passed}") }
-
 test "an account that's missing from a list isn't told who is on it" {
   var ledger = Ledger.new(staff_plan())
   coverage = ledger.record(use_by("eve"))
   expect split(coverage) == "open=5"
-  expect reasons(coverage) == ["passed over staff: the account eve isn't on its list"]
+  expect reasons(coverage) == "passed over staff: the account eve isn't on its list"
   expect coverage.passed_over[0].reason == :unlisted("eve")
 
   var plan = staff_plan()
@@ -49,23 +47,23 @@ test "the first condition in the way is reported, whether or not it's on account
   plan.rules[0].when.insert(0, :kind(["call"]))
   coverage = Ledger.new(plan).preview(text)
   expect split(coverage) == "open=5"
-  expect reasons(coverage) == ["passed over staff: it only applies if the kind is call"]
+  expect reasons(coverage) == "passed over staff: it only applies if the kind is call"
 
   plan.rules[0].when.reverse()
   expect reasons(Ledger.new(plan).preview(text))
-    == ["passed over staff: the account eve isn't on its list"]
+    == "passed over staff: the account eve isn't on its list"
 }
 
 test "a reason for an attribute quotes all of a short list of values" {
   var plan = staff_plan()
   plan.rules[0].when = [:attribute("family", ["wu", "ito"])]
   expect reasons(Ledger.new(plan).preview(use_by("eve")))
-    == ["passed over staff: it only applies if family is wu or ito"]
+    == "passed over staff: it only applies if family is wu or ito"
 
   plan.rules[0].when = []
   plan.rules[0].unless = [:attribute("family", ["wu", "lee"])]
   expect reasons(Ledger.new(plan).preview(use_by("eve")))
-    == ["passed over staff: it doesn't apply if family is wu or lee"]
+    == "passed over staff: it doesn't apply if family is wu or lee"
 }
 
 test "a use's reasons are the same whoever else is on the lists" (seed: u64, others: List<Text>) {

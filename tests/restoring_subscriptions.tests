@@ -2,19 +2,8 @@ import allowances {
   Joining, Ledger, Renewal, RestoreError, Rollover, Subscription, SubscriptionError,
 }
 import ../core/helpers { day }
-import ./helpers/general { on, through_json }
-import ./helpers/subscribers {
-  ann_uses, anns_balance, anns_minutes, lees_pack, minutes_plan, pack_plan,
-}
-
-// Ann has used 20 of January's minutes in February.
-fn used_in_february() -> Ledger {
-  var ledger = Ledger.new(minutes_plan(:prorated))
-  ledger.subscribe(anns_minutes("s1", "01-01"))
-  _ = ann_uses(edit ledger, "u2", "02-09", 10)
-  _ = ann_uses(edit ledger, "u1", "02-05", 10)
-  ledger
-}
+import ./helpers/general { ann_uses, anns_balance, on, through_json }
+import ./helpers/subscribers { anns_minutes, lees_pack, minutes_plan, pack_plan, used_in_february }
 
 test "uses after a subscription's last day restore only if they were reversed" {
   plan = minutes_plan(:prorated)

@@ -3,8 +3,8 @@
 import allowances { Entry, Ledger, Plan, Portion, Subscription, Use }
 import json
 import ../core/helpers { day, split }
-import ./helpers/general { call, on }
-import ./helpers/subscribers { ann_uses, anns_pack, own_pack_plan }
+import ./helpers/general { ann_uses, call, on }
+import ./helpers/subscribers { anns_pack, own_pack_plan }
 
 const saved_plan = `
   {"allowances": [

@@ -1,9 +1,7 @@
 import allowances { Coverage, Joining, Ledger, Subscription, Use }
 import ../core/helpers { day, split }
-import ./helpers/general { call, expiries, on, reasons }
-import ./helpers/subscribers {
-  ann_uses, anns_balance, anns_minutes, lees_pack, minutes_plan, pack_plan,
-}
+import ./helpers/general { ann_uses, anns_balance, call, expiries, on, reasons }
+import ./helpers/subscribers { anns_minutes, lees_pack, minutes_plan, pack_plan }
 
 test "only a subscriber has units, and they renew on her own dates" {
   var ledger = Ledger.new(minutes_plan(:own_dates))

@@ -1,5 +1,7 @@
 // Helpers that suit any plan. Those that core/ needs too are in core/helpers.tests.
-import allowances { Balance, Coverage, Entry, Ledger, Plan, Subscription, Units, Use }
+import allowances {
+  Allowance, Balance, Coverage, Entry, Ledger, Plan, Rule, Subscription, Units, Use,
+}
 import json
 import time { Date }
 import ../../core/helpers { day }
@@ -11,6 +13,25 @@ pub fn on(month_and_day: Str) -> Date { day("2027-{month_and_day}") }
 pub fn call(id: Str, account: Str, date: Str, quantity: Units) -> Use {
   attributes = Map<Text, Text>.of_pairs([("family", "lee")])
   Use { id, account, date: day(date), kind: "call", quantity, attributes }
+}
+
+// Records a use by Ann, of the family Lee.
+pub fn ann_uses(edit ledger: Ledger, id: Str, date: Str, quantity: Units) -> Coverage {
+  ledger.record(call(id, "ann", "{on(date)}", quantity))
+}
+
+pub fn anns_balance(ledger: Ledger, date: Str) -> Balance {
+  ledger.balance("minutes", :account("ann"), on(date))
+}
+
+// A plan that bills whatever its one rule doesn't cover.
+pub fn then_billed(rule: Rule, allowances: List<Allowance> = []) -> Plan {
+  Plan { allowances, rules: [rule, Rule { name: "billed", draws_on: :unlimited }] }
+}
+
+// The same, for a rule that just draws on an allowance.
+pub fn plan_of(rule: Str, allowance: Allowance) -> Plan {
+  then_billed(Rule { name: rule, draws_on: :allowance(allowance.name) }, [allowance])
 }
 
 // Saves a ledger, and restores it under a plan.
@@ -38,6 +59,18 @@ pub fn expiries(balance: Balance) -> List<Text> {
   )
 }
 
+// Why rules were passed over, as a customer would read it.
 pub fn reasons(coverage: Coverage) -> Text {
   coverage.passed_over.map(passed => "{passed}").join("; ")
+}
+
+// Returns why a change to the subscriptions is refused, and checks that it then left them alone.
+pub fn refusal<E>(edit ledger: Ledger, change: fn(edit Ledger) fails E) -> E? {
+  before = ledger.subscriptions()
+  change(edit ledger) catch e {
+    expect ledger.subscriptions() == before
+    return e
+  }
+
+  none
 }

@@ -1,8 +1,6 @@
 // Plans that are by subscription, and their subscribers.
-import allowances {
-  Allowance, Balance, Coverage, Joining, Ledger, Plan, Renewal, Rollover, Rule, Subscription, Units,
-}
-import ./general { call, on }
+import allowances { Allowance, Joining, Ledger, Plan, Renewal, Rollover, Rule, Subscription, Units }
+import ./general { ann_uses, on, plan_of }
 
 // Each subscriber has 100 minutes a month, of which 30 may roll over once. The rest is billed.
 pub fn minutes_plan(joining: Joining) -> Plan {
@@ -44,16 +42,6 @@ pub fn with_replacement(take plan: Plan, units: Units) -> Plan {
   plan
 }
 
-fn plan_of(rule: Str, allowance: Allowance) -> Plan {
-  Plan {
-    allowances: [allowance],
-    rules: [
-      Rule { name: rule, draws_on: :allowance(allowance.name) },
-      Rule { name: "billed", draws_on: :unlimited },
-    ],
-  }
-}
-
 pub fn anns_minutes(id: Str, first_day: Str, last_day: Str? = none) -> Subscription {
   Subscription {
     id,
@@ -72,11 +60,17 @@ pub fn lees_pack(id: Str, first_day: Str, last_day: Str? = none) -> Subscription
   Subscription { ..anns_minutes(id, first_day, last_day), allowance: "pack", holder: :group("lee") }
 }
 
-// Records a use by Ann, of the family Lee.
-pub fn ann_uses(edit ledger: Ledger, id: Str, date: Str, quantity: Units) -> Coverage {
-  ledger.record(call(id, "ann", "{on(date)}", quantity))
+// Ann has had prorated minutes since January 1, as s1.
+pub fn subscribed_from_new_year() -> Ledger {
+  var ledger = Ledger.new(minutes_plan(:prorated))
+  ledger.subscribe(anns_minutes("s1", "01-01"))
+  ledger
 }
 
-pub fn anns_balance(ledger: Ledger, date: Str) -> Balance {
-  ledger.balance("minutes", :account("ann"), on(date))
+// She has since used 20 of January's minutes in February. The later use was recorded first.
+pub fn used_in_february() -> Ledger {
+  var ledger = subscribed_from_new_year()
+  _ = ann_uses(edit ledger, "u2", "02-09", 10)
+  _ = ann_uses(edit ledger, "u1", "02-05", 10)
+  ledger
 }
