@@ -43,7 +43,7 @@ internal fn record_then_reverse(edit ledger: Ledger, use: Use) {
 
 // No plan moves the expiry of a lot that a use drew on. `later` is any ledger that has the use's
 // portions, after whatever reversals, cancellations, extensions and restores under other plans.
-internal fn record_then_change_plan(edit ledger: Ledger, use: Use, later: Ledger) -> Coverage {
+internal fn record_fixes_expiry(edit ledger: Ledger, use: Use, later: Ledger) -> Coverage {
   claim if succeeds and later.entries.get(use.id)?.portions == result.portions {
     every portion in result.portions {
       every draw in portion.draws {

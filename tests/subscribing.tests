@@ -1,3 +1,4 @@
+// Which subscriptions are accepted, and how they're listed.
 import allowances { Joining, Ledger, Subscription }
 import ../core/helpers { day }
 import ./helpers/general { call, on }

@@ -74,3 +74,9 @@ pub fn refusal<E>(edit ledger: Ledger, change: fn(edit Ledger) fails E) -> E? {
 
   none
 }
+
+// Gives a plan's first allowance a last day.
+pub fn ending_on(take plan: Plan, last_day: Str) -> Plan {
+  plan.allowances[0].last_day = on(last_day)
+  plan
+}

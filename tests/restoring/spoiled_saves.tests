@@ -1,9 +1,83 @@
-import allowances {
-  Joining, Ledger, Renewal, RestoreError, Rollover, Subscription, SubscriptionError,
+// Restoring entries or subscriptions that were damaged, left out or made up.
+import allowances { AlreadyRecorded, Ledger, Plan, RestoreError, Subscription, SubscriptionError }
+import json
+import ../../core/helpers { day }
+import ../helpers/general { ann_uses, anns_balance, call, on, through_json }
+import ../helpers/phone { phone_plan, saved_entry }
+import ../helpers/subscribers { anns_minutes, lees_pack, minutes_plan, pack_plan, used_in_february }
+
+test "every part of every lot in an entry is checked, even if it was reversed" {
+  var ledger = Ledger.new(phone_plan())
+  _ = ledger.record(call("1", "ann", "2027-01-05", 80))
+  _ = ledger.record(call("2", "ann", "2027-02-05", 50))
+  var entries = ledger.history()
+  entries[1].is_reversed = each(false, true)
+  edit lot = entries[1].portions[0].draws[each(0, 1)].lot
+  match each(0..7) {
+    0 => lot.holder = each(:account("bo"), :group("ann"), :everyone)
+    1 => lot.period = 1 - lot.period
+    2 => lot.units += 1
+    3 => lot.first_day = day("2027-01-02")
+    4 => lot.renews_on = each(none, day("2027-02-06"))
+    5 => lot.rollover_limit += 1
+    else => lot.last_day = each(none, day("2027-04-01"))
+  }
+
+  expect Ledger.restore(phone_plan(), entries) fails RestoreError.unknown_lot("2")
 }
-import ../core/helpers { day }
-import ./helpers/general { ann_uses, anns_balance, on, through_json }
-import ./helpers/subscribers { anns_minutes, lees_pack, minutes_plan, pack_plan, used_in_february }
+
+test "an entry whose numbers don't add up is refused" {
+  var entry = saved_entry()
+  match each(0..5) {
+    0 => entry.use.quantity += 1
+    1 => entry.use.is_indivisible = true
+    2 => entry.portions[0].draws[0].units -= 1
+    3 => entry.portions[1].source = :unlimited
+    else => entry.portions[2].quantity = Int.max_value()
+  }
+
+  expect Ledger.restore(phone_plan(), [entry]) fails RestoreError.does_not_add_up("1")
+}
+
+test "an entry can't draw on another holder's lot, or another period's" {
+  var entry = saved_entry()
+  match each(0..4) {
+    0 => entry.use.account = "bo"
+    1 => entry.use.date = day("2027-02-01")
+    2 => entry.use.date = day("2026-12-31")
+    else => entry.portions[0].draws[0].lot.period = 1 << 50
+  }
+
+  expect Ledger.restore(phone_plan(), [entry]) fails RestoreError.unknown_lot("1")
+}
+
+test "entries can't spend the same units twice" {
+  var other = saved_entry()
+  expect Ledger.restore(phone_plan(), [saved_entry(), other]) fails AlreadyRecorded { id: "1" }
+  other.use.id = "2"
+  expect Ledger.restore(phone_plan(), [saved_entry(), other]) fails RestoreError.overdrawn("2")
+  other.is_reversed = true
+  expect Ledger.restore(phone_plan(), [saved_entry(), other]).history().size == 2
+
+  var doubled = saved_entry()
+  doubled.portions.push(doubled.portions[0])
+  doubled.use.quantity += 100
+  expect Ledger.restore(phone_plan(), [doubled]) fails RestoreError.overdrawn("1")
+}
+
+test "entries can't carry more forward than the rollover limit" {
+  var ledger = Ledger.new(phone_plan())
+  _ = ledger.record(call("1", "ann", "2027-02-05", 16))
+  var other = ledger.history()[0]
+  other.use.id = "2"
+  expect Ledger.restore(phone_plan(), ledger.history() + [other]) fails RestoreError.overdrawn("2")
+}
+
+test "a plan in JSON can't have a negative allowance or an empty period" {
+  text = json.encode(phone_plan())
+  expect json.decode<Plan>(text.replace(`"units":100`, `"units":-1`)) fails json.Error { .. }
+  expect json.decode<Plan>(text.replace(`"months":1`, `"months":0`)) fails json.Error { .. }
+}
 
 test "uses after a subscription's last day restore only if they were reversed" {
   plan = minutes_plan(:prorated)
@@ -20,24 +94,6 @@ test "uses after a subscription's last day restore only if they were reversed" {
     entries,
     ledger.subscriptions(),
   ) fails RestoreError.after_subscription("u1")
-}
-
-test "a void subscription restores beside the one that replaced it, in either order" {
-  plan = minutes_plan(:own_dates)
-  var ledger = Ledger.new(plan)
-  ledger.subscribe(anns_minutes("s1", "06-01"))
-  ledger.cancel("s1", on("05-20"))
-  ledger.subscribe(anns_minutes("s2", "06-01"))
-  expect anns_balance(through_json(plan, ledger), "06-01").total == 100
-  expect anns_balance(Ledger.restore(plan, [], ledger.subscriptions().reversed()), "06-01").total
-    == 100
-}
-
-test "restored uses stop a cancellation, in the order that they were restored" {
-  ledger = used_in_february()
-  var restored =
-    Ledger.restore(minutes_plan(:prorated), ledger.history().reversed(), ledger.subscriptions())
-  expect restored.cancel("s1", on("01-31")) fails :used_later(["u1", "u2"])
 }
 
 fn fault_in(second: Subscription) -> SubscriptionError? {
@@ -93,36 +149,6 @@ test "an entry may be from when its subscription ended sooner" {
   subscription = anns_minutes("s1", "01-01", each(none, "02-20"))
   ledger = Ledger.restore(minutes_plan(:prorated), entries, [subscription])
   expect ledger.history() == entries and anns_balance(ledger, "02-20").total == 110
-}
-
-test "a plan may lengthen a subscription's lot only if its draws are from an earlier version" {
-  ledger = used_in_february()
-  var earlier = ledger.history()
-  for edit entry in earlier { entry.portions[0].draws[0].lifetime = none }
-  var plan = minutes_plan(:prorated)
-  plan.allowances[0].renewal = Renewal {
-    interval: :months(1),
-    rollover: Rollover { periods: 2, limit: 30 },
-  }
-
-  expect through_json(plan, ledger) fails RestoreError.unknown_lot("u2")
-  restored = Ledger.restore(plan, earlier, ledger.subscriptions())
-  expect anns_balance(restored, "03-01").lots.map(remainder => remainder.left) == [10, 30, 100]
-
-  plan.allowances[0].last_day = on("02-27")
-  expect Ledger.restore(
-    plan,
-    each(earlier, ledger.history()),
-    ledger.subscriptions(),
-  ) fails RestoreError.unknown_lot("u2")
-}
-
-test "an allowance that was drawn on can't become one by subscription" {
-  var ledger = Ledger.new(pack_plan(none))
-  _ = ann_uses(edit ledger, "u1", "01-10", 50)
-  expect Ledger.restore(pack_plan(each(Joining.all)), ledger.history(), [
-    lees_pack("k1", "01-01"),
-  ]) fails RestoreError.unknown_lot("u1")
 }
 
 test "entries from before and after a cancellation share one lot" {

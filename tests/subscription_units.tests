@@ -1,3 +1,4 @@
+// The units that a subscription gives, and how uses draw on them.
 import allowances { Coverage, Joining, Ledger, Subscription, Use }
 import ../core/helpers { day, split }
 import ./helpers/general { ann_uses, anns_balance, call, expiries, on, reasons }

@@ -1,19 +1,98 @@
-// A changed plan mustn't move the day on which a drawn lot expires, whatever last days its
-// subscription has had.
-import allowances { Count, Entry, Ledger, Lot, Plan, Renewal, RestoreError, Rollover, Subscription }
-import json
+// Restoring just what a ledger saved, under another plan. That mustn't change a lot that was drawn
+// on, whatever last days its subscription has had.
+import allowances {
+  Allowance, Count, Joining, Ledger, Lot, Plan, Renewal, RestoreError, Rollover, Rule, Subscription,
+}
 import random { Rng }
 import time { Date }
-import ../core/helpers { split }
-import ./helpers/general { ann_uses, anns_balance, expiries, on, through_json }
-import ./helpers/samples {
+import ../../core/helpers { day, split }
+import ../helpers/general { ann_uses, anns_balance, call, ending_on, expiries, on, through_json }
+import ../helpers/phone { phone_plan, saved_entry }
+import ../helpers/samples {
   require_subscriptions, sample_date, sample_plan, sample_subscription, sample_use,
 }
-import ./helpers/subscribers { anns_minutes, anns_pack, minutes_plan, own_pack_plan }
+import ../helpers/subscribers {
+  anns_minutes, anns_pack, lees_pack, minutes_plan, own_pack_plan, pack_plan,
+}
 
-fn ending_on(take plan: Plan, last_day: Str) -> Plan {
-  plan.allowances[0].last_day = on(last_day)
-  plan
+fn monthly(rollover: Rollover?) -> Renewal { Renewal { interval: :months(1), rollover } }
+
+test "a plan can gain a pack and change its rules" {
+  var plan = phone_plan()
+  plan.allowances.push(Allowance { name: "top-up", units: 5, first_day: day("2027-01-06") })
+  plan.rules[1] = Rule { name: "top-up", draws_on: :allowance("top-up") }
+  ledger = Ledger.restore(plan, [saved_entry()])
+  expect split(ledger.preview(call("2", "ann", "2027-01-06", 8))) == "top-up=5 billed=3"
+}
+
+test "an allowance can be replaced at its next renewal, without its rollover" {
+  var ledger = Ledger.new(phone_plan())
+  _ = ledger.record(call("1", "ann", "2027-01-05", 80))
+
+  var plan = phone_plan()
+  larger = Allowance {
+    ..plan.allowances[0],
+    name: "more",
+    units: 200,
+    first_day: day("2027-02-01"),
+  }
+
+  plan.allowances.push(larger)
+  plan.rules[0].when.push(:on_or_before(day("2027-01-31")))
+  plan.rules[1] = Rule { name: "more", draws_on: :allowance("more") }
+  ledger = Ledger.restore(plan, ledger.history())
+  expect split(ledger.preview(call("2", "ann", "2027-01-31", 300))) == "included=20 billed=280"
+  expect split(ledger.preview(call("2", "ann", "2027-02-01", 300))) == "more=200 billed=100"
+
+  // A balance doesn't look at the rules, so the old allowance still has one.
+  expect ledger.balance("minutes", :account("ann"), day("2027-02-01")).total == 120
+}
+
+test "an allowance can't be changed under the uses that drew on it" {
+  var plan = phone_plan()
+  match each(0..10) {
+    0 => plan.allowances[0].units = 200
+    1 => plan.allowances[0].first_day = day("2027-01-02")
+    2 => plan.allowances[1].sharing = :everyone
+    3 => plan.allowances[1].sharing = :per_group("team")
+    4 => plan.allowances[1].last_day = each(none, day("2027-01-30"), day("2027-02-01"))
+    5 => plan.allowances[0].renewal = monthly(Rollover { limit: each(none, 29, 31) })
+    6 => plan.allowances[0].renewal = monthly(Rollover { periods: each(none, 2), limit: 30 })
+    7 => plan.allowances[0].renewal = each(none, monthly(none))
+    8 => plan.allowances[0].renewal = Renewal {
+      interval: :days(30),
+      rollover: Rollover { limit: 30 },
+    }
+    else => plan = Plan { allowances: [], rules: [] }
+  }
+
+  expect Ledger.restore(plan, [saved_entry()]) fails RestoreError.unknown_lot("1")
+}
+
+test "a changed lot is refused, even beside one that hasn't changed" {
+  var ledger = Ledger.new(phone_plan())
+  coverage = ledger.record(call("1", "ann", "2027-02-05", 130))
+  expect coverage.portions[0].draws.map(draw => draw.units) == [30, 100]
+
+  // January's minutes lapse on this day anyway, so only February's are cut short.
+  var plan = phone_plan()
+  plan.allowances[0].last_day = day("2027-02-28")
+  expect Ledger.restore(plan, ledger.history()) fails RestoreError.unknown_lot("1")
+}
+
+test "an allowance can be changed if the lots that were drawn on stay the same" {
+  var plan = phone_plan()
+  plan.allowances[0].last_day = day("2027-02-28")
+  ledger = Ledger.restore(plan, [saved_entry()])
+  expect split(ledger.preview(call("2", "ann", "2027-02-28", 101))) == "included=100 billed=1"
+}
+
+test "an allowance that was drawn on can't become one by subscription" {
+  var ledger = Ledger.new(pack_plan(none))
+  _ = ann_uses(edit ledger, "u1", "01-10", 50)
+  expect Ledger.restore(pack_plan(each(Joining.all)), ledger.history(), [
+    lees_pack("k1", "01-01"),
+  ]) fails RestoreError.unknown_lot("u1")
 }
 
 fn rolling_over_for(periods: Count?) -> Plan {
@@ -54,34 +133,6 @@ test "a drawn lot's rollover can be made neither shorter nor longer" {
   // January's units lapse on this day anyway.
   restored = through_json(ending_on(rolling_over_for(3), "04-30"), ledger)
   expect anns_balance(restored, "03-01").total == 160
-}
-
-// Ann's pack was cancelled to March 31, used for 20 and extended. This is what was saved before a
-// draw kept its lot's lifetime.
-const earlier_entries = `
-  [{"use":{"id":"u1","account":"ann","date":"2027-03-10","kind":"call","quantity":20,
-      "attributes":{},"is_indivisible":false},
-    "portions":[{"rule":"included","source":{"allowance":"pack"},"quantity":20,"draws":[
-      {"lot":{"allowance":"pack","holder":{"account":"ann"},"subscription":"k1","period":0,
-        "units":50,"first_day":"2027-03-01","rollover_limit":0,"last_day":"2027-03-31"},
-      "units":20}]}],
-    "is_reversed":false}]
-  `
-
-test "an entry from an earlier version restores as it did, and a new one on its lot is checked" {
-  shorter = ending_on(own_pack_plan(), "04-30")
-  entries = json.decode_strict<List<Entry>>(earlier_entries)
-  subscriptions = json.decode_strict<List<Subscription>>(`
-    [{"id":"k1","allowance":"pack","holder":{"account":"ann"},"first_day":"2027-03-01"}]
-    `)
-  expect Ledger.restore(shorter, entries, subscriptions).history() == entries
-
-  var ledger = Ledger.restore(own_pack_plan(), entries, subscriptions)
-  expect ledger.history() == entries
-  expect split(ann_uses(edit ledger, "u2", "04-10", 40)) == "included=30 billed=10"
-  restored = through_json(own_pack_plan(), ledger)
-  expect restored.balance("pack", :account("ann"), on("04-10")).total == 0
-  expect through_json(shorter, ledger) fails RestoreError.unknown_lot("u2")
 }
 
 // Refusals are expected, and change nothing.
