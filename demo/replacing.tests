@@ -2,7 +2,7 @@ import allowances { Interval, Joining, Rollover, SubscriptionError, Units }
 import random { Rng }
 import system { FakeLog, FakeStdout }
 import ../core/helpers { split }
-import ../tests/helpers/general { ann_uses, call, on }
+import ../tests/helpers/general { ann_uses, call, on, through_json }
 import ../tests/helpers/subscribers {
   anns_minutes, anns_pack, minutes_plan, own_pack_plan, with_replacement,
 }
@@ -40,6 +40,22 @@ test "a subscriber moves to the new allowance at her own next renewal" {
   ledger = replaced(ledger, minutes_plan(joining), 200)
   expect split(ann_uses(edit ledger, "u3", "03-05", 60)) == early
   expect split(ann_uses(edit ledger, "u4", "03-15", 250)) == late
+}
+
+test "a subscriber who renews on the 31st and moves in April renews on the 30th from then on" {
+  var ledger = Ledger.new(minutes_plan(:own_dates))
+  ledger.subscribe(anns_minutes("s1", "01-31"))
+  var both = with_replacement(minutes_plan(:own_dates), 200)
+  both.allowances[1].first_day = on("04-01")
+  ledger = through_json(both, ledger)
+  move_everyone(edit ledger, both)
+  expect ledger.subscriptions() == [
+    anns_minutes("s1", "01-31", "04-29"),
+    Subscription { ..anns_minutes("s1 new", "04-30"), allowance: "new" },
+  ]
+
+  expect split(ann_uses(edit ledger, "u1", "05-29", 250)) == "new=200 billed=50"
+  expect split(ann_uses(edit ledger, "u2", "05-30", 250)) == "new=200 billed=50"
 }
 
 test "a pack that was bought is still usable once it's replaced, and is spent first" {

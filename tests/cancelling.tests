@@ -1,6 +1,6 @@
-import allowances { Ledger }
+import allowances { Ledger, Renewal, Subscription }
 import ../core/helpers { split }
-import ./helpers/general { ann_uses, anns_balance, expiries, on, reasons, refusal }
+import ./helpers/general { ann_uses, anns_balance, call, expiries, on, reasons, refusal }
 import ./helpers/subscribers {
   anns_minutes, lees_pack, minutes_plan, pack_plan, subscribed_from_new_year, used_in_february,
 }
@@ -84,4 +84,17 @@ test "a subscription that's voided within its first period doesn't bar that peri
   ledger.cancel("s1", on("06-09"))
   ledger.subscribe(anns_minutes("s2", "06-16"))
   expect anns_balance(ledger, "06-16").total == 50
+}
+
+test "anyone's later use stops the cancellation of a subscription that everyone shares" {
+  var plan = minutes_plan(:own_dates)
+  plan.allowances[0].renewal = Renewal { interval: :days(7) }
+  plan.allowances[0].sharing = :everyone
+  var ledger = Ledger.new(plan)
+  ledger.subscribe(Subscription { ..anns_minutes("s1", "01-06"), holder: :everyone })
+  expect split(ann_uses(edit ledger, "u1", "01-12", 70)) == "included=70"
+  expect split(ledger.record(call("u2", "bob", "2027-01-12", 50))) == "included=30 billed=20"
+  expect split(ledger.record(call("u3", "bob", "2027-01-13", 50))) == "included=50"
+  expect refusal(edit ledger, it => it.cancel("s1", on("01-12"))).map(fault => "{fault}")
+    == "later uses drew on the subscription: u3"
 }

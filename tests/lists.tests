@@ -81,6 +81,34 @@ test "a list's items are counted as written, even if they repeat" {
     == "passed over listed: the kind text isn't on its list"
 }
 
+test "a list of weekdays is quoted as it was written" {
+  rule = only_if(:weekday([:monday, :friday, :monday]))
+  expect split(answer(rule, call("1", "ann", "2027-01-04", 5))) == "listed=5"
+
+  tuesday = answer(rule, call("1", "ann", "2027-01-05", 5))
+  expect split(tuesday) == "billed=5"
+  expect reasons(tuesday)
+    == "passed over listed: it only applies if the day is monday or friday or monday"
+}
+
+test "among several lists, the reason comes from the first that's in the way" {
+  rule = Rule {
+    name: "listed",
+    when: [:kind(["call"]), :attribute("zone", values(11))],
+    unless: [:account(["cy", "dee"]), :attribute("network", values(11))],
+    draws_on: :unlimited,
+  }
+
+  expect split(answer(rule, in_zone("v7"))) == "listed=5"
+  expect reasons(answer(rule, in_zone("V7"))) == "passed over listed: zone V7 isn't on its list"
+
+  var use = in_zone("v7")
+  use.attributes["network"] = "v3"
+  expect reasons(answer(rule, use)) == "passed over listed: it doesn't apply if network is v3"
+  use.account = "cy"
+  expect reasons(answer(rule, use)) == "passed over listed: it doesn't apply if the account is cy"
+}
+
 // Adds some items to each of a plan's lists of kinds or values.
 fn padded(take plan: Plan, others: [Text]) -> Plan {
   for edit rule in plan.rules {

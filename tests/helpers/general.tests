@@ -34,14 +34,22 @@ pub fn plan_of(rule: Str, allowance: Allowance) -> Plan {
   then_billed(Rule { name: rule, draws_on: :allowance(allowance.name) }, [allowance])
 }
 
+// Writes a save as JSON, reads it back and restores it.
+pub fn restore_saved(
+  plan: Plan,
+  entries: List<Entry>,
+  subscriptions: List<Subscription>,
+) -> Ledger {
+  Ledger.restore(
+    json.decode_strict<Plan>(json.encode(plan)),
+    json.decode_strict<List<Entry>>(json.encode(entries)),
+    json.decode_strict<List<Subscription>>(json.encode(subscriptions)),
+  )
+}
+
 // Saves a ledger, and restores it under a plan.
 pub fn through_json(plan: Plan, ledger: Ledger) -> Ledger {
-  restored = Ledger.restore(
-    json.decode_strict<Plan>(json.encode(plan)),
-    json.decode_strict<List<Entry>>(json.encode(ledger.history())),
-    json.decode_strict<List<Subscription>>(json.encode(ledger.subscriptions())),
-  )
-
+  restored = restore_saved(plan, ledger.history(), ledger.subscriptions())
   expect restored.history() == ledger.history()
     and restored.subscriptions() == ledger.subscriptions()
   restored

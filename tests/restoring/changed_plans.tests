@@ -121,6 +121,17 @@ test "a pack that was drawn on can't be cut short, whether it's cancelled, exten
   expect expiries(balance) == ["50 for good"]
 }
 
+test "a pack that was bought follows a changed plan until it's drawn on" {
+  var ledger = Ledger.new(own_pack_plan())
+  ledger.subscribe(anns_pack("k1", "03-01"))
+  var smaller = own_pack_plan()
+  smaller.allowances[0].units = 5
+  ledger = through_json(smaller, ledger)
+  expect expiries(ledger.balance("pack", :account("ann"), on("03-10"))) == ["5 for good"]
+  expect split(ann_uses(edit ledger, "u1", "03-10", 1)) == "included=1"
+  expect through_json(own_pack_plan(), ledger) fails RestoreError.unknown_lot("u1")
+}
+
 test "a drawn lot's rollover can be made neither shorter nor longer" {
   var ledger = Ledger.new(rolling_over_for(3))
   ledger.subscribe(anns_minutes("s1", "01-01", "01-31"))

@@ -1,10 +1,14 @@
 // Restoring entries or subscriptions that were damaged, left out or made up.
-import allowances { AlreadyRecorded, Ledger, Plan, RestoreError, Subscription, SubscriptionError }
+import allowances {
+  AlreadyRecorded, Entry, Ledger, Lifetime, Plan, RestoreError, Subscription, SubscriptionError,
+}
 import json
 import ../../core/helpers { day }
-import ../helpers/general { ann_uses, anns_balance, call, on, through_json }
+import ../helpers/general { ann_uses, anns_balance, call, on, restore_saved, through_json }
 import ../helpers/phone { phone_plan, saved_entry }
-import ../helpers/subscribers { anns_minutes, lees_pack, minutes_plan, pack_plan, used_in_february }
+import ../helpers/subscribers {
+  anns_minutes, anns_pack, lees_pack, minutes_plan, own_pack_plan, pack_plan, used_in_february,
+}
 
 test "every part of every lot in an entry is checked, even if it was reversed" {
   var ledger = Ledger.new(phone_plan())
@@ -163,4 +167,65 @@ test "entries from before and after a cancellation share one lot" {
     before.history() + after.history(),
     after.subscriptions(),
   ) fails RestoreError.overdrawn("u2")
+}
+
+test "a draw's lifetime may be left out, but not changed" {
+  plan = minutes_plan(:own_dates)
+  var ledger = Ledger.new(plan)
+  ledger.subscribe(anns_minutes("s1", "01-01"))
+  _ = ann_uses(edit ledger, "u1", "01-10", 60)
+  var entries = ledger.history()
+  expect entries[0].portions[0].draws[0].lifetime == :until(on("02-28"))
+
+  entries[0].portions[0].draws[0].lifetime = each(Lifetime.until(on("03-31")), Lifetime.for_good)
+  expect restore_saved(plan, entries, ledger.subscriptions()) fails RestoreError.unknown_lot("u1")
+  entries[0].portions[0].draws[0].lifetime = none
+  expect restore_saved(plan, entries, ledger.subscriptions()).history() == entries
+}
+
+test "a draw on a lot that isn't a subscription's has no lifetime, and can't be given one" {
+  var plan = minutes_plan(:own_dates)
+  plan.allowances[0].by_subscription = none
+  var ledger = Ledger.new(plan)
+  _ = ann_uses(edit ledger, "u1", "01-10", 60)
+  var entries = ledger.history()
+  expect not json.encode(entries).contains("lifetime")
+
+  entries[0].portions[0].draws[0].lifetime = :until(on("02-28"))
+  expect restore_saved(plan, entries, []) fails RestoreError.unknown_lot("u1")
+}
+
+fn complaint(entries: List<Entry>, subscriptions: List<Subscription>) -> Text {
+  _ = restore_saved(own_pack_plan(), entries, subscriptions) catch e { return "{e}" }
+  "it was restored"
+}
+
+test "a save with several faults is refused for the first" {
+  var ledger = Ledger.new(own_pack_plan())
+  ledger.subscribe(anns_pack("k1", "03-01"))
+  _ = ann_uses(edit ledger, "u1", "03-10", 50)
+  ledger.cancel("k1", on("03-31"))
+  packs = ledger.subscriptions()
+  first = ledger.history()[0]
+  var second = first
+  second.use.quantity = 51
+  second.use.date = on("04-10")
+  second.portions[0].draws[0].lot.subscription = "k9"
+  second.portions[0].draws[0].lot.units = 60
+
+  expect complaint([first, second], packs + packs)
+    == "the subscription k1 can't be restored: the subscription's id is taken"
+  expect complaint([first, second], packs) == "the use u1 has already been recorded"
+  second.use.id = "u2"
+  expect complaint([first, second], packs) == "the portions of the use u2 don't add up"
+  second.use.quantity = 50
+  expect complaint([first, second], packs) == "the use u2 drew on a subscription that's missing"
+  second.portions[0].draws[0].lot.subscription = "k1"
+  expect complaint([first, second], packs)
+    == "the use u2 drew on units that this plan doesn't give it"
+  second.portions[0].draws[0].lot.units = 50
+  expect complaint([first, second], packs)
+    == "the use u2 has units from a subscription that had ended"
+  second.use.date = on("03-10")
+  expect complaint([first, second], packs) == "the use u2 takes more than its allowance has left"
 }
