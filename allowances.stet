@@ -5,6 +5,7 @@ pub module
 must not panic
 
 import ./core/coverage
+import ./core/entries
 import ./core/ledger
 import ./core/lots
 import ./core/plans
@@ -46,9 +47,9 @@ pub type Reason = coverage.Reason
 pub type Uncovered = coverage.Uncovered
 
 pub type Ledger = ledger.Ledger
-pub type Entry = ledger.Entry
-pub type AlreadyRecorded = ledger.AlreadyRecorded
-pub type ReversalError = ledger.ReversalError
+pub type Entry = entries.Entry
+pub type AlreadyRecorded = entries.AlreadyRecorded
+pub type ReversalError = entries.ReversalError
 pub type Balance = ledger.Balance
 pub type Remainder = ledger.Remainder
 pub type Expiry = stock.Expiry

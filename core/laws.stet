@@ -2,7 +2,8 @@
 
 import time { Date }
 import ./coverage { Coverage, Draw, Uncovered }
-import ./ledger { AlreadyRecorded, Entry, Ledger, are_sound, with_subscriptions }
+import ./entries { AlreadyRecorded, Entry, are_sound }
+import ./ledger { Ledger }
 import ./lots { Allowance, Holder, Lot, Term }
 import ./plans { CheckedPlan, Plan }
 import ./stock { Stock }

@@ -1,26 +1,23 @@
 // A plan, its subscriptions, and the uses that have been recorded under it.
 
-import json { Json }
 import time { Date }
 import ./audit
 import ./cover { cover, is_allowed }
 import ./coverage {
-  Coverage, Portion, Uncovered, adds_up, drawn_from, names_no_stranger, quotes_no_long_list,
-  taken_from,
+  Coverage, Portion, Uncovered, adds_up, names_no_stranger, quotes_no_long_list, taken_from,
 }
+import ./entries { AlreadyRecorded, Entry, ReversalError, are_sound, first_are_sound, outlasting }
 import ./lots { Allowance, Holder, Lot, Term }
 import ./order {
   can_cover, is_right_coverage, is_oldest_first, is_right_refusal, matches, wastes_no_rule,
 }
 import ./plans { CheckedPlan, Plan, PlanError, still_grants }
+import ./spending { give_back, has_risen, spend }
 import ./stock { Expiry, Spent, Stock }
 import ./subscriptions {
   CancellationError, ExtensionError, Subscription, SubscriptionError, is_given_last_day,
 }
 import ./uses { Units, Use }
-
-pub data Entry { use: Use, portions: List<Portion>, is_reversed: Bool = false }
-pub Entry is Json
 
 pub data Remainder {
   lot: Lot,
@@ -32,8 +29,6 @@ pub data Remainder {
 // The total is an i128 because lots that roll over can add up to more than an Int holds.
 pub data Balance { total: i128, lots: List<Remainder> }
 
-pub data AlreadyRecorded { id: Text }
-pub type ReversalError = not_recorded(id: Text) | already_reversed(id: Text)
 pub type BalanceError = unknown_allowance(allowance: Text) | wrong_holder(allowance: Text)
 
 pub type RestoreError =
@@ -45,19 +40,6 @@ pub type RestoreError =
   | unknown_lot(id: Text)
   | after_subscription(id: Text)
   | overdrawn(id: Text)
-
-pub AlreadyRecorded is Shown {
-  fn text(self) -> Text { "the use {@id} has already been recorded" }
-}
-
-pub ReversalError is Shown {
-  fn text(self) -> Text {
-    match self {
-      :not_recorded(id) => "the use {id} hasn't been recorded"
-      :already_reversed(id) => "the use {id} has already been reversed"
-    }
-  }
-}
 
 pub BalanceError is Shown {
   fn text(self) -> Text {
@@ -585,60 +567,6 @@ fn note_position(edit positions: Map<Text, List<Size>>, portions: [Portion], pos
   }
 }
 
-fn spend(edit stock: Stock, portions: [Portion], date: Date) {
-  proved require every lot: Lot { taken_from(lot, portions) <= stock.left_in(lot.key(), date) }
-  claim every lot: Lot {
-    has_risen(old stock, stock, lot, date, taken_from(lot, portions))
-  }
-
-  for at, portion in portions {
-    invariant every lot: Lot {
-      has_risen(old stock, stock, lot, date, taken_from(lot, portions[..at]))
-    }
-
-    for done, draw in portion.draws {
-      invariant every lot: Lot {
-        has_risen(
-          old stock,
-          stock,
-          lot,
-          date,
-          taken_from(lot, portions[..at]) + drawn_from(lot, portion.draws[..done]),
-        )
-      }
-
-      stock.spend(draw.lot, date, draw.units)
-    }
-  }
-}
-
-fn give_back(edit stock: Stock, portions: [Portion], date: Date) {
-  proved require every lot: Lot {
-    taken = taken_from(lot, portions)
-    taken <= stock.spent_from(lot).total
-      and if lot.has_rolled_over_by(date) { taken <= stock.spent_from(lot).rolled_over }
-  }
-
-  claim every lot: Lot {
-    has_risen(old stock, stock, lot, date, -taken_from(lot, portions))
-  }
-
-  for at, portion in portions {
-    invariant every lot: Lot {
-      has_risen(old stock, stock, lot, date, -taken_from(lot, portions[..at]))
-    }
-
-    for done, draw in portion.draws {
-      invariant every lot: Lot {
-        returned = taken_from(lot, portions[..at]) + drawn_from(lot, portion.draws[..done])
-        has_risen(old stock, stock, lot, date, -returned)
-      }
-
-      stock.give_back(draw.lot, date, draw.units)
-    }
-  }
-}
-
 // Returns what's been spent from a lot in all, and after it rolled over.
 internal spec fn Ledger.spent_from(self, lot: Lot) -> Spent { @stock.spent_from(lot) }
 
@@ -647,32 +575,6 @@ internal spec fn Ledger.has_same_books(self, other: Ledger) -> Bool {
   @plan.has_same_plan(other.plan)
     and identical(@entries, other.entries)
     and identical(@stock, other.stock)
-}
-
-// Whether some entries could stand together under a plan.
-internal spec fn are_sound(plan: CheckedPlan, entries: [Entry]) -> Bool {
-  entries.all_distinct(entry => entry.use.id)
-    and (every entry in entries {
-      adds_up(entry.use, entry.portions)
-        and entry.is_subscribed(plan)
-        and every portion in entry.portions { portion.is_granted(plan, entry.use) }
-    })
-    and every lot: Lot {
-      entries.sum(entry => entry.holds(lot)) <= lot.units
-        and entries.sum(entry => entry.holds_rolled_over(lot)) <= lot.rollover_limit
-    }
-}
-
-proof fn first_are_sound(plan: CheckedPlan, entries: [Entry], count: Int) {
-  require 0 <= count <= entries.size
-  claim if are_sound(plan, entries) { are_sound(plan, entries[..count]) }
-}
-
-// Whether what's spent from a lot went up by `units`, which were used on a date.
-spec fn has_risen(before: Stock, after: Stock, lot: Lot, date: Date, units: Int) -> Bool {
-  rolled_over = if lot.has_rolled_over_by(date) { units } else { 0 }
-  after.spent_from(lot).total == before.spent_from(lot).total + units
-    and after.spent_from(lot).rolled_over == before.spent_from(lot).rolled_over + rolled_over
 }
 
 // Whether these are just the positions of the entries that drew on a subscription, in order.
@@ -687,17 +589,6 @@ spec fn are_positions(positions: [Size], entries: [Entry], id: Str) -> Bool {
     }
 }
 
-spec fn Entry.draws_on(self, subscription: Str) -> Bool {
-  @portions.any(portion => portion.draws_on(subscription))
-}
-
-// The ids of the uses that stand in the way of ending a subscription on a day.
-spec fn outlasting(entries: [Entry], id: Str, day: Date) -> [Text] {
-  entries
-    .filter(entry => not entry.is_reversed and entry.use.date > day and entry.draws_on(id))
-    .map(entry => entry.use.id)
-}
-
 proof fn skip_others(entries: [Entry], start: Int, end: Int, id: Str, day: Date) {
   require 0 <= start <= end <= entries.size
   require every at in start..end { not entries[at].draws_on(id) }
@@ -705,26 +596,4 @@ proof fn skip_others(entries: [Entry], start: Int, end: Int, id: Str, day: Date)
   claim outlasting(entries[..end], id, day) == outlasting(entries[..start], id, day)
 
   if start < end { skip_others(entries, start, end - 1, id, day) }
-}
-
-// Whether each subscription that an entry still has units from is its own, and runs on its date.
-spec fn Entry.is_subscribed(self, plan: CheckedPlan) -> Bool {
-  @is_reversed or every portion in @portions {
-    every draw in portion.draws {
-      if draw.lot.subscription is some(id) {
-        plan.roster.by_id.get(id) is some(subscription)
-          and subscription.runs_on(@use.date)
-          and plan.allowance(subscription.allowance) is some(allowance)
-          and allowance.is_own(subscription.holder, @use)
-      }
-    }
-  }
-}
-
-internal spec fn Entry.holds(self, lot: Lot) -> Int {
-  if @is_reversed { 0 } else { taken_from(lot, @portions) }
-}
-
-internal spec fn Entry.holds_rolled_over(self, lot: Lot) -> Int {
-  if lot.has_rolled_over_by(@use.date) { @holds(lot) } else { 0 }
 }

@@ -6,7 +6,8 @@
 
 import time { Date }
 import ./coverage { Portion, drawn_from, taken_from }
-import ./ledger { Entry, Ledger }
+import ./entries { Entry }
+import ./ledger { Ledger }
 import ./lots { Allowance, Holder, Lot, Term, all_time }
 import ./plans { CheckedPlan }
 import ./uses { Use }
