@@ -4,6 +4,7 @@ pub module
 
 must not panic
 
+import ./core/balances
 import ./core/coverage
 import ./core/entries
 import ./core/ledger
@@ -50,8 +51,8 @@ pub type Ledger = ledger.Ledger
 pub type Entry = entries.Entry
 pub type AlreadyRecorded = entries.AlreadyRecorded
 pub type ReversalError = entries.ReversalError
-pub type Balance = ledger.Balance
-pub type Remainder = ledger.Remainder
+pub type Balance = balances.Balance
+pub type Remainder = balances.Remainder
 pub type Expiry = stock.Expiry
-pub type BalanceError = ledger.BalanceError
+pub type BalanceError = balances.BalanceError
 pub type RestoreError = ledger.RestoreError

@@ -2,34 +2,23 @@
 
 import time { Date }
 import ./audit
+import ./balances { Balance, BalanceError, balance_of, is_right_balance }
 import ./cover { cover, is_allowed }
 import ./coverage {
   Coverage, Portion, Uncovered, adds_up, names_no_stranger, quotes_no_long_list, taken_from,
 }
 import ./entries { AlreadyRecorded, Entry, ReversalError, are_sound, first_are_sound, outlasting }
-import ./lots { Allowance, Holder, Lot, Term }
+import ./lots { Holder, Lot }
 import ./order {
   can_cover, is_right_coverage, is_oldest_first, is_right_refusal, matches, wastes_no_rule,
 }
 import ./plans { CheckedPlan, Plan, PlanError, still_grants }
 import ./spending { give_back, has_risen, spend }
-import ./stock { Expiry, Spent, Stock }
+import ./stock { Spent, Stock }
 import ./subscriptions {
   CancellationError, ExtensionError, Subscription, SubscriptionError, is_given_last_day,
 }
-import ./uses { Units, Use }
-
-pub data Remainder {
-  lot: Lot,
-  left: Units,
-  // When those units expire, soonest first. Any over the rollover limit go before the lot does.
-  expiries: List<Expiry>,
-}
-
-// The total is an i128 because lots that roll over can add up to more than an Int holds.
-pub data Balance { total: i128, lots: List<Remainder> }
-
-pub type BalanceError = unknown_allowance(allowance: Text) | wrong_holder(allowance: Text)
+import ./uses { Use }
 
 pub type RestoreError =
   // Subscriptions are checked before entries, and this names the first that was refused.
@@ -40,15 +29,6 @@ pub type RestoreError =
   | unknown_lot(id: Text)
   | after_subscription(id: Text)
   | overdrawn(id: Text)
-
-pub BalanceError is Shown {
-  fn text(self) -> Text {
-    match self {
-      :unknown_allowance(name) => "the plan has no allowance named {name}"
-      :wrong_holder(name) => "the allowance {name} belongs to another kind of holder"
-    }
-  }
-}
 
 pub RestoreError is Shown {
   fn text(self) -> Text {
@@ -456,81 +436,14 @@ pub fn Ledger.balance(self, name: Str, holder: Holder, date: Date) -> Balance fa
   }
 
   claim if succeeds and @plan.allowance(name) is some(allowance) {
-    result.total == @stock.left_for(allowance, holder, @plan.terms(allowance, holder), date)
-      and result.total == result.lots.sum(remainder => remainder.left)
-      and every at, remainder in result.lots {
-        @plan.gives(allowance, holder, date, remainder.lot)
-          and 0 < remainder.left == @stock.left_in(remainder.lot, date)
-          and every earlier in result.lots[..at] { earlier.lot.is_older_than(remainder.lot) }
-      }
-  }
-
-  claim if succeeds {
-    every remainder in result.lots { @stock.are_expiries(remainder.expiries, remainder.lot, date) }
+    is_right_balance(result, @plan, @stock, allowance, holder, date)
   }
 
   allowance = @plan.allowance(name) else fail :unknown_allowance(name)
 
   // Nobody could spend the balance of another kind of holder, or of the empty group.
   if not allowance.can_be_held_by(holder) { fail :wrong_holder(name) }
-
-  var lots = List<Remainder>()
-  terms = @plan.terms(allowance, holder)
-  for done, term in terms {
-    invariant lots.sum(remainder => remainder.left)
-      == @stock.left_for(allowance, holder, terms[..done], date)
-    invariant every remainder in lots {
-      terms[..done].any(seen => allowance.grants(holder, seen, date, remainder.lot))
-    }
-
-    invariant every at, remainder in lots {
-      @plan.gives(allowance, holder, date, remainder.lot)
-        and 0 < remainder.left == @stock.left_in(remainder.lot, date)
-        and every earlier in lots[..at] { earlier.lot.is_older_than(remainder.lot) }
-    }
-
-    prove terms.has(term)
-    more = remainders(@stock, allowance, holder, term, date)
-
-    // One term may have millions of lots, which would take twice the memory if they were appended.
-    if lots.is_empty() { lots = more } else { lots.append(more) }
-  }
-
-  Balance { total: lots.sum(remainder => i128(remainder.left)), lots }
-}
-
-// Returns the lots of one term that have units left on a date, oldest first.
-fn remainders(
-  stock: Stock,
-  allowance: Allowance,
-  holder: Holder,
-  term: Term,
-  date: Date,
-) -> List<Remainder> {
-  claim result.sum(remainder => remainder.left) == stock.left_in_term(allowance, holder, term, date)
-  claim every at, remainder in result {
-    allowance.grants(holder, term, date, remainder.lot)
-      and 0 < remainder.left == stock.left_in(remainder.lot, date)
-      and every earlier in result[..at] { earlier.lot.period < remainder.lot.period }
-  }
-
-  claim every remainder in result { stock.are_expiries(remainder.expiries, remainder.lot, date) }
-
-  var lots = List<Remainder>()
-  periods = allowance.periods_on(term, date)
-  for period in periods.start..periods.end {
-    invariant lots.sum(remainder => remainder.left)
-      == stock.left_before(period, allowance, holder, term, date)
-    invariant every remainder in lots { remainder.lot.period < period }
-
-    lot = allowance.lot(holder, term, period)
-    left = stock.left_in(lot, date)
-    if left > 0 {
-      lots.push(Remainder { lot, left, expiries: stock.expiries(lot, date) })
-    }
-  }
-
-  lots
+  balance_of(@plan, @stock, allowance, holder, date)
 }
 
 // Adds a new entry's position to those of each subscription that it draws on, once for each.
