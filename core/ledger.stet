@@ -18,6 +18,7 @@ import ./stock { Spent, Stock }
 import ./subscriptions {
   CancellationError, ExtensionError, Subscription, SubscriptionError, is_given_last_day,
 }
+import ./use_index { UseIndex }
 import ./uses { Use }
 
 pub type RestoreError =
@@ -47,8 +48,7 @@ pub type Ledger {
   internal readonly plan: CheckedPlan,
   internal readonly stock: Stock,
   internal readonly entries: Map<Text, Entry>,
-  // The positions of the entries that drew on each subscription, so that cancelling needn't search.
-  positions: Map<Text, List<Size>>,
+  index: UseIndex,
 }
   claim every id, entry in @entries { entry.use.id == id and adds_up(entry.use, entry.portions) }
 
@@ -61,9 +61,7 @@ pub type Ledger {
   // the subscription's days.
   claim every _, entry in @entries { entry.is_subscribed(@plan) }
 
-  claim every id: Text {
-    are_positions(@positions.get(id) else [], @entries.values(), id)
-  }
+  claim @index.is_for(@entries.values())
 
   // What's gone from a lot is exactly what the recorded uses took from it, unless they were
   // reversed.
@@ -83,7 +81,7 @@ pub fn Ledger.new(plan: Plan) -> Ledger fails PlanError {
 }
 
 fn Ledger.under(take plan: CheckedPlan) -> Ledger {
-  Ledger { plan, stock: Stock.new(), entries: Map(), positions: Map() }
+  Ledger { plan, stock: Stock.new(), entries: Map(), index: UseIndex.new() }
 }
 
 // Rebuilds a ledger from its entries and subscriptions, which may each be in any order. The plan
@@ -170,7 +168,7 @@ fn Ledger.admit(edit self, entry: Entry) fails AlreadyRecorded | RestoreError {
     spend(edit @stock, entry.portions, use.date)
   }
 
-  note_position(edit @positions, entry.portions, @entries.size)
+  @index.add(entry.portions, @entries.size)
   @entries[use.id] = entry
 }
 
@@ -246,7 +244,7 @@ pub fn Ledger.record(edit self, use: Use) -> Coverage fails AlreadyRecorded | Un
 
   coverage = @preview(use)
   spend(edit @stock, coverage.portions, use.date)
-  note_position(edit @positions, coverage.portions, @entries.size)
+  @index.add(coverage.portions, @entries.size)
   @entries[use.id] = Entry { use, portions: coverage.portions }
   coverage
 }
@@ -326,7 +324,7 @@ pub fn Ledger.cancel(edit self, id: Str, last_day: Date) fails CancellationError
 
   subscription = @find_subscription(id) else fail :unknown_subscription(id)
   if subscription.last_day is some(last) and last < last_day { fail :ends_sooner(last) }
-  uses = @uses_after(id, last_day)
+  uses = @index.uses_after(@entries, id, last_day)
   if not uses.is_empty() { fail :used_later(uses) }
   @plan.end(id, last_day)
   proof still_grants(old @plan, @plan, id, last_day)
@@ -368,30 +366,6 @@ pub fn Ledger.extend(edit self, id: Str, last_day: Date?) fails ExtensionError {
   if @plan.overlapped_by(extended) is some(other) { fail :overlaps(other) }
   @plan.extend(id, last_day)
   proof still_grants(old @plan, @plan, id, last_day)
-}
-
-// Returns the ids of the unreversed uses that drew on a subscription after a day.
-fn Ledger.uses_after(self, id: Str, day: Date) -> List<Text> {
-  claim result == outlasting(@entries.values(), id, day)
-
-  var uses = List<Text>()
-  positions = @positions.get(id) else return uses
-  spec entries = @entries.values()
-  spec var seen = 0
-  for at, position in positions {
-    invariant seen == if at == 0 { 0 } else { positions[at - 1] + 1 }
-    invariant 0 <= seen <= entries.size
-    invariant uses == outlasting(entries[..seen], id, day)
-
-    proof skip_others(entries, seen, position, id, day)
-    prove identical(entries[..position + 1], entries[..position] + [entries[position]])
-    spec seen = position + 1
-    entry = @entries.value_at(position)
-    if not entry.is_reversed and entry.use.date > day { uses.push(entry.use.id) }
-  }
-
-  proof skip_others(entries, seen, entries.size, id, day)
-  uses
 }
 
 // Returns the subscription with this id, with its present last day.
@@ -446,40 +420,6 @@ pub fn Ledger.balance(self, name: Str, holder: Holder, date: Date) -> Balance fa
   balance_of(@plan, @stock, allowance, holder, date)
 }
 
-// Adds a new entry's position to those of each subscription that it draws on, once for each.
-fn note_position(edit positions: Map<Text, List<Size>>, portions: [Portion], position: Size) {
-  proved require every _, noted in positions {
-    every earlier in noted { earlier < position }
-  }
-
-  claim every id: Text {
-    before = (old positions).get(id) else []
-    (positions.get(id) else [])
-      == if portions.any(portion => portion.draws_on(id)) { before + [position] } else { before }
-  }
-
-  for at, portion in portions {
-    invariant every id: Text {
-      before = (old positions).get(id) else []
-      (positions.get(id) else [])
-        == if portions[..at].any(seen => seen.draws_on(id)) { before + [position] } else { before }
-    }
-
-    for done, draw in portion.draws {
-      invariant every id: Text {
-        before = (old positions).get(id) else []
-        is_seen = portions[..at].any(seen => seen.draws_on(id))
-          or portion.draws[..done].any(seen => seen.lot.subscription == id)
-        (positions.get(id) else []) == if is_seen { before + [position] } else { before }
-      }
-
-      id = draw.lot.subscription else continue
-      edit noted = positions.get_or_insert(id, [])
-      if noted.last() != position { noted.push(position) }
-    }
-  }
-}
-
 // Returns what's been spent from a lot in all, and after it rolled over.
 internal spec fn Ledger.spent_from(self, lot: Lot) -> Spent { @stock.spent_from(lot) }
 
@@ -488,25 +428,4 @@ internal spec fn Ledger.has_same_books(self, other: Ledger) -> Bool {
   @plan.has_same_plan(other.plan)
     and identical(@entries, other.entries)
     and identical(@stock, other.stock)
-}
-
-// Whether these are just the positions of the entries that drew on a subscription, in order.
-spec fn are_positions(positions: [Size], entries: [Entry], id: Str) -> Bool {
-  (every j in 0..positions.size {
-    positions[j] < entries.size
-      and entries[positions[j]].draws_on(id)
-      and every i in 0..j { positions[i] < positions[j] }
-  })
-    and every at, entry in entries {
-      if entry.draws_on(id) { positions.any(position => position == at) }
-    }
-}
-
-proof fn skip_others(entries: [Entry], start: Int, end: Int, id: Str, day: Date) {
-  require 0 <= start <= end <= entries.size
-  require every at in start..end { not entries[at].draws_on(id) }
-  decreases end - start
-  claim outlasting(entries[..end], id, day) == outlasting(entries[..start], id, day)
-
-  if start < end { skip_others(entries, start, end - 1, id, day) }
 }
