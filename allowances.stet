@@ -4,6 +4,7 @@ pub module
 
 must not panic
 
+import ./core/audit
 import ./core/balances
 import ./core/coverage
 import ./core/entries
@@ -55,4 +56,4 @@ pub type Balance = balances.Balance
 pub type Remainder = balances.Remainder
 pub type Expiry = stock.Expiry
 pub type BalanceError = balances.BalanceError
-pub type RestoreError = ledger.RestoreError
+pub type RestoreError = audit.RestoreError

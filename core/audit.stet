@@ -1,15 +1,94 @@
-// Checks on portions that come back from the caller's storage. They aren't compared with the rules,
-// since those may have changed since.
+// Every check that restoring makes on what comes back from the caller's storage. Portions aren't
+// compared with the rules, which may have changed since.
 
 import time { Date }
 import ./coverage { Draw, Portion, adds_up, drawn_from, taken_from }
+import ./entries { AlreadyRecorded, Entry }
 import ./lots { Lot }
-import ./plans { CheckedPlan }
+import ./plans { CheckedPlan, Plan, PlanError }
+import ./spending { fits_in }
 import ./stock { Stock }
+import ./subscriptions { Subscription, SubscriptionError }
 import ./uses { Units, Use }
 
+pub type RestoreError =
+  // Subscriptions are checked before entries, and this names the first that was refused.
+  | bad_subscription(id: Text, fault: SubscriptionError)
+  // Each other case names the first entry that was refused.
+  | does_not_add_up(id: Text)
+  | unknown_subscription(id: Text)
+  | unknown_lot(id: Text)
+  | after_subscription(id: Text)
+  | overdrawn(id: Text)
+
+pub RestoreError is Shown {
+  fn text(self) -> Text {
+    match self {
+      :bad_subscription(id, fault) => "the subscription {id} can't be restored: {fault}"
+      :does_not_add_up(id) => "the portions of the use {id} don't add up"
+      :unknown_subscription(id) => "the use {id} drew on a subscription that's missing"
+      :unknown_lot(id) => "the use {id} drew on units that this plan doesn't give it"
+      :after_subscription(id) => "the use {id} has units from a subscription that had ended"
+      :overdrawn(id) => "the use {id} takes more than its allowance has left"
+    }
+  }
+}
+
+// Checks a plan, and then each saved subscription in turn.
+internal fn check_subscriptions(plan: Plan, subscriptions: [Subscription]) -> CheckedPlan
+    fails PlanError | RestoreError {
+  claim if succeeds {
+    result.is_from(plan) and result.roster.by_id.values() == subscriptions
+  }
+
+  claim succeeds == (plan.is_valid() and plan.accepts_all(subscriptions))
+
+  var checked = CheckedPlan.new(plan)
+  for at, subscription in subscriptions {
+    invariant checked.is_from(plan) and checked.roster.by_id.values() == subscriptions[..at]
+
+    if checked.fault_in(subscription) is some(fault) {
+      fail RestoreError.bad_subscription(subscription.id, fault)
+    }
+
+    checked.add(subscription)
+  }
+
+  checked
+}
+
+// Fails with an entry's first fault, given the entries before it and what they've spent.
+internal fn check_entry(plan: CheckedPlan, stock: Stock, earlier: Map<Text, Entry>, entry: Entry)
+    fails AlreadyRecorded | RestoreError {
+  claim succeeds
+    == (not earlier.has(entry.use.id)
+      and entry.is_sound(plan)
+      and (entry.is_reversed or fits_in(stock, entry.portions, entry.use.date)))
+
+  use = entry.use
+  if earlier.has(use.id) { fail AlreadyRecorded { id: use.id } }
+  if not is_whole(use, entry.portions) { fail RestoreError.does_not_add_up(use.id) }
+  for portion in entry.portions {
+    if not portion.draws.all(draw => has_subscription(plan, draw.lot)) {
+      fail RestoreError.unknown_subscription(use.id)
+    }
+
+    if not portion.draws.all(draw => is_granted(plan, use, draw)) {
+      fail RestoreError.unknown_lot(use.id)
+    }
+
+    if not entry.is_reversed and portion.draws.any(draw => has_ended(plan, draw.lot, use.date)) {
+      fail RestoreError.after_subscription(use.id)
+    }
+  }
+
+  if not entry.is_reversed and not has_room(stock, entry.portions, use.date) {
+    fail RestoreError.overdrawn(use.id)
+  }
+}
+
 // The sums are wide because nothing is known yet about what they add up.
-internal fn is_whole(use: Use, portions: [Portion]) -> Bool {
+fn is_whole(use: Use, portions: [Portion]) -> Bool {
   claim result == adds_up(use, portions)
 
   portions.sum(portion => i128(portion.quantity)) == use.quantity
@@ -24,7 +103,7 @@ internal fn is_whole(use: Use, portions: [Portion]) -> Bool {
 // Whether the plan gives a draw's very lot to a use, and for as long. If an allowance had been
 // changed under its old uses, they'd count against lots that no longer exist, and their units could
 // be spent again.
-internal fn is_granted(plan: CheckedPlan, use: Use, draw: Draw) -> Bool {
+fn is_granted(plan: CheckedPlan, use: Use, draw: Draw) -> Bool {
   claim result == draw.is_granted(plan, use)
 
   lot = draw.lot
@@ -39,18 +118,18 @@ internal fn is_granted(plan: CheckedPlan, use: Use, draw: Draw) -> Bool {
 }
 
 // Whether the subscription that a lot names is there, if it names one.
-internal fn has_subscription(plan: CheckedPlan, lot: Lot) -> Bool {
+fn has_subscription(plan: CheckedPlan, lot: Lot) -> Bool {
   plan.roster.by_id.has(lot.subscription else return true)
 }
 
 // Whether a lot's subscription now ends before a date.
-internal fn has_ended(plan: CheckedPlan, lot: Lot, date: Date) -> Bool {
+fn has_ended(plan: CheckedPlan, lot: Lot, date: Date) -> Bool {
   id = lot.subscription else return false
   plan.roster.by_id.get(id)?.last_day is some(last) and last < date
 }
 
-internal fn has_room(stock: Stock, portions: [Portion], date: Date) -> Bool {
-  claim result == every lot: Lot { taken_from(lot, portions) <= stock.left_in(lot.key(), date) }
+fn has_room(stock: Stock, portions: [Portion], date: Date) -> Bool {
+  claim result == fits_in(stock, portions, date)
 
   var taken = Map<Lot, Units>()
   for at, portion in portions {

@@ -59,14 +59,17 @@ internal spec fn outlasting(entries: [Entry], id: Str, day: Date) -> [Text] {
     .map(entry => entry.use.id)
 }
 
+// Whether an entry could stand by itself under a plan.
+internal spec fn Entry.is_sound(self, plan: CheckedPlan) -> Bool {
+  adds_up(@use, @portions)
+    and @is_subscribed(plan)
+    and every portion in @portions { portion.is_granted(plan, @use) }
+}
+
 // Whether some entries could stand together under a plan.
 internal spec fn are_sound(plan: CheckedPlan, entries: [Entry]) -> Bool {
   entries.all_distinct(entry => entry.use.id)
-    and (every entry in entries {
-      adds_up(entry.use, entry.portions)
-        and entry.is_subscribed(plan)
-        and every portion in entry.portions { portion.is_granted(plan, entry.use) }
-    })
+    and (every entry in entries { entry.is_sound(plan) })
     and every lot: Lot {
       entries.sum(entry => entry.holds(lot)) <= lot.units
         and entries.sum(entry => entry.holds_rolled_over(lot)) <= lot.rollover_limit

@@ -1,7 +1,7 @@
 // A plan, its subscriptions, and the uses that have been recorded under it.
 
 import time { Date }
-import ./audit
+import ./audit { RestoreError, check_entry, check_subscriptions }
 import ./balances { Balance, BalanceError, balance_of, is_right_balance }
 import ./cover { cover, is_allowed }
 import ./coverage {
@@ -20,29 +20,6 @@ import ./subscriptions {
 }
 import ./use_index { UseIndex }
 import ./uses { Use }
-
-pub type RestoreError =
-  // Subscriptions are checked before entries, and this names the first that was refused.
-  | bad_subscription(id: Text, fault: SubscriptionError)
-  // Each other case names the first entry that was refused.
-  | does_not_add_up(id: Text)
-  | unknown_subscription(id: Text)
-  | unknown_lot(id: Text)
-  | after_subscription(id: Text)
-  | overdrawn(id: Text)
-
-pub RestoreError is Shown {
-  fn text(self) -> Text {
-    match self {
-      :bad_subscription(id, fault) => "the subscription {id} can't be restored: {fault}"
-      :does_not_add_up(id) => "the portions of the use {id} don't add up"
-      :unknown_subscription(id) => "the use {id} drew on a subscription that's missing"
-      :unknown_lot(id) => "the use {id} drew on units that this plan doesn't give it"
-      :after_subscription(id) => "the use {id} has units from a subscription that had ended"
-      :overdrawn(id) => "the use {id} takes more than its allowance has left"
-    }
-  }
-}
 
 pub type Ledger {
   internal readonly plan: CheckedPlan,
@@ -95,13 +72,13 @@ pub fn Ledger.restore(plan: Plan, entries: [Entry], subscriptions: [Subscription
       and result.plan.roster.by_id.values() == subscriptions
   }
 
-  claim if with_subscriptions(plan, subscriptions) returns checked {
+  claim if check_subscriptions(plan, subscriptions) returns checked {
     succeeds == are_sound(checked, entries)
   } else {
     fails
   }
 
-  var ledger = Ledger.under(with_subscriptions(plan, subscriptions))
+  var ledger = Ledger.under(check_subscriptions(plan, subscriptions))
   spec checked = ledger.plan
   for at, entry in entries {
     invariant identical(ledger.plan, checked)
@@ -115,28 +92,6 @@ pub fn Ledger.restore(plan: Plan, entries: [Entry], subscriptions: [Subscription
   ledger
 }
 
-internal fn with_subscriptions(plan: Plan, subscriptions: [Subscription]) -> CheckedPlan
-    fails PlanError | RestoreError {
-  claim if succeeds {
-    result.is_from(plan) and result.roster.by_id.values() == subscriptions
-  }
-
-  claim succeeds == (plan.is_valid() and plan.accepts_all(subscriptions))
-
-  var checked = CheckedPlan.new(plan)
-  for at, subscription in subscriptions {
-    invariant checked.is_from(plan) and checked.roster.by_id.values() == subscriptions[..at]
-
-    if checked.fault_in(subscription) is some(fault) {
-      fail RestoreError.bad_subscription(subscription.id, fault)
-    }
-
-    checked.add(subscription)
-  }
-
-  checked
-}
-
 fn Ledger.admit(edit self, entry: Entry) fails AlreadyRecorded | RestoreError {
   claim identical(@plan, old @plan)
   claim if succeeds {
@@ -145,31 +100,10 @@ fn Ledger.admit(edit self, entry: Entry) fails AlreadyRecorded | RestoreError {
 
   claim if fails { not are_sound(@plan, (old @entries).values() + [entry]) }
 
-  use = entry.use
-  if @entries.has(use.id) { fail AlreadyRecorded { id: use.id } }
-  if not audit.is_whole(use, entry.portions) { fail RestoreError.does_not_add_up(use.id) }
-  for portion in entry.portions {
-    if not portion.draws.all(draw => audit.has_subscription(@plan, draw.lot)) {
-      fail RestoreError.unknown_subscription(use.id)
-    }
-
-    if not portion.draws.all(draw => audit.is_granted(@plan, use, draw)) {
-      fail RestoreError.unknown_lot(use.id)
-    }
-
-    if not entry.is_reversed
-        and portion.draws.any(draw => audit.has_ended(@plan, draw.lot, use.date)) {
-      fail RestoreError.after_subscription(use.id)
-    }
-  }
-
-  if not entry.is_reversed {
-    if not audit.has_room(@stock, entry.portions, use.date) { fail RestoreError.overdrawn(use.id) }
-    spend(edit @stock, entry.portions, use.date)
-  }
-
+  check_entry(@plan, @stock, @entries, entry)
+  if not entry.is_reversed { spend(edit @stock, entry.portions, entry.use.date) }
   @index.add(entry.portions, @entries.size)
-  @entries[use.id] = entry
+  @entries[entry.use.id] = entry
 }
 
 // Returns or fails with just what `record` would.

@@ -6,7 +6,7 @@ import ./lots { Lot }
 import ./stock { Stock }
 
 internal fn spend(edit stock: Stock, portions: [Portion], date: Date) {
-  proved require every lot: Lot { taken_from(lot, portions) <= stock.left_in(lot.key(), date) }
+  proved require fits_in(stock, portions, date)
   claim every lot: Lot {
     has_risen(old stock, stock, lot, date, taken_from(lot, portions))
   }
@@ -57,6 +57,11 @@ internal fn give_back(edit stock: Stock, portions: [Portion], date: Date) {
       stock.give_back(draw.lot, date, draw.units)
     }
   }
+}
+
+// Whether some portions, used on a date, take no more from any lot than it has left.
+internal spec fn fits_in(stock: Stock, portions: [Portion], date: Date) -> Bool {
+  every lot: Lot { taken_from(lot, portions) <= stock.left_in(lot.key(), date) }
 }
 
 // Whether what's spent from a lot went up by `units`, which were used on a date.
