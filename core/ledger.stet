@@ -109,13 +109,18 @@ fn Ledger.admit(edit self, entry: Entry) fails AlreadyRecorded | RestoreError {
 // Returns or fails with just what `record` would.
 pub fn Ledger.preview(self, use: Use) -> Coverage fails AlreadyRecorded | Uncovered {
   claim succeeds == (not @entries.has(use.id) and can_cover(@plan, @stock, use))
+  claim if @entries.has(use.id) { fails AlreadyRecorded(_) } else { never fails AlreadyRecorded(_) }
   claim if succeeds { is_right_coverage(result, @plan, @stock, use) }
   claim if fails Uncovered(refusal) { is_right_refusal(refusal, @plan, @stock, use) }
-  claim if succeeds { names_no_stranger(result.passed_over, use) }
-  claim if fails Uncovered(refusal) { names_no_stranger(refusal.passed_over, use) }
-  claim if succeeds { quotes_no_long_list(result.passed_over) }
-  claim if fails Uncovered(refusal) { quotes_no_long_list(refusal.passed_over) }
-  claim if @entries.has(use.id) { fails AlreadyRecorded(_) } else { never fails AlreadyRecorded(_) }
+
+  // As in `record`, these restate part of the rule on purpose.
+  claim if succeeds {
+    names_no_stranger(result.passed_over, use) and quotes_no_long_list(result.passed_over)
+  }
+
+  claim if fails Uncovered(refusal) {
+    names_no_stranger(refusal.passed_over, use) and quotes_no_long_list(refusal.passed_over)
+  }
 
   if @entries.has(use.id) { fail AlreadyRecorded { id: use.id } }
   cover(@plan, @stock, use)
@@ -123,31 +128,21 @@ pub fn Ledger.preview(self, use: Use) -> Coverage fails AlreadyRecorded | Uncove
 
 // Covers a use from what's left now, and spends those units. Uses needn't arrive in date order.
 pub fn Ledger.record(edit self, use: Use) -> Coverage fails AlreadyRecorded | Uncovered {
+  // The rule: when a use is accepted, and what the answer or the refusal is.
   claim succeeds == (not (old @entries).has(use.id) and can_cover(@plan, old @stock, use))
   claim if succeeds { is_right_coverage(result, @plan, old @stock, use) }
   claim if fails Uncovered(refusal) { is_right_refusal(refusal, @plan, old @stock, use) }
-  claim if succeeds { names_no_stranger(result.passed_over, use) }
-  claim if fails Uncovered(refusal) { names_no_stranger(refusal.passed_over, use) }
-  claim if succeeds { quotes_no_long_list(result.passed_over) }
-  claim if fails Uncovered(refusal) { quotes_no_long_list(refusal.passed_over) }
+
+  // The lots that it draws on.
   claim if succeeds {
-    (use.is_indivisible or wastes_no_rule(result.portions, @plan, old @stock, use))
-      and every portion in result.portions { is_oldest_first(portion, @plan, old @stock, use) }
+    every portion in result.portions {
+      portion.is_offered(@plan, use) and is_oldest_first(portion, @plan, old @stock, use)
+    }
   }
 
+  // What changes: those units are spent, one entry is added, and nothing else.
   claim if fails { identical(self, old self) }
-  claim if (old @entries).has(use.id) {
-    fails
-  } else if any rule in @plan.rules { rule.draws_on is :unlimited and matches(rule, use) } {
-    succeeds
-  }
-
   claim identical(@plan, old @plan)
-  claim if succeeds {
-    adds_up(use, result.portions)
-      and every portion in result.portions { is_allowed(portion, @plan.rules, use) }
-  }
-
   claim if succeeds {
     every lot: Lot {
       taken = taken_from(lot, result.portions)
@@ -157,7 +152,31 @@ pub fn Ledger.record(edit self, use: Use) -> Coverage fails AlreadyRecorded | Un
   }
 
   claim if succeeds {
-    every portion in result.portions { portion.is_offered(@plan, use) }
+    identical(@entries.get(use.id), some(Entry { use, portions: result.portions }))
+      and @entries.keys() == (old @entries).keys() + [use.id]
+  }
+
+  claim every id: Text {
+    id == use.id or identical(@entries.get(id), (old @entries).get(id))
+  }
+
+  // The rest restate parts of the above on purpose. Each names a harm without relying on how the
+  // rule is worded, so that a slip in the rule can't go unnoticed.
+
+  // No unit is lost, made up or put under a rule that doesn't match.
+  claim if succeeds {
+    adds_up(use, result.portions)
+      and every portion in result.portions { is_allowed(portion, @plan.rules, use) }
+  }
+
+  // No use is charged to a later rule while an earlier one has units for it.
+  claim if succeeds and not use.is_indivisible {
+    wastes_no_rule(result.portions, @plan, old @stock, use)
+  }
+
+  // No new use is refused if an unlimited rule matches it.
+  claim if any rule in @plan.rules { rule.draws_on is :unlimited and matches(rule, use) } {
+    (old @entries).has(use.id) or succeeds
   }
 
   // No group loses units to a stranger.
@@ -167,13 +186,13 @@ pub fn Ledger.record(edit self, use: Use) -> Coverage fails AlreadyRecorded | Un
     }
   }
 
+  // No reason gives away another account, or is too long for a bill.
   claim if succeeds {
-    identical(@entries.get(use.id), some(Entry { use, portions: result.portions }))
+    names_no_stranger(result.passed_over, use) and quotes_no_long_list(result.passed_over)
   }
 
-  claim if succeeds { @entries.keys() == (old @entries).keys() + [use.id] }
-  claim every id: Text {
-    id == use.id or identical(@entries.get(id), (old @entries).get(id))
+  claim if fails Uncovered(refusal) {
+    names_no_stranger(refusal.passed_over, use) and quotes_no_long_list(refusal.passed_over)
   }
 
   coverage = @preview(use)
