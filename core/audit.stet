@@ -4,6 +4,7 @@
 import time { Date }
 import ./coverage { Draw, Portion, adds_up, drawn_from, taken_from }
 import ./entries { AlreadyRecorded, Entry }
+import ./entitlements { Entitlements }
 import ./lots { Lot }
 import ./plans { CheckedPlan, Plan, PlanError }
 import ./spending { fits_in }
@@ -35,49 +36,55 @@ pub RestoreError is Shown {
 }
 
 // Checks a plan, and then each saved subscription in turn.
-internal fn check_subscriptions(plan: Plan, subscriptions: [Subscription]) -> CheckedPlan
+internal fn check_subscriptions(plan: Plan, subscriptions: [Subscription]) -> Entitlements
     fails PlanError | RestoreError {
   claim if succeeds {
-    result.is_from(plan) and result.roster.by_id.values() == subscriptions
+    result.plan.is_from(plan) and result.subscriptions() == subscriptions
   }
 
   claim succeeds == (plan.is_valid() and plan.accepts_all(subscriptions))
 
-  var checked = CheckedPlan.new(plan)
+  var entitlements = Entitlements.new(CheckedPlan.new(plan))
   for at, subscription in subscriptions {
-    invariant checked.is_from(plan) and checked.roster.by_id.values() == subscriptions[..at]
+    invariant entitlements.plan.is_from(plan)
+      and entitlements.subscriptions() == subscriptions[..at]
 
-    if checked.fault_in(subscription) is some(fault) {
+    if entitlements.fault_in(subscription) is some(fault) {
       fail RestoreError.bad_subscription(subscription.id, fault)
     }
 
-    checked.add(subscription)
+    entitlements.add(subscription)
   }
 
-  checked
+  entitlements
 }
 
 // Fails with an entry's first fault, given the entries before it and what they've spent.
-internal fn check_entry(plan: CheckedPlan, stock: Stock, earlier: Map<Text, Entry>, entry: Entry)
-    fails AlreadyRecorded | RestoreError {
+internal fn check_entry(
+  entitlements: Entitlements,
+  stock: Stock,
+  earlier: Map<Text, Entry>,
+  entry: Entry,
+) fails AlreadyRecorded | RestoreError {
   claim succeeds
     == (not earlier.has(entry.use.id)
-      and entry.is_sound(plan)
+      and entry.is_sound(entitlements)
       and (entry.is_reversed or fits_in(stock, entry.portions, entry.use.date)))
 
   use = entry.use
   if earlier.has(use.id) { fail AlreadyRecorded { id: use.id } }
   if not is_whole(use, entry.portions) { fail RestoreError.does_not_add_up(use.id) }
   for portion in entry.portions {
-    if not portion.draws.all(draw => has_subscription(plan, draw.lot)) {
+    if not portion.draws.all(draw => has_subscription(entitlements, draw.lot)) {
       fail RestoreError.unknown_subscription(use.id)
     }
 
-    if not portion.draws.all(draw => is_granted(plan, use, draw)) {
+    if not portion.draws.all(draw => is_granted(entitlements, use, draw)) {
       fail RestoreError.unknown_lot(use.id)
     }
 
-    if not entry.is_reversed and portion.draws.any(draw => has_ended(plan, draw.lot, use.date)) {
+    if not entry.is_reversed
+        and portion.draws.any(draw => has_ended(entitlements, draw.lot, use.date)) {
       fail RestoreError.after_subscription(use.id)
     }
   }
@@ -103,13 +110,13 @@ fn is_whole(use: Use, portions: [Portion]) -> Bool {
 // Whether the plan gives a draw's very lot to a use, and for as long. If an allowance had been
 // changed under its old uses, they'd count against lots that no longer exist, and their units could
 // be spent again.
-fn is_granted(plan: CheckedPlan, use: Use, draw: Draw) -> Bool {
-  claim result == draw.is_granted(plan, use)
+fn is_granted(entitlements: Entitlements, use: Use, draw: Draw) -> Bool {
+  claim result == draw.is_granted(entitlements, use)
 
   lot = draw.lot
-  allowance = plan.allowance(lot.allowance) else return false
+  allowance = entitlements.allowance(lot.allowance) else return false
   holder = allowance.holder_for_saved(use) else return false
-  present = plan.term(allowance, holder, lot.subscription) else return false
+  present = entitlements.term(allowance, holder, lot.subscription) else return false
   term = present.ending_on(lot.last_day)
   periods = allowance.periods_on(term, use.date)
   periods.start <= lot.period < periods.end
@@ -118,14 +125,14 @@ fn is_granted(plan: CheckedPlan, use: Use, draw: Draw) -> Bool {
 }
 
 // Whether the subscription that a lot names is there, if it names one.
-fn has_subscription(plan: CheckedPlan, lot: Lot) -> Bool {
-  plan.roster.by_id.has(lot.subscription else return true)
+fn has_subscription(entitlements: Entitlements, lot: Lot) -> Bool {
+  entitlements.subscription(lot.subscription else return true) is not none
 }
 
 // Whether a lot's subscription now ends before a date.
-fn has_ended(plan: CheckedPlan, lot: Lot, date: Date) -> Bool {
+fn has_ended(entitlements: Entitlements, lot: Lot, date: Date) -> Bool {
   id = lot.subscription else return false
-  plan.roster.by_id.get(id)?.last_day is some(last) and last < date
+  entitlements.subscription(id)?.last_day is some(last) and last < date
 }
 
 fn has_room(stock: Stock, portions: [Portion], date: Date) -> Bool {

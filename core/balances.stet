@@ -1,8 +1,8 @@
 // What a holder has left of an allowance on a date.
 
 import time { Date }
+import ./entitlements { Entitlements }
 import ./lots { Allowance, Holder, Lot, Term }
-import ./plans { CheckedPlan }
 import ./stock { Expiry, Stock }
 import ./uses { Units }
 
@@ -28,17 +28,17 @@ pub BalanceError is Shown {
 }
 
 internal fn balance_of(
-  plan: CheckedPlan,
+  entitlements: Entitlements,
   stock: Stock,
   allowance: Allowance,
   holder: Holder,
   date: Date,
 ) -> Balance {
-  proved require plan.allowance(allowance.name) == allowance
-  claim is_right_balance(result, plan, stock, allowance, holder, date)
+  proved require entitlements.allowance(allowance.name) == allowance
+  claim is_right_balance(result, entitlements, stock, allowance, holder, date)
 
   var lots = List<Remainder>()
-  terms = plan.terms(allowance, holder)
+  terms = entitlements.terms(allowance, holder)
   for done, term in terms {
     invariant lots.sum(remainder => remainder.left)
       == stock.left_for(allowance, holder, terms[..done], date)
@@ -47,7 +47,7 @@ internal fn balance_of(
     }
 
     invariant every at, remainder in lots {
-      plan.gives(allowance, holder, date, remainder.lot)
+      entitlements.gives(allowance, holder, date, remainder.lot)
         and 0 < remainder.left == stock.left_in(remainder.lot, date)
         and every earlier in lots[..at] { earlier.lot.is_older_than(remainder.lot) }
     }
@@ -100,18 +100,18 @@ fn remainders(
 // true amounts and expiries.
 internal spec fn is_right_balance(
   balance: Balance,
-  plan: CheckedPlan,
+  entitlements: Entitlements,
   stock: Stock,
   allowance: Allowance,
   holder: Holder,
   date: Date,
 ) -> Bool {
-  require plan.allowance(allowance.name) == allowance
+  require entitlements.allowance(allowance.name) == allowance
 
-  balance.total == stock.left_for(allowance, holder, plan.terms(allowance, holder), date)
+  balance.total == stock.left_for(allowance, holder, entitlements.terms(allowance, holder), date)
     and balance.total == balance.lots.sum(remainder => remainder.left)
     and (every at, remainder in balance.lots {
-      plan.gives(allowance, holder, date, remainder.lot)
+      entitlements.gives(allowance, holder, date, remainder.lot)
         and 0 < remainder.left == stock.left_in(remainder.lot, date)
         and every earlier in balance.lots[..at] { earlier.lot.is_older_than(remainder.lot) }
     })

@@ -2,6 +2,7 @@
 
 import time { Date }
 import ./coverage { Coverage, Draw, PassedOver, Portion, Reason, Uncovered, drawn_from, taken_from }
+import ./entitlements { Entitlements }
 import ./filters { Filter }
 import ./lots { Allowance, Holder, Lot, Term }
 import ./order {
@@ -9,17 +10,20 @@ import ./order {
   is_right_refusal, is_true, left_under, matches, outcome_after, share_of, stays_covered,
   taken_under, wastes_no_rule,
 }
-import ./plans { CheckedPlan, Rule }
+import ./plans { Rule }
 import ./stock { Stock }
 import ./uses { Condition, Units, Use }
 
 type Offer = covers(Portion) | passes(Reason)
 
-internal fn cover(plan: CheckedPlan, stock: Stock, use: Use) -> Coverage fails Uncovered {
-  claim succeeds == can_cover(plan, stock, use)
-  claim if succeeds { is_right_coverage(result, plan, stock, use) }
-  claim if fails refusal { is_right_refusal(refusal, plan, stock, use) }
-  claim if succeeds and not use.is_indivisible { wastes_no_rule(result.portions, plan, stock, use) }
+internal fn cover(entitlements: Entitlements, stock: Stock, use: Use) -> Coverage fails Uncovered {
+  claim succeeds == can_cover(entitlements, stock, use)
+  claim if succeeds { is_right_coverage(result, entitlements, stock, use) }
+  claim if fails refusal { is_right_refusal(refusal, entitlements, stock, use) }
+  claim if succeeds and not use.is_indivisible {
+    wastes_no_rule(result.portions, entitlements, stock, use)
+  }
+
   claim if succeeds {
     result.portions.sum(portion => portion.quantity) == use.quantity
   }
@@ -27,9 +31,9 @@ internal fn cover(plan: CheckedPlan, stock: Stock, use: Use) -> Coverage fails U
   claim if succeeds and use.is_indivisible { result.portions.size == min(use.quantity, 1) }
   claim if succeeds {
     every portion in result.portions {
-      is_allowed(portion, plan.rules, use)
-        and portion.is_offered(plan, use)
-        and is_oldest_first(portion, plan, stock, use)
+      is_allowed(portion, entitlements.plan.rules, use)
+        and portion.is_offered(entitlements, use)
+        and is_oldest_first(portion, entitlements, stock, use)
     }
   }
 
@@ -39,7 +43,9 @@ internal fn cover(plan: CheckedPlan, stock: Stock, use: Use) -> Coverage fails U
     }
   }
 
-  claim if any rule in plan.rules { rule.draws_on is :unlimited and matches(rule, use) } {
+  claim if any rule in entitlements.plan.rules {
+    rule.draws_on is :unlimited and matches(rule, use)
+  } {
     succeeds
   }
 
@@ -48,32 +54,40 @@ internal fn cover(plan: CheckedPlan, stock: Stock, use: Use) -> Coverage fails U
 
   // A use only spills past an allowance by emptying it, which the stock doesn't show yet.
   var emptied = Set<Text>()
-  for at, rule in plan.rules {
-    spec so_far = outcome_after(at, plan, stock, use)
+  for at, rule in entitlements.plan.rules {
+    spec so_far = outcome_after(at, entitlements, stock, use)
 
     // The answer so far is the one that order.stet asks for.
     invariant wanted == so_far.wanted and are_shares(portions, so_far.shares)
-    invariant explains(passed_over, so_far.passes, plan, use)
+    invariant explains(passed_over, so_far.passes, entitlements, use)
     invariant if wanted > 0 {
       every name: Text {
         taken_under(:allowance(name), so_far.shares)
-          == if emptied.has(name) { left_under(:allowance(name), plan, stock, use) } else { 0 }
+          == if emptied.has(name) {
+            left_under(:allowance(name), entitlements, stock, use)
+          } else {
+            0
+          }
       }
     }
 
     // A divisible use has drained every matching rule that it went past.
     invariant every portion in portions {
-      plan.rules[..at].any(tried => tried.name == portion.rule)
+      entitlements.plan.rules[..at].any(tried => tried.name == portion.rule)
     }
 
-    invariant if not use.is_indivisible { wastes_no_rule(portions, plan, stock, use) }
+    invariant if not use.is_indivisible { wastes_no_rule(portions, entitlements, stock, use) }
     invariant if wanted > 0 {
-      every name in emptied { is_drained(:allowance(name), portions, plan, stock, use) }
+      every name in emptied {
+        is_drained(:allowance(name), portions, entitlements, stock, use)
+      }
     }
 
     invariant if wanted > 0 and not use.is_indivisible {
-      every tried in plan.rules[..at] {
-        if matches(tried, use) { is_drained(tried.draws_on, portions, plan, stock, use) }
+      every tried in entitlements.plan.rules[..at] {
+        if matches(tried, use) {
+          is_drained(tried.draws_on, portions, entitlements, stock, use)
+        }
       }
     }
 
@@ -89,16 +103,24 @@ internal fn cover(plan: CheckedPlan, stock: Stock, use: Use) -> Coverage fails U
         <= if emptied.has(lot.allowance) { stock.left_in(lot.key(), use.date) } else { 0 }
     }
 
-    invariant every tried in plan.rules[..at] {
+    invariant every tried in entitlements.plan.rules[..at] {
       if tried.draws_on is :unlimited and matches(tried, use) { wanted == 0 }
     }
 
     if wanted == 0 {
-      proof stays_covered(at, plan, stock, use)
+      proof stays_covered(at, entitlements, stock, use)
       break
     }
 
-    match take offer(plan, stock, use, rule, plan.filters[at], wanted, emptied) {
+    match take offer(
+      entitlements,
+      stock,
+      use,
+      rule,
+      entitlements.plan.filters[at],
+      wanted,
+      emptied,
+    ) {
       :passes(reason) => passed_over.push(PassedOver { rule: rule.name, reason })
       :covers(portion) => {
         if portion.source is :allowance(name) { emptied.add(name) }
@@ -114,7 +136,7 @@ internal fn cover(plan: CheckedPlan, stock: Stock, use: Use) -> Coverage fails U
 
 // Returns what one rule does with the part of a use that's still wanted.
 fn offer(
-  plan: CheckedPlan,
+  entitlements: Entitlements,
   stock: Stock,
   use: Use,
   rule: Rule,
@@ -124,15 +146,15 @@ fn offer(
 ) -> Offer {
   require wanted > 0
   proved require filter.is_for(rule)
-  proved require if rule.draws_on is :allowance(name) { plan.allowance(name) is not none }
+  proved require if rule.draws_on is :allowance(name) { entitlements.allowance(name) is not none }
   proved require if use.is_indivisible { wanted == use.quantity }
   spec is_emptied = rule.draws_on is :allowance(name) and emptied.has(name)
-  spec left = if is_emptied { 0 } else { left_under(rule.draws_on, plan, stock, use) }
+  spec left = if is_emptied { 0 } else { left_under(rule.draws_on, entitlements, stock, use) }
 
   claim match result {
     :covers(portion) => portion.quantity == share_of(wanted, rule, left, use)
-    :passes(reason) =>
-      share_of(wanted, rule, left, use) == 0 and is_true(reason, Pass { rule, left }, plan, use)
+    :passes(reason) => share_of(wanted, rule, left, use) == 0
+      and is_true(reason, Pass { rule, left }, entitlements, use)
   }
 
   claim if result is :covers(portion) {
@@ -140,8 +162,8 @@ fn offer(
       and portion.rule == rule.name
       and portion.source == rule.draws_on
       and portion.is_backed()
-      and portion.is_offered(plan, use)
-      and is_oldest_first(portion, plan, stock, use)
+      and portion.is_offered(entitlements, use)
+      and is_oldest_first(portion, entitlements, stock, use)
       and 0 < portion.quantity <= wanted
       and if use.is_indivisible or rule.draws_on is :unlimited { portion.quantity == wanted }
   }
@@ -157,8 +179,8 @@ fn offer(
   claim if matches(rule, use) and not use.is_indivisible and not is_emptied {
     match result {
       :covers(portion) =>
-        portion.quantity == wanted or is_drained(rule.draws_on, [portion], plan, stock, use)
-      :passes(_) => is_drained(rule.draws_on, [], plan, stock, use)
+        portion.quantity == wanted or is_drained(rule.draws_on, [portion], entitlements, stock, use)
+      :passes(_) => is_drained(rule.draws_on, [], entitlements, stock, use)
     }
   }
 
@@ -172,20 +194,22 @@ fn offer(
     draws: [],
   })
 
-  allowance = plan.allowance(name) else panic("a checked plan has each rule's allowance")
+  allowance = entitlements.allowance(name) else panic("a checked plan has each rule's allowance")
   if use.date < allowance.first_day { return :passes(:not_started(allowance.first_day)) }
   if allowance.last_day is some(last) and use.date > last { return :passes(:expired(last)) }
   holder = allowance.holder_for(use) else return :passes(:no_group)
-  terms = plan.terms(allowance, holder)
+  terms = entitlements.terms(allowance, holder)
   if not terms.any(term => term.includes(use.date)) { return :passes(:no_subscription) }
   if emptied.has(name) { return :passes(:used_up) }
 
   prove every lot: Lot {
-    if lot.allowance == name and plan.offers(use, lot) {
+    if lot.allowance == name and entitlements.offers(use, lot) {
       terms.any(term => allowance.grants(holder, term, use.date, lot))
     }
   } by {
-    if plan.term(allowance, holder, lot.subscription) is some(term) { prove terms.has(term) }
+    if entitlements.term(allowance, holder, lot.subscription) is some(term) {
+      prove terms.has(term)
+    }
   }
 
   (draws, quantity) = draw_oldest_first(stock, allowance, holder, terms, use.date, wanted)

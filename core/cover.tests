@@ -1,6 +1,6 @@
 import ./helpers { day, split }
 import ./lots { Renewal, Rollover }
-import ./plans { Plan }
+import ./plans { CheckedPlan, Plan }
 
 fn pack(name: Str, units: Units) -> Allowance {
   Allowance { name, units, first_day: day("2027-01-01") }
@@ -15,7 +15,7 @@ fn call(quantity: Units, is_indivisible: Bool = false) -> Use {
 }
 
 fn first_use(allowances: List<Allowance>, rules: List<Rule>, use: Use) -> Coverage {
-  cover(CheckedPlan.new(Plan { allowances, rules }), Stock.new(), use)
+  cover(Entitlements.new(CheckedPlan.new(Plan { allowances, rules })), Stock.new(), use)
 }
 
 fn tiered(use: Use) -> Coverage {

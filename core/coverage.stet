@@ -2,8 +2,9 @@
 
 import json { Json }
 import time { Date }
+import ./entitlements { Entitlements }
 import ./lots { Lifetime, Lot }
-import ./plans { CheckedPlan, Source }
+import ./plans { Source }
 import ./uses { Condition, Units, Use }
 
 pub data Draw {
@@ -149,17 +150,18 @@ internal spec fn Portion.is_backed(self) -> Bool {
 }
 
 // Whether a portion draws only on lots that the plan gives to a use.
-internal spec fn Portion.is_granted(self, plan: CheckedPlan, use: Use) -> Bool {
-  every draw in @draws { draw.is_granted(plan, use) }
+internal spec fn Portion.is_granted(self, entitlements: Entitlements, use: Use) -> Bool {
+  every draw in @draws { draw.is_granted(entitlements, use) }
 }
 
-internal spec fn Draw.is_granted(self, plan: CheckedPlan, use: Use) -> Bool {
-  plan.grants(use, @lot) and (@lifetime is none or @lifetime == plan.lifetime_of(@lot))
+internal spec fn Draw.is_granted(self, entitlements: Entitlements, use: Use) -> Bool {
+  entitlements.grants(use, @lot)
+    and (@lifetime is none or @lifetime == entitlements.lifetime_of(@lot))
 }
 
 // Whether a portion draws only on lots that a new use may draw on, and keeps their lifetimes.
-internal spec fn Portion.is_offered(self, plan: CheckedPlan, use: Use) -> Bool {
+internal spec fn Portion.is_offered(self, entitlements: Entitlements, use: Use) -> Bool {
   every draw in @draws {
-    plan.offers(use, draw.lot) and draw.lifetime == plan.lifetime_of(draw.lot)
+    entitlements.offers(use, draw.lot) and draw.lifetime == entitlements.lifetime_of(draw.lot)
   }
 }

@@ -3,8 +3,8 @@
 import json { Json }
 import time { Date }
 import ./coverage { Portion, adds_up, taken_from }
+import ./entitlements { Entitlements }
 import ./lots { Lot }
-import ./plans { CheckedPlan }
 import ./uses { Use }
 
 pub data Entry { use: Use, portions: List<Portion>, is_reversed: Bool = false }
@@ -39,13 +39,13 @@ internal spec fn Entry.draws_on(self, subscription: Str) -> Bool {
 }
 
 // Whether each subscription that an entry still has units from is its own, and runs on its date.
-internal spec fn Entry.is_subscribed(self, plan: CheckedPlan) -> Bool {
+internal spec fn Entry.is_subscribed(self, entitlements: Entitlements) -> Bool {
   @is_reversed or every portion in @portions {
     every draw in portion.draws {
       if draw.lot.subscription is some(id) {
-        plan.roster.by_id.get(id) is some(subscription)
+        entitlements.subscription(id) is some(subscription)
           and subscription.runs_on(@use.date)
-          and plan.allowance(subscription.allowance) is some(allowance)
+          and entitlements.allowance(subscription.allowance) is some(allowance)
           and allowance.is_own(subscription.holder, @use)
       }
     }
@@ -60,23 +60,23 @@ internal spec fn outlasting(entries: [Entry], id: Str, day: Date) -> [Text] {
 }
 
 // Whether an entry could stand by itself under a plan.
-internal spec fn Entry.is_sound(self, plan: CheckedPlan) -> Bool {
+internal spec fn Entry.is_sound(self, entitlements: Entitlements) -> Bool {
   adds_up(@use, @portions)
-    and @is_subscribed(plan)
-    and every portion in @portions { portion.is_granted(plan, @use) }
+    and @is_subscribed(entitlements)
+    and every portion in @portions { portion.is_granted(entitlements, @use) }
 }
 
 // Whether some entries could stand together under a plan.
-internal spec fn are_sound(plan: CheckedPlan, entries: [Entry]) -> Bool {
+internal spec fn are_sound(entitlements: Entitlements, entries: [Entry]) -> Bool {
   entries.all_distinct(entry => entry.use.id)
-    and (every entry in entries { entry.is_sound(plan) })
+    and (every entry in entries { entry.is_sound(entitlements) })
     and every lot: Lot {
       entries.sum(entry => entry.holds(lot)) <= lot.units
         and entries.sum(entry => entry.holds_rolled_over(lot)) <= lot.rollover_limit
     }
 }
 
-internal proof fn first_are_sound(plan: CheckedPlan, entries: [Entry], count: Int) {
+internal proof fn first_are_sound(entitlements: Entitlements, entries: [Entry], count: Int) {
   require 0 <= count <= entries.size
-  claim if are_sound(plan, entries) { are_sound(plan, entries[..count]) }
+  claim if are_sound(entitlements, entries) { are_sound(entitlements, entries[..count]) }
 }

@@ -3,11 +3,12 @@
 import time { Date }
 import ./coverage { Coverage, Draw, Uncovered }
 import ./entries { AlreadyRecorded, Entry, are_sound }
+import ./entitlements { Entitlements, last_day_is_undone }
 import ./ledger { Ledger }
 import ./lots { Allowance, Holder, Lot, Term }
-import ./plans { CheckedPlan, Plan }
+import ./plans { Plan }
 import ./stock { Stock }
-import ./subscriptions { Subscription, same_roster }
+import ./subscriptions { Subscription }
 import ./uses { Use }
 
 type Answer = covered(Coverage) | uncovered(Uncovered) | repeated(AlreadyRecorded)
@@ -49,26 +50,27 @@ internal fn record_fixes_expiry(edit ledger: Ledger, use: Use, later: Ledger) ->
     every portion in result.portions {
       every draw in portion.draws {
         every date: Date {
-          lets_last(later.plan, draw.lot, date) == lets_last(ledger.plan, draw.lot, date)
+          lets_last(later.entitlements, draw.lot, date)
+            == lets_last(ledger.entitlements, draw.lot, date)
         }
       }
     }
   }
 
   coverage = ledger.record(use)
-  proof draws_say_how_long(ledger.plan)
-  proof draws_say_how_long(later.plan)
+  proof draws_say_how_long(ledger.entitlements)
+  proof draws_say_how_long(later.entitlements)
   coverage
 }
 
 // A new draw says, by itself, on which days any plan that grants it lets its lot last.
-proof fn draws_say_how_long(plan: CheckedPlan) {
+proof fn draws_say_how_long(entitlements: Entitlements) {
   claim every use: Use {
     every draw: Draw {
       is_new = draw.lot.subscription is none or draw.lifetime is not none
-      if is_new and draw.is_granted(plan, use) {
+      if is_new and draw.is_granted(entitlements, use) {
         every date: Date {
-          lets_last(plan, draw.lot, date) == match draw.lifetime {
+          lets_last(entitlements, draw.lot, date) == match draw.lifetime {
             none => draw.lot.is_usable_on(date)
             some(:until(last)) => draw.lot.first_day <= date <= last
             some(:for_good) => draw.lot.first_day <= date
@@ -80,9 +82,9 @@ proof fn draws_say_how_long(plan: CheckedPlan) {
 }
 
 // Whether a plan would let a lot be used on a date, if its subscription had no last day.
-spec fn lets_last(plan: CheckedPlan, lot: Lot, date: Date) -> Bool {
-  plan.allowance(lot.allowance) is some(allowance)
-    and plan.term(allowance, lot.holder, lot.subscription) is some(term)
+spec fn lets_last(entitlements: Entitlements, lot: Lot, date: Date) -> Bool {
+  entitlements.allowance(lot.allowance) is some(allowance)
+    and entitlements.term(allowance, lot.holder, lot.subscription) is some(term)
     and allowance.is_open(term.ending_on(none), lot.period, date)
 }
 
@@ -92,11 +94,12 @@ internal fn cancel_then_extend(edit ledger: Ledger, id: Str, last_day: Date) {
   claim identical(ledger, old ledger)
 
   subscription = copy (ledger.find_subscription(id) else return)
-  prove ledger.plan.has_room_for(subscription)
+  prove ledger.entitlements.has_room_for(subscription)
   ledger.cancel(id, last_day) catch _ { return }
-  prove ledger.plan.has_room_for(subscription)
+  prove ledger.entitlements.has_room_for(subscription)
+  spec cancelled = ledger.entitlements
   ledger.extend(id, subscription.last_day)
-  proof same_roster(ledger.plan.roster, (old ledger).plan.roster)
+  proof last_day_is_undone((old ledger).entitlements, cancelled, ledger.entitlements, id, last_day)
 }
 
 // A ledger's own entries and subscriptions are accepted in any order, and leave every lot as it
@@ -107,20 +110,20 @@ internal fn restore_own(
   entries: [Entry],
   subscriptions: [Subscription],
 ) -> Ledger {
-  proved require plan.is_valid() and ledger.plan.is_from(plan)
+  proved require plan.is_valid() and ledger.entitlements.plan.is_from(plan)
   proved require is_permutation(entries, ledger.entries.values())
-  proved require is_permutation(subscriptions, ledger.plan.roster.by_id.values())
+  proved require is_permutation(subscriptions, ledger.entitlements.subscriptions())
   claim succeeds and every lot: Lot { result.spent_from(lot) == ledger.spent_from(lot) }
-  claim succeeds and are_alike(ledger.plan, result.plan)
+  claim succeeds and are_alike(ledger.entitlements, result.entitlements)
 
-  proof accepts_own(ledger.plan, plan, subscriptions)
-  prove every checked: CheckedPlan {
-    if checked.is_from(plan) and checked.roster.by_id.values() == subscriptions {
-      are_alike(ledger.plan, checked) and are_sound(checked, entries)
+  proof accepts_own(ledger.entitlements, plan, subscriptions)
+  prove every checked: Entitlements {
+    if checked.plan.is_from(plan) and checked.subscriptions() == subscriptions {
+      are_alike(ledger.entitlements, checked) and are_sound(checked, entries)
     }
   } by {
-    same_subscriptions(ledger.plan, checked)
-    sound_alike(ledger.plan, checked, entries)
+    same_subscriptions(ledger.entitlements, checked)
+    sound_alike(ledger.entitlements, checked, entries)
   }
 
   Ledger.restore(plan, entries, subscriptions)
@@ -128,16 +131,16 @@ internal fn restore_own(
 
 // So a restored ledger has the same balances.
 pub proof fn same_balance(one: Ledger, other: Ledger, name: Text, holder: Holder, date: Date) {
-  require are_alike(one.plan, other.plan)
+  require are_alike(one.entitlements, other.entitlements)
   require every lot: Lot { one.spent_from(lot) == other.spent_from(lot) }
   claim if one.balance(name, holder, date) returns before
       and other.balance(name, holder, date) returns after {
     before.total == after.total
   }
 
-  if one.plan.allowance(name) is some(allowance) {
-    terms = one.plan.terms(allowance, holder)
-    other_terms = other.plan.terms(allowance, holder)
+  if one.entitlements.allowance(name) is some(allowance) {
+    terms = one.entitlements.terms(allowance, holder)
+    other_terms = other.entitlements.terms(allowance, holder)
     prove every term: Term { terms.has(term) == other_terms.has(term) }
     prove every term in terms { other_terms.has(term) }
     prove every term in other_terms { terms.has(term) }
@@ -169,27 +172,27 @@ proof fn same_left(
   }
 }
 
-// Whether two plans have the same allowances and subscriptions, in whatever order.
-spec fn are_alike(one: CheckedPlan, other: CheckedPlan) -> Bool {
+// Whether both have the same allowances and subscriptions, in whatever order.
+spec fn are_alike(one: Entitlements, other: Entitlements) -> Bool {
   (every name: Text { one.allowance(name) == other.allowance(name) })
-    and every id: Text { one.roster.by_id.get(id) == other.roster.by_id.get(id) }
+    and every id: Text { one.subscription(id) == other.subscription(id) }
 }
 
-proof fn accepts_own(checked: CheckedPlan, plan: Plan, subscriptions: [Subscription]) {
-  require checked.is_from(plan) and is_permutation(subscriptions, checked.roster.by_id.values())
+proof fn accepts_own(checked: Entitlements, plan: Plan, subscriptions: [Subscription]) {
+  require checked.plan.is_from(plan) and is_permutation(subscriptions, checked.subscriptions())
   claim plan.accepts_all(subscriptions)
 
-  prove every it in subscriptions { checked.roster.by_id.get(it.id) == it }
+  prove every it in subscriptions { checked.subscription(it.id) == it }
 }
 
-proof fn same_subscriptions(one: CheckedPlan, other: CheckedPlan) {
-  require is_permutation(other.roster.by_id.values(), one.roster.by_id.values())
-  claim every id: Text { one.roster.by_id.get(id) == other.roster.by_id.get(id) }
+proof fn same_subscriptions(one: Entitlements, other: Entitlements) {
+  require is_permutation(other.subscriptions(), one.subscriptions())
+  claim every id: Text { one.subscription(id) == other.subscription(id) }
 
-  prove every id, it in other.roster.by_id { one.roster.by_id.get(id) == it }
+  prove every it in other.subscriptions() { one.subscription(it.id) == it }
 }
 
-proof fn sound_alike(one: CheckedPlan, other: CheckedPlan, entries: [Entry]) {
+proof fn sound_alike(one: Entitlements, other: Entitlements, entries: [Entry]) {
   require are_alike(one, other) and are_sound(one, entries)
   claim are_sound(other, entries)
 }

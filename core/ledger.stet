@@ -8,21 +8,20 @@ import ./coverage {
   Coverage, Portion, Uncovered, adds_up, names_no_stranger, quotes_no_long_list, taken_from,
 }
 import ./entries { AlreadyRecorded, Entry, ReversalError, are_sound, first_are_sound, outlasting }
+import ./entitlements { Entitlements, still_grants }
 import ./lots { Holder, Lot }
 import ./order {
   can_cover, is_right_coverage, is_oldest_first, is_right_refusal, matches, wastes_no_rule,
 }
-import ./plans { CheckedPlan, Plan, PlanError, still_grants }
+import ./plans { CheckedPlan, Plan, PlanError }
 import ./spending { give_back, has_risen, spend }
 import ./stock { Spent, Stock }
-import ./subscriptions {
-  CancellationError, ExtensionError, Subscription, SubscriptionError, is_given_last_day,
-}
+import ./subscriptions { CancellationError, ExtensionError, Subscription, SubscriptionError }
 import ./use_index { UseIndex }
 import ./uses { Use }
 
 pub type Ledger {
-  internal readonly plan: CheckedPlan,
+  internal readonly entitlements: Entitlements,
   internal readonly stock: Stock,
   internal readonly entries: Map<Text, Entry>,
   index: UseIndex,
@@ -31,12 +30,12 @@ pub type Ledger {
 
   // Each use drew only on its own holder's lots, just as the plan gives them on its date.
   claim every _, entry in @entries {
-    every portion in entry.portions { portion.is_granted(@plan, entry.use) }
+    every portion in entry.portions { portion.is_granted(@entitlements, entry.use) }
   }
 
   // An unreversed use has units from a subscription only if it's that holder's use, dated within
   // the subscription's days.
-  claim every _, entry in @entries { entry.is_subscribed(@plan) }
+  claim every _, entry in @entries { entry.is_subscribed(@entitlements) }
 
   claim @index.is_for(@entries.values())
 
@@ -51,14 +50,16 @@ pub type Ledger {
 pub fn Ledger.new(plan: Plan) -> Ledger fails PlanError {
   claim succeeds == plan.is_valid()
   claim if succeeds {
-    result.plan.is_from(plan) and result.entries.is_empty() and result.plan.roster.by_id.is_empty()
+    result.entitlements.plan.is_from(plan)
+      and result.entries.is_empty()
+      and result.entitlements.subscriptions().is_empty()
   }
 
-  Ledger.under(CheckedPlan.new(plan))
+  Ledger.under(Entitlements.new(CheckedPlan.new(plan)))
 }
 
-fn Ledger.under(take plan: CheckedPlan) -> Ledger {
-  Ledger { plan, stock: Stock.new(), entries: Map(), index: UseIndex.new() }
+fn Ledger.under(take entitlements: Entitlements) -> Ledger {
+  Ledger { entitlements, stock: Stock.new(), entries: Map(), index: UseIndex.new() }
 }
 
 // Rebuilds a ledger from its entries and subscriptions, which may each be in any order. The plan
@@ -67,9 +68,9 @@ fn Ledger.under(take plan: CheckedPlan) -> Ledger {
 pub fn Ledger.restore(plan: Plan, entries: [Entry], subscriptions: [Subscription] = []) -> Ledger
     fails PlanError | AlreadyRecorded | RestoreError {
   claim if succeeds {
-    result.plan.is_from(plan)
+    result.entitlements.plan.is_from(plan)
       and identical(result.entries.values(), entries)
-      and result.plan.roster.by_id.values() == subscriptions
+      and result.entitlements.subscriptions() == subscriptions
   }
 
   claim if check_subscriptions(plan, subscriptions) returns checked {
@@ -79,9 +80,9 @@ pub fn Ledger.restore(plan: Plan, entries: [Entry], subscriptions: [Subscription
   }
 
   var ledger = Ledger.under(check_subscriptions(plan, subscriptions))
-  spec checked = ledger.plan
+  spec checked = ledger.entitlements
   for at, entry in entries {
-    invariant identical(ledger.plan, checked)
+    invariant identical(ledger.entitlements, checked)
     invariant identical(ledger.entries.values(), entries[..at])
 
     proof first_are_sound(checked, entries, at + 1)
@@ -93,14 +94,16 @@ pub fn Ledger.restore(plan: Plan, entries: [Entry], subscriptions: [Subscription
 }
 
 fn Ledger.admit(edit self, entry: Entry) fails AlreadyRecorded | RestoreError {
-  claim identical(@plan, old @plan)
+  claim identical(@entitlements, old @entitlements)
   claim if succeeds {
     identical(@entries.values(), (old @entries).values() + [entry])
   }
 
-  claim if fails { not are_sound(@plan, (old @entries).values() + [entry]) }
+  claim if fails {
+    not are_sound(@entitlements, (old @entries).values() + [entry])
+  }
 
-  check_entry(@plan, @stock, @entries, entry)
+  check_entry(@entitlements, @stock, @entries, entry)
   if not entry.is_reversed { spend(edit @stock, entry.portions, entry.use.date) }
   @index.add(entry.portions, @entries.size)
   @entries[entry.use.id] = entry
@@ -108,10 +111,10 @@ fn Ledger.admit(edit self, entry: Entry) fails AlreadyRecorded | RestoreError {
 
 // Returns or fails with just what `record` would.
 pub fn Ledger.preview(self, use: Use) -> Coverage fails AlreadyRecorded | Uncovered {
-  claim succeeds == (not @entries.has(use.id) and can_cover(@plan, @stock, use))
+  claim succeeds == (not @entries.has(use.id) and can_cover(@entitlements, @stock, use))
   claim if @entries.has(use.id) { fails AlreadyRecorded(_) } else { never fails AlreadyRecorded(_) }
-  claim if succeeds { is_right_coverage(result, @plan, @stock, use) }
-  claim if fails Uncovered(refusal) { is_right_refusal(refusal, @plan, @stock, use) }
+  claim if succeeds { is_right_coverage(result, @entitlements, @stock, use) }
+  claim if fails Uncovered(refusal) { is_right_refusal(refusal, @entitlements, @stock, use) }
 
   // As in `record`, these restate part of the rule on purpose.
   claim if succeeds {
@@ -123,26 +126,27 @@ pub fn Ledger.preview(self, use: Use) -> Coverage fails AlreadyRecorded | Uncove
   }
 
   if @entries.has(use.id) { fail AlreadyRecorded { id: use.id } }
-  cover(@plan, @stock, use)
+  cover(@entitlements, @stock, use)
 }
 
 // Covers a use from what's left now, and spends those units. Uses needn't arrive in date order.
 pub fn Ledger.record(edit self, use: Use) -> Coverage fails AlreadyRecorded | Uncovered {
   // The rule: when a use is accepted, and what the answer or the refusal is.
-  claim succeeds == (not (old @entries).has(use.id) and can_cover(@plan, old @stock, use))
-  claim if succeeds { is_right_coverage(result, @plan, old @stock, use) }
-  claim if fails Uncovered(refusal) { is_right_refusal(refusal, @plan, old @stock, use) }
+  claim succeeds == (not (old @entries).has(use.id) and can_cover(@entitlements, old @stock, use))
+  claim if succeeds { is_right_coverage(result, @entitlements, old @stock, use) }
+  claim if fails Uncovered(refusal) { is_right_refusal(refusal, @entitlements, old @stock, use) }
 
   // The lots that it draws on.
   claim if succeeds {
     every portion in result.portions {
-      portion.is_offered(@plan, use) and is_oldest_first(portion, @plan, old @stock, use)
+      portion.is_offered(@entitlements, use)
+        and is_oldest_first(portion, @entitlements, old @stock, use)
     }
   }
 
   // What changes: those units are spent, one entry is added, and nothing else.
   claim if fails { identical(self, old self) }
-  claim identical(@plan, old @plan)
+  claim identical(@entitlements, old @entitlements)
   claim if succeeds {
     every lot: Lot {
       taken = taken_from(lot, result.portions)
@@ -166,23 +170,26 @@ pub fn Ledger.record(edit self, use: Use) -> Coverage fails AlreadyRecorded | Un
   // No unit is lost, made up or put under a rule that doesn't match.
   claim if succeeds {
     adds_up(use, result.portions)
-      and every portion in result.portions { is_allowed(portion, @plan.rules, use) }
+      and every portion in result.portions { is_allowed(portion, @entitlements.plan.rules, use) }
   }
 
   // No use is charged to a later rule while an earlier one has units for it.
   claim if succeeds and not use.is_indivisible {
-    wastes_no_rule(result.portions, @plan, old @stock, use)
+    wastes_no_rule(result.portions, @entitlements, old @stock, use)
   }
 
   // No new use is refused if an unlimited rule matches it.
-  claim if any rule in @plan.rules { rule.draws_on is :unlimited and matches(rule, use) } {
+  claim if any rule in @entitlements.plan.rules {
+    rule.draws_on is :unlimited and matches(rule, use)
+  } {
     (old @entries).has(use.id) or succeeds
   }
 
   // No group loses units to a stranger.
   claim every lot: Lot {
     if lot.holder is :group(group) and @stock.spent_from(lot) != (old @stock).spent_from(lot) {
-      @plan.allowance(lot.allowance) is some(allowance) and allowance.group_named_by(use) == group
+      @entitlements.allowance(lot.allowance) is some(allowance)
+        and allowance.group_named_by(use) == group
     }
   }
 
@@ -211,7 +218,7 @@ pub fn Ledger.reverse(edit self, id: Str) -> List<Portion> fails ReversalError {
   }
 
   claim if fails { identical(self, old self) }
-  claim identical(@plan, old @plan)
+  claim identical(@entitlements, old @entitlements)
   claim if succeeds and (old @entries).get(id) is some(entry) {
     result == entry.portions
       and identical(@entries.get(id), some(Entry { ..entry, is_reversed: true }))
@@ -235,21 +242,22 @@ pub fn Ledger.reverse(edit self, id: Str) -> List<Portion> fails ReversalError {
 // Gives a holder an allowance that's by subscription. The first day may be in the past, and uses
 // that were already recorded keep their portions.
 pub fn Ledger.subscribe(edit self, subscription: Subscription) fails SubscriptionError {
-  spec others = (old @plan).roster.by_id.values()
+  spec others = (old @entitlements).subscriptions()
 
-  claim succeeds == ((old @plan).accepts(subscription, others) and not subscription.is_void())
+  claim succeeds
+    == ((old @entitlements).accepts(subscription, others) and not subscription.is_void())
   claim if fails fault {
-    identical(self, old self) and @plan.is_first_fault(fault, subscription)
+    identical(self, old self) and @entitlements.is_first_fault(fault, subscription)
   }
 
-  claim if succeeds { @plan.roster.by_id.values() == others + [subscription] }
+  claim if succeeds { @entitlements.subscriptions() == others + [subscription] }
   claim @has_same_books(old self)
 
-  if @plan.fault_in(subscription) is some(fault) { fail fault }
+  if @entitlements.fault_in(subscription) is some(fault) { fail fault }
 
   // A void subscription overlaps nothing, so this still comes before that fault.
   if subscription.is_void() { fail :ends_before_it_starts }
-  @plan.add(subscription)
+  @entitlements.add(subscription)
 }
 
 // Gives a subscription a last day, after which none of its units can be used. A day before its
@@ -257,7 +265,7 @@ pub fn Ledger.subscribe(edit self, subscription: Subscription) fails Subscriptio
 pub fn Ledger.cancel(edit self, id: Str, last_day: Date) fails CancellationError {
   spec late = outlasting((old @entries).values(), id, last_day)
 
-  claim match (old @plan).roster.by_id.get(id) {
+  claim match (old @entitlements).subscription(id) {
     none => fails :unknown_subscription(unknown) and unknown == id
     some(subscription) => if subscription.last_day is some(last) and last < last_day {
       fails :ends_sooner(day) and day == last
@@ -270,7 +278,7 @@ pub fn Ledger.cancel(edit self, id: Str, last_day: Date) fails CancellationError
 
   claim if fails { identical(self, old self) }
   claim if succeeds {
-    is_given_last_day((old @plan).roster.by_id, @plan.roster.by_id, id, last_day)
+    @entitlements.differs_by_last_day(old @entitlements, id, last_day)
   }
 
   claim @has_same_books(old self)
@@ -279,14 +287,14 @@ pub fn Ledger.cancel(edit self, id: Str, last_day: Date) fails CancellationError
   if subscription.last_day is some(last) and last < last_day { fail :ends_sooner(last) }
   uses = @index.uses_after(@entries, id, last_day)
   if not uses.is_empty() { fail :used_later(uses) }
-  @plan.end(id, last_day)
-  proof still_grants(old @plan, @plan, id, last_day)
+  @entitlements.cancel(id, last_day)
+  proof still_grants(old @entitlements, @entitlements, id, last_day)
 }
 
 // Gives a subscription a later last day, or none, as though it had always had it. Entries stay as
 // they are, and so does what they spent.
 pub fn Ledger.extend(edit self, id: Str, last_day: Date?) fails ExtensionError {
-  claim match (old @plan).roster.by_id.get(id) {
+  claim match (old @entitlements).subscription(id) {
     none => fails :unknown_subscription(unknown) and unknown == id
     some(subscription) => if subscription.last_day == last_day {
       succeeds
@@ -294,17 +302,17 @@ pub fn Ledger.extend(edit self, id: Str, last_day: Date?) fails ExtensionError {
       fails :never_ends
     } else if subscription.last_day is some(last) and last_day is some(wanted) and wanted < last {
       fails :ends_later(day) and day == last
-    } else if (old @plan).has_room_for(Subscription { ..subscription, last_day }) {
+    } else if (old @entitlements).has_room_for(Subscription { ..subscription, last_day }) {
       succeeds
     } else {
       fails :overlaps(other)
-        and @plan.is_in_the_way(other, Subscription { ..subscription, last_day })
+        and @entitlements.is_in_the_way(other, Subscription { ..subscription, last_day })
     }
   }
 
   claim if fails { identical(self, old self) }
   claim if succeeds {
-    is_given_last_day((old @plan).roster.by_id, @plan.roster.by_id, id, last_day)
+    @entitlements.differs_by_last_day(old @entitlements, id, last_day)
   }
 
   claim @has_same_books(old self)
@@ -316,24 +324,24 @@ pub fn Ledger.extend(edit self, id: Str, last_day: Date?) fails ExtensionError {
   }
 
   extended = Subscription { ..subscription, last_day }
-  if @plan.overlapped_by(extended) is some(other) { fail :overlaps(other) }
-  @plan.extend(id, last_day)
-  proof still_grants(old @plan, @plan, id, last_day)
+  if @entitlements.overlapped_by(extended) is some(other) { fail :overlaps(other) }
+  @entitlements.extend(id, last_day)
+  proof still_grants(old @entitlements, @entitlements, id, last_day)
 }
 
 // Returns the subscription with this id, with its present last day.
 pub fn Ledger.find_subscription(self, id: Str) -> read Subscription? {
-  claim identical(result, @plan.roster.by_id.get(id))
+  claim identical(result, @entitlements.subscription(id))
 
-  @plan.roster.by_id.get(id)
+  @entitlements.subscription(id)
 }
 
 // Returns a copy of every subscription, in the order that they were made, even if it's over or
 // void.
 pub fn Ledger.subscriptions(self) -> List<Subscription> {
-  claim identical(result, @plan.roster.by_id.values())
+  claim identical(result, @entitlements.subscriptions())
 
-  @plan.roster.by_id.values()
+  @entitlements.subscriptions()
 }
 
 // Returns the use that was recorded with this id, and what it took.
@@ -354,23 +362,27 @@ pub fn Ledger.history(self) -> List<Entry> {
 // That counts every use that's been recorded, even if it has a later date.
 pub fn Ledger.balance(self, name: Str, holder: Holder, date: Date) -> Balance fails BalanceError {
   claim succeeds
-    == (@plan.allowance(name) is some(allowance)
+    == (@entitlements.allowance(name) is some(allowance)
       and allowance.can_be_held_by(holder)
       and holder != :group(""))
   claim if fails refusal {
     refusal
-      == if @plan.allowance(name) is none { :unknown_allowance(name) } else { :wrong_holder(name) }
+      == if @entitlements.allowance(name) is none {
+        :unknown_allowance(name)
+      } else {
+        :wrong_holder(name)
+      }
   }
 
-  claim if succeeds and @plan.allowance(name) is some(allowance) {
-    is_right_balance(result, @plan, @stock, allowance, holder, date)
+  claim if succeeds and @entitlements.allowance(name) is some(allowance) {
+    is_right_balance(result, @entitlements, @stock, allowance, holder, date)
   }
 
-  allowance = @plan.allowance(name) else fail :unknown_allowance(name)
+  allowance = @entitlements.allowance(name) else fail :unknown_allowance(name)
 
   // Nobody could spend the balance of another kind of holder, or of the empty group.
   if not allowance.can_be_held_by(holder) { fail :wrong_holder(name) }
-  balance_of(@plan, @stock, allowance, holder, date)
+  balance_of(@entitlements, @stock, allowance, holder, date)
 }
 
 // Returns what's been spent from a lot in all, and after it rolled over.
@@ -378,7 +390,7 @@ internal spec fn Ledger.spent_from(self, lot: Lot) -> Spent { @stock.spent_from(
 
 // Whether only the subscriptions may differ, and not the plan, the entries or what's been spent.
 internal spec fn Ledger.has_same_books(self, other: Ledger) -> Bool {
-  @plan.has_same_plan(other.plan)
+  identical(@entitlements.plan, other.entitlements.plan)
     and identical(@entries, other.entries)
     and identical(@stock, other.stock)
 }

@@ -7,14 +7,18 @@
 import time { Date }
 import ./coverage { Portion, drawn_from, taken_from }
 import ./entries { Entry }
+import ./entitlements { Entitlements }
 import ./ledger { Ledger }
 import ./lots { Allowance, Holder, Lot, Term, all_time }
-import ./plans { CheckedPlan }
 import ./uses { Use }
 
 // Every lot in a ledger is granted by its plan, so this holds of any two of them.
-pub proof fn one_lot_for_each_period(plan: CheckedPlan, uses: (Use, Use), lots: (Lot, Lot)) {
-  require plan.grants(uses.0, lots.0) and plan.grants(uses.1, lots.1)
+pub proof fn one_lot_for_each_period(
+  entitlements: Entitlements,
+  uses: (Use, Use),
+  lots: (Lot, Lot),
+) {
+  require entitlements.grants(uses.0, lots.0) and entitlements.grants(uses.1, lots.1)
   require lots.0.allowance == lots.1.allowance and lots.0.holder == lots.1.holder
   require lots.0.subscription == lots.1.subscription and lots.0.period == lots.1.period
 
@@ -29,8 +33,8 @@ pub proof fn no_period_is_overspent(
   term: Term,
   period: Size,
 ) {
-  require ledger.plan.allowance(allowance.name) == allowance
-  require ledger.plan.term(allowance, holder, term.subscription) == term
+  require ledger.entitlements.allowance(allowance.name) == allowance
+  require ledger.entitlements.term(allowance, holder, term.subscription) == term
 
   spec entries = ledger.entries.values()
 
@@ -54,7 +58,7 @@ pub proof fn no_period_is_overspent(
     prove every entry in entries {
       used(entry, allowance, holder, term, period) == entry.holds(lot)
     } by {
-      counts_one_lot(ledger.plan, entry, allowance, holder, term, period)
+      counts_one_lot(ledger.entitlements, entry, allowance, holder, term, period)
     }
 
     prove entries.sum(entry => used(entry, allowance, holder, term, period)) <= lot.units
@@ -83,21 +87,25 @@ pub proof fn no_period_is_overspent(
 // Rejoining gives nothing fresh within a period that was already given: if a holder may use lots of
 // two subscriptions to a renewing allowance, the earlier one's period is over when the other
 // starts. A ledger's claims meet these conditions for each lot that an unreversed use drew on.
-pub proof fn no_period_is_given_twice(plan: CheckedPlan, uses: (Use, Use), lots: (Lot, Lot)) {
-  require may_hold(plan, uses.0, lots.0) and may_hold(plan, uses.1, lots.1)
+pub proof fn no_period_is_given_twice(
+  entitlements: Entitlements,
+  uses: (Use, Use),
+  lots: (Lot, Lot),
+) {
+  require may_hold(entitlements, uses.0, lots.0) and may_hold(entitlements, uses.1, lots.1)
   require lots.0.allowance == lots.1.allowance and lots.0.holder == lots.1.holder
-  require plan.allowance(lots.0.allowance)?.renewal is not none
+  require entitlements.allowance(lots.0.allowance)?.renewal is not none
   require lots.0.subscription != lots.1.subscription and lots.0.first_day <= lots.1.first_day
 
   claim lots.0.has_rolled_over_by(lots.1.first_day)
 
-  counts_for_whole_period(plan, uses.0, lots.0, lots.1.first_day)
-  counts_for_whole_period(plan, uses.1, lots.1, lots.1.first_day)
+  counts_for_whole_period(entitlements, uses.0, lots.0, lots.1.first_day)
+  counts_for_whole_period(entitlements, uses.1, lots.1, lots.1.first_day)
   if lots.0.subscription is some(id)
       and lots.1.subscription is some(other_id)
-      and plan.allowance(lots.0.allowance) is some(allowance) {
-    one = plan.roster.by_id[id]
-    other = plan.roster.by_id[other_id]
+      and entitlements.subscription(id) is some(one)
+      and entitlements.subscription(other_id) is some(other)
+      and entitlements.allowance(lots.0.allowance) is some(allowance) {
     prove not one.clashes_with(other, allowance)
     prove one.allowance == other.allowance and one.holder == other.holder
     prove allowance.is_counted(other.term(), lots.1.first_day)
@@ -106,18 +114,18 @@ pub proof fn no_period_is_given_twice(plan: CheckedPlan, uses: (Use, Use), lots:
 }
 
 // Whether a lot is one of a subscription's that a use may have units from.
-spec fn may_hold(plan: CheckedPlan, use: Use, lot: Lot) -> Bool {
-  plan.grants(use, lot)
+spec fn may_hold(entitlements: Entitlements, use: Use, lot: Lot) -> Bool {
+  entitlements.grants(use, lot)
     and lot.subscription is some(id)
-    and plan.roster.by_id.get(id) is some(subscription)
+    and entitlements.subscription(id) is some(subscription)
     and subscription.runs_on(use.date)
 }
 
-proof fn counts_for_whole_period(plan: CheckedPlan, use: Use, lot: Lot, date: Date) {
-  require may_hold(plan, use, lot) and lot.first_day <= date
-  claim if plan.allowance(lot.allowance) is some(allowance)
+proof fn counts_for_whole_period(entitlements: Entitlements, use: Use, lot: Lot, date: Date) {
+  require may_hold(entitlements, use, lot) and lot.first_day <= date
+  claim if entitlements.allowance(lot.allowance) is some(allowance)
       and allowance.renewal is not none
-      and plan.term(allowance, lot.holder, lot.subscription) is some(term)
+      and entitlements.term(allowance, lot.holder, lot.subscription) is some(term)
       and (date <= use.date or not lot.has_rolled_over_by(date)) {
     allowance.is_counted(term, date)
   }
@@ -173,16 +181,16 @@ proof fn last_day_is_ignored(
 }
 
 proof fn counts_one_lot(
-  plan: CheckedPlan,
+  entitlements: Entitlements,
   entry: Entry,
   allowance: Allowance,
   holder: Holder,
   term: Term,
   period: Size,
 ) {
-  require plan.allowance(allowance.name) == allowance
-  require plan.term(allowance, holder, term.subscription) == term
-  require every portion in entry.portions { portion.is_granted(plan, entry.use) }
+  require entitlements.allowance(allowance.name) == allowance
+  require entitlements.term(allowance, holder, term.subscription) == term
+  require every portion in entry.portions { portion.is_granted(entitlements, entry.use) }
   require any date: Date { allowance.is_open(term.ending_on(none), period, date) }
 
   spec lot = allowance.lot(holder, term.ending_on(none), period)

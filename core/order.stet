@@ -2,8 +2,9 @@
 // allowance. None of this is built, and it mustn't call cover.stet, which it judges.
 
 import ./coverage { Coverage, PassedOver, Portion, Reason, Uncovered, drawn_from, taken_from }
+import ./entitlements { Entitlements }
 import ./lots { Lot }
-import ./plans { CheckedPlan, Rule, Source }
+import ./plans { Rule, Source }
 import ./stock { Stock }
 import ./uses { Use }
 
@@ -16,16 +17,22 @@ internal spec data Pass { rule: Rule, left: Int }
 internal spec data Outcome { shares: List<Share>, passes: List<Pass>, wanted: Int }
 
 // How a use stands once the first `count` rules have had their turn.
-internal spec fn outcome_after(count: Int, plan: CheckedPlan, stock: Stock, use: Use) -> Outcome {
+internal spec fn outcome_after(
+  count: Int,
+  entitlements: Entitlements,
+  stock: Stock,
+  use: Use,
+) -> Outcome {
   if count <= 0 {
     return Outcome { shares: [], passes: [], wanted: use.quantity }
   }
 
-  so_far = outcome_after(count - 1, plan, stock, use)
-  if so_far.wanted == 0 or count > plan.rules.size { return so_far }
+  so_far = outcome_after(count - 1, entitlements, stock, use)
+  if so_far.wanted == 0 or count > entitlements.plan.rules.size { return so_far }
 
-  rule = plan.rules[count - 1]
-  left = left_under(rule.draws_on, plan, stock, use) - taken_under(rule.draws_on, so_far.shares)
+  rule = entitlements.plan.rules[count - 1]
+  left =
+    left_under(rule.draws_on, entitlements, stock, use) - taken_under(rule.draws_on, so_far.shares)
   units = share_of(so_far.wanted, rule, left, use)
   if units == 0 {
     return Outcome { ..so_far, passes: so_far.passes + [Pass { rule, left }] }
@@ -51,11 +58,16 @@ internal spec fn matches(rule: Rule, use: Use) -> Bool {
 }
 
 // What the use's own holder had left of an allowance, before this use.
-internal spec fn left_under(source: Source, plan: CheckedPlan, stock: Stock, use: Use) -> Int {
+internal spec fn left_under(
+  source: Source,
+  entitlements: Entitlements,
+  stock: Stock,
+  use: Use,
+) -> Int {
   :allowance(name) = source else return 0
-  allowance = plan.allowance(name) else return 0
+  allowance = entitlements.allowance(name) else return 0
   holder = allowance.holder_for(use) else return 0
-  stock.left_for(allowance, holder, plan.terms(allowance, holder), use.date)
+  stock.left_for(allowance, holder, entitlements.terms(allowance, holder), use.date)
 }
 
 internal spec fn taken_under(source: Source, shares: [Share]) -> Int {
@@ -71,45 +83,46 @@ internal spec fn are_shares(portions: [Portion], shares: [Share]) -> Bool {
 }
 
 // Whether the rules have enough for all of a use.
-internal spec fn can_cover(plan: CheckedPlan, stock: Stock, use: Use) -> Bool {
-  outcome_after(plan.rules.size, plan, stock, use).wanted == 0
+internal spec fn can_cover(entitlements: Entitlements, stock: Stock, use: Use) -> Bool {
+  outcome_after(entitlements.plan.rules.size, entitlements, stock, use).wanted == 0
 }
 
 internal spec fn is_right_coverage(
   coverage: Coverage,
-  plan: CheckedPlan,
+  entitlements: Entitlements,
   stock: Stock,
   use: Use,
 ) -> Bool {
-  outcome = outcome_after(plan.rules.size, plan, stock, use)
+  outcome = outcome_after(entitlements.plan.rules.size, entitlements, stock, use)
   are_shares(coverage.portions, outcome.shares)
-    and explains(coverage.passed_over, outcome.passes, plan, use)
+    and explains(coverage.passed_over, outcome.passes, entitlements, use)
 }
 
 internal spec fn is_right_refusal(
   refusal: Uncovered,
-  plan: CheckedPlan,
+  entitlements: Entitlements,
   stock: Stock,
   use: Use,
 ) -> Bool {
-  outcome = outcome_after(plan.rules.size, plan, stock, use)
-  refusal.shortfall == outcome.wanted and explains(refusal.passed_over, outcome.passes, plan, use)
+  outcome = outcome_after(entitlements.plan.rules.size, entitlements, stock, use)
+  refusal.shortfall == outcome.wanted
+    and explains(refusal.passed_over, outcome.passes, entitlements, use)
 }
 
 internal spec fn explains(
   passed_over: [PassedOver],
   passes: [Pass],
-  plan: CheckedPlan,
+  entitlements: Entitlements,
   use: Use,
 ) -> Bool {
   passed_over.size == passes.size and every at, passed in passed_over {
-    passed.rule == passes[at].rule.name and is_true(passed.reason, passes[at], plan, use)
+    passed.rule == passes[at].rule.name and is_true(passed.reason, passes[at], entitlements, use)
   }
 }
 
 // Whether a reason is true of a rule that was passed over. An unmet condition comes before any
 // other.
-internal spec fn is_true(reason: Reason, pass: Pass, plan: CheckedPlan, use: Use) -> Bool {
+internal spec fn is_true(reason: Reason, pass: Pass, entitlements: Entitlements, use: Use) -> Bool {
   rule = pass.rule
   if rule.when.first_where(condition => not condition.is_met_by(use)) is some(condition) {
     if condition is :account(_) { return reason == :unlisted(use.account) }
@@ -137,15 +150,16 @@ internal spec fn is_true(reason: Reason, pass: Pass, plan: CheckedPlan, use: Use
   }
 
   :allowance(name) = rule.draws_on else return false
-  allowance = plan.allowance(name) else return false
+  allowance = entitlements.allowance(name) else return false
   is_in_force =
     use.date >= allowance.first_day and not (allowance.last_day is some(last) and use.date > last)
   holder = allowance.holder_for(use)
-  is_entitled = allowance.by_subscription is none or any _, subscription in plan.roster.by_id {
-    subscription.allowance == name
-      and subscription.holder == holder
-      and subscription.runs_on(use.date)
-  }
+  is_entitled = allowance.by_subscription is none
+    or any subscription in entitlements.subscriptions() {
+      subscription.allowance == name
+        and subscription.holder == holder
+        and subscription.runs_on(use.date)
+    }
 
   match reason {
     :unmet(_) | :unlisted(_) | :excluded(_) => false
@@ -160,26 +174,30 @@ internal spec fn is_true(reason: Reason, pass: Pass, plan: CheckedPlan, use: Use
 }
 
 // No rule is tried once the whole use is covered.
-internal proof fn stays_covered(count: Int, plan: CheckedPlan, stock: Stock, use: Use) {
-  require 0 <= count <= plan.rules.size and outcome_after(count, plan, stock, use).wanted == 0
-  decreases plan.rules.size - count
-  claim outcome_after(plan.rules.size, plan, stock, use) == outcome_after(count, plan, stock, use)
+internal proof fn stays_covered(count: Int, entitlements: Entitlements, stock: Stock, use: Use) {
+  require 0 <= count <= entitlements.plan.rules.size
+    and outcome_after(count, entitlements, stock, use).wanted == 0
+  decreases entitlements.plan.rules.size - count
+  claim outcome_after(entitlements.plan.rules.size, entitlements, stock, use)
+    == outcome_after(count, entitlements, stock, use)
 
-  if count < plan.rules.size { stays_covered(count + 1, plan, stock, use) }
+  if count < entitlements.plan.rules.size { stays_covered(count + 1, entitlements, stock, use) }
 }
 
 // The harm that the order of rules is there to prevent: a use is charged to a later rule, while an
 // earlier one that matches could still have taken a unit of it.
 internal spec fn wastes_no_rule(
   portions: [Portion],
-  plan: CheckedPlan,
+  entitlements: Entitlements,
   stock: Stock,
   use: Use,
 ) -> Bool {
-  every at, later in plan.rules {
+  every at, later in entitlements.plan.rules {
     if portions.any(portion => portion.rule == later.name) {
-      every earlier in plan.rules[..at] {
-        if matches(earlier, use) { is_drained(earlier.draws_on, portions, plan, stock, use) }
+      every earlier in entitlements.plan.rules[..at] {
+        if matches(earlier, use) {
+          is_drained(earlier.draws_on, portions, entitlements, stock, use)
+        }
       }
     }
   }
@@ -189,13 +207,13 @@ internal spec fn wastes_no_rule(
 internal spec fn is_drained(
   source: Source,
   portions: [Portion],
-  plan: CheckedPlan,
+  entitlements: Entitlements,
   stock: Stock,
   use: Use,
 ) -> Bool {
   :allowance(name) = source else return false
   every lot: Lot {
-    if lot.allowance == name and plan.offers(use, lot) {
+    if lot.allowance == name and entitlements.offers(use, lot) {
       taken_from(lot, portions) >= stock.left_in(lot, use.date)
     }
   }
@@ -204,7 +222,7 @@ internal spec fn is_drained(
 // Whether a portion lists its lots oldest first, and only draws on one once the older are empty.
 internal spec fn is_oldest_first(
   portion: Portion,
-  plan: CheckedPlan,
+  entitlements: Entitlements,
   stock: Stock,
   use: Use,
 ) -> Bool {
@@ -213,7 +231,7 @@ internal spec fn is_oldest_first(
       and (every earlier in portion.draws[..at] { earlier.lot.is_older_than(draw.lot) })
       and every older: Lot {
         is_older = older.allowance == draw.lot.allowance and older.is_older_than(draw.lot)
-        if is_older and plan.offers(use, older) {
+        if is_older and entitlements.offers(use, older) {
           drawn_from(older, portion.draws) == stock.left_in(older, use.date)
         }
       }

@@ -1,0 +1,262 @@
+// A plan and who has subscribed to it, which together say what lots there are. The plan never
+// changes, and the subscriptions do.
+
+import time { Date }
+import ./lots { Allowance, Holder, Lifetime, Lot, Term, all_time }
+import ./plans { CheckedPlan }
+import ./subscriptions {
+  Roster, Subscription, SubscriptionError, is_given_last_day, same_roster, shorter_ones_clash_less,
+}
+import ./uses { Use }
+
+internal type Entitlements { internal readonly plan: CheckedPlan, roster: Roster }
+  claim every _, subscription in @roster.by_id {
+    @allowance(subscription.allowance) is some(allowance) and subscription.suits(allowance)
+  }
+
+  claim every id, one in @roster.by_id {
+    every other_id, other in @roster.by_id {
+      if id != other_id and @allowance(one.allowance) is some(allowance) {
+        not one.clashes_with(other, allowance)
+      }
+    }
+  }
+
+internal fn Entitlements.new(take plan: CheckedPlan) -> Entitlements {
+  claim identical(result.plan, plan) and result.subscriptions().is_empty()
+
+  Entitlements { plan, roster: Roster.new() }
+}
+
+internal fn Entitlements.allowance(self, name: Str) -> read Allowance? { @plan.allowance(name) }
+
+internal fn Entitlements.subscription(self, id: Str) -> read Subscription? { @roster.by_id.get(id) }
+
+// Returns a copy of every subscription, in the order that they were added.
+internal fn Entitlements.subscriptions(self) -> List<Subscription> { @roster.by_id.values() }
+
+// Returns a holder's terms of an allowance, past and future too, in the order that they're spent.
+internal fn Entitlements.terms(self, allowance: Allowance, holder: Holder) -> [Term] {
+  proved require @allowance(allowance.name) == allowance
+  claim every term: Term {
+    result.has(term) == (@term(allowance, holder, term.subscription) == term)
+  }
+
+  claim every date: Date { allowance.goes_oldest_first(holder, result, date) }
+
+  if allowance.by_subscription is none { return without_subscription }
+  @roster.terms_of(allowance.name, holder)
+}
+
+const without_subscription: List<Term> = [all_time]
+
+// Returns the term that a holder has through a subscription, or else without one.
+internal fn Entitlements.term(self, allowance: Allowance, holder: Holder, id: Text?) -> Term? {
+  claim never panics
+
+  known = id else return if allowance.by_subscription is none { all_time } else { none }
+  subscription = try @roster.by_id.get(known)
+  if subscription.allowance != allowance.name or subscription.holder != holder { return none }
+  subscription.term()
+}
+
+// Returns the first reason that a subscription can't be added. Being void isn't one, since
+// cancelling may have left a saved subscription so.
+internal fn Entitlements.fault_in(self, subscription: Subscription) -> SubscriptionError? {
+  claim never panics
+  claim (result is none) == @accepts(subscription, @roster.by_id.values())
+  claim if result is some(fault) { @is_first_fault(fault, subscription) }
+
+  if @roster.by_id.has(subscription.id) { return :id_taken }
+  name = subscription.allowance
+  allowance = @allowance(name) else return :unknown_allowance(name)
+  if allowance.by_subscription is none { return :not_by_subscription(name) }
+  if not allowance.can_be_held_by(subscription.holder) { return :wrong_holder(name) }
+  if not allowance.runs_on(subscription.first_day) { return :starts_outside_allowance(name) }
+  :overlaps(try @overlapped_by(subscription))
+}
+
+// Returns the id of the earliest other subscription that its holder can't have beside this one.
+internal fn Entitlements.overlapped_by(self, subscription: Subscription) -> Text? {
+  proved require @allowance(subscription.allowance) is some(its) and subscription.suits(its)
+  claim never panics
+  claim (result is none) == @has_room_for(subscription)
+  claim if result is some(other) { @is_in_the_way(other, subscription) }
+
+  allowance = @allowance(subscription.allowance) else panic("the allowance is known")
+  if allowance.renewal is none { return none }
+
+  term = subscription.term()
+  terms = @roster.terms_of(subscription.allowance, subscription.holder)
+  overlapped = try terms.first_where(
+    other => allowance.overlap(term, other) and other.subscription != term.subscription
+  )
+  id = overlapped.subscription else panic("each term in a roster is a subscription's")
+  prove @is_in_the_way(id, subscription)
+  id
+}
+
+internal fn Entitlements.add(edit self, subscription: Subscription) {
+  proved require @accepts(subscription, @roster.by_id.values())
+  claim identical(@plan, old @plan)
+  claim @roster.by_id.values() == (old @roster).by_id.values() + [subscription]
+  claim every id: Text {
+    @roster.by_id.get(id)
+      == if id == subscription.id { some(subscription) } else { (old @roster).by_id.get(id) }
+  }
+
+  @roster.add(subscription)
+}
+
+internal fn Entitlements.cancel(edit self, id: Str, last_day: Date) {
+  proved require @roster.by_id.get(id) is some(subscription)
+    and if subscription.last_day is some(last) { last_day <= last }
+  claim @differs_by_last_day(old self, id, last_day)
+
+  @roster.set_last_day(id, last_day)
+  prove every one_id, one in @roster.by_id {
+    every other_id, other in @roster.by_id {
+      if one_id != other_id and @allowance(one.allowance) is some(allowance) {
+        not one.clashes_with(other, allowance)
+      }
+    }
+  } by {
+    if @allowance(one.allowance) is some(allowance) {
+      shorter_ones_clash_less(
+        (old @roster).by_id[one_id],
+        (old @roster).by_id[other_id],
+        one,
+        other,
+        allowance,
+      )
+    }
+  }
+}
+
+internal fn Entitlements.extend(edit self, id: Str, last_day: Date?) {
+  proved require @roster.by_id.get(id) is some(subscription)
+    and @has_room_for(Subscription { ..subscription, last_day })
+  claim @differs_by_last_day(old self, id, last_day)
+
+  @roster.set_last_day(id, last_day)
+}
+
+// Whether one subscription was given a last day, and nothing else changed.
+internal spec fn Entitlements.differs_by_last_day(
+  self,
+  earlier: Entitlements,
+  id: Str,
+  last_day: Date?,
+) -> Bool {
+  identical(@plan, earlier.plan)
+    and is_given_last_day(earlier.roster.by_id, @roster.by_id, id, last_day)
+    and @roster.has_same_holders(earlier.roster)
+}
+
+// Whether a subscription could stand beside some others.
+internal spec fn Entitlements.accepts(
+  self,
+  subscription: Subscription,
+  others: [Subscription],
+) -> Bool {
+  @allowance(subscription.allowance) is some(allowance)
+    and subscription.suits(allowance)
+    and every other in others {
+      other.id != subscription.id and not subscription.clashes_with(other, allowance)
+    }
+}
+
+// Whether a subscription clashes with none but itself.
+internal spec fn Entitlements.has_room_for(self, subscription: Subscription) -> Bool {
+  every id, _ in @roster.by_id { not @is_in_the_way(id, subscription) }
+}
+
+// Whether an id is that of another subscription, which clashes with this one.
+internal spec fn Entitlements.is_in_the_way(self, id: Text, subscription: Subscription) -> Bool {
+  id != subscription.id
+    and @roster.by_id.get(id) is some(other)
+    and @allowance(subscription.allowance) is some(allowance)
+    and subscription.clashes_with(other, allowance)
+}
+
+// Whether a fault is true of a new subscription, and none that comes before it is.
+internal spec fn Entitlements.is_first_fault(
+  self,
+  fault: SubscriptionError,
+  subscription: Subscription,
+) -> Bool {
+  name = subscription.allowance
+  if @roster.by_id.has(subscription.id) { return fault == :id_taken }
+  allowance = @allowance(name) else return fault == :unknown_allowance(name)
+  if allowance.by_subscription is none { return fault == :not_by_subscription(name) }
+  if not allowance.can_be_held_by(subscription.holder) { return fault == :wrong_holder(name) }
+  if not subscription.suits(allowance) { return fault == :starts_outside_allowance(name) }
+  if subscription.is_void() { return fault == :ends_before_it_starts }
+  fault is :overlaps(id)
+    and @roster.by_id.get(id) is some(other)
+    and subscription.clashes_with(other, allowance)
+}
+
+// Whether this very lot is one that a holder has of an allowance, for use on a date.
+internal spec fn Entitlements.gives(
+  self,
+  allowance: Allowance,
+  holder: Holder,
+  date: Date,
+  lot: Lot,
+) -> Bool {
+  @term(allowance, holder, lot.subscription) is some(term)
+    and allowance.grants(holder, term, date, lot)
+}
+
+// Whether the plan gives this very lot to a use's own holder, for use on its date, or would if
+// its subscription had another last day.
+internal spec fn Entitlements.grants(self, use: Use, lot: Lot) -> Bool {
+  @allowance(lot.allowance) is some(allowance)
+    and allowance.is_own(lot.holder, use)
+    and @term(allowance, lot.holder, lot.subscription) is some(term)
+    and allowance.grants(lot.holder, term.ending_on(lot.last_day), use.date, lot)
+}
+
+internal spec fn Entitlements.lifetime_of(self, lot: Lot) -> Lifetime? {
+  allowance = try @allowance(lot.allowance)
+  allowance.lifetime(try @term(allowance, lot.holder, lot.subscription), lot.period)
+}
+
+// Whether a new use may draw on this lot. The empty group's are granted only to saved entries.
+internal spec fn Entitlements.offers(self, use: Use, lot: Lot) -> Bool {
+  @allowance(lot.allowance) is some(allowance)
+    and allowance.is_own(lot.holder, use)
+    and lot.holder != :group("")
+    and @gives(allowance, lot.holder, use.date, lot)
+}
+
+// Cancelling and extending leave every entry's lots accounted for.
+internal proof fn still_grants(
+  before: Entitlements,
+  after: Entitlements,
+  id: Str,
+  last_day: Date?,
+) {
+  require after.differs_by_last_day(before, id, last_day)
+  claim every use: Use {
+    every lot: Lot {
+      if before.grants(use, lot) { after.grants(use, lot) }
+    }
+  }
+}
+
+// Giving a subscription its old last day back leaves no trace of the one that it had meanwhile.
+internal proof fn last_day_is_undone(
+  before: Entitlements,
+  meanwhile: Entitlements,
+  after: Entitlements,
+  id: Str,
+  last_day: Date?,
+) {
+  require meanwhile.differs_by_last_day(before, id, last_day)
+  require after.differs_by_last_day(meanwhile, id, before.subscription(id)?.last_day)
+  claim identical(after, before)
+
+  same_roster(after.roster, before.roster)
+}
