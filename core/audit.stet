@@ -42,7 +42,7 @@ internal fn check_subscriptions(plan: Plan, subscriptions: [Subscription]) -> En
     result.plan.is_from(plan) and result.subscriptions() == subscriptions
   }
 
-  claim succeeds == (plan.is_valid() and plan.accepts_all(subscriptions))
+  claim succeeds == (plan.is_valid() and plan.can_restore(subscriptions))
 
   var entitlements = Entitlements.new(CheckedPlan.new(plan))
   for at, subscription in subscriptions {
@@ -79,7 +79,7 @@ internal fn check_entry(
       fail RestoreError.unknown_subscription(use.id)
     }
 
-    if not portion.draws.all(draw => is_granted(entitlements, use, draw)) {
+    if not portion.draws.all(draw => matches_plan(entitlements, use, draw)) {
       fail RestoreError.unknown_lot(use.id)
     }
 
@@ -110,8 +110,8 @@ fn is_whole(use: Use, portions: [Portion]) -> Bool {
 // Whether the plan gives a draw's very lot to a use, and for as long. If an allowance had been
 // changed under its old uses, they'd count against lots that no longer exist, and their units could
 // be spent again.
-fn is_granted(entitlements: Entitlements, use: Use, draw: Draw) -> Bool {
-  claim result == draw.is_granted(entitlements, use)
+fn matches_plan(entitlements: Entitlements, use: Use, draw: Draw) -> Bool {
+  claim result == draw.may_have_been_drawn(entitlements, use)
 
   lot = draw.lot
   allowance = entitlements.allowance(lot.allowance) else return false

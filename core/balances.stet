@@ -43,11 +43,11 @@ internal fn balance_of(
     invariant lots.sum(remainder => remainder.left)
       == stock.left_for(allowance, holder, terms[..done], date)
     invariant every remainder in lots {
-      terms[..done].any(seen => allowance.grants(holder, seen, date, remainder.lot))
+      terms[..done].any(seen => allowance.is_open_lot(holder, seen, date, remainder.lot))
     }
 
     invariant every at, remainder in lots {
-      entitlements.gives(allowance, holder, date, remainder.lot)
+      entitlements.is_held(allowance, holder, date, remainder.lot)
         and 0 < remainder.left == stock.left_in(remainder.lot, date)
         and every earlier in lots[..at] { earlier.lot.is_older_than(remainder.lot) }
     }
@@ -72,7 +72,7 @@ fn remainders(
 ) -> List<Remainder> {
   claim result.sum(remainder => remainder.left) == stock.left_in_term(allowance, holder, term, date)
   claim every at, remainder in result {
-    allowance.grants(holder, term, date, remainder.lot)
+    allowance.is_open_lot(holder, term, date, remainder.lot)
       and 0 < remainder.left == stock.left_in(remainder.lot, date)
       and every earlier in result[..at] { earlier.lot.period < remainder.lot.period }
   }
@@ -111,7 +111,7 @@ internal spec fn is_right_balance(
   balance.total == stock.left_for(allowance, holder, entitlements.terms(allowance, holder), date)
     and balance.total == balance.lots.sum(remainder => remainder.left)
     and (every at, remainder in balance.lots {
-      entitlements.gives(allowance, holder, date, remainder.lot)
+      entitlements.is_held(allowance, holder, date, remainder.lot)
         and 0 < remainder.left == stock.left_in(remainder.lot, date)
         and every earlier in balance.lots[..at] { earlier.lot.is_older_than(remainder.lot) }
     })

@@ -32,7 +32,7 @@ internal fn cover(entitlements: Entitlements, stock: Stock, use: Use) -> Coverag
   claim if succeeds {
     every portion in result.portions {
       is_allowed(portion, entitlements.plan.rules, use)
-        and portion.is_offered(entitlements, use)
+        and portion.may_be_drawn(entitlements, use)
         and is_oldest_first(portion, entitlements, stock, use)
     }
   }
@@ -162,7 +162,7 @@ fn offer(
       and portion.rule == rule.name
       and portion.source == rule.draws_on
       and portion.is_backed()
-      and portion.is_offered(entitlements, use)
+      and portion.may_be_drawn(entitlements, use)
       and is_oldest_first(portion, entitlements, stock, use)
       and 0 < portion.quantity <= wanted
       and if use.is_indivisible or rule.draws_on is :unlimited { portion.quantity == wanted }
@@ -203,8 +203,8 @@ fn offer(
   if emptied.has(name) { return :passes(:used_up) }
 
   prove every lot: Lot {
-    if lot.allowance == name and entitlements.offers(use, lot) {
-      terms.any(term => allowance.grants(holder, term, use.date, lot))
+    if lot.allowance == name and entitlements.may_draw_on(use, lot) {
+      terms.any(term => allowance.is_open_lot(holder, term, use.date, lot))
     }
   } by {
     if entitlements.term(allowance, holder, lot.subscription) is some(term) {
@@ -272,7 +272,7 @@ fn draw_oldest_first(
 
   claim every lot: Lot {
     is_passed = result.1 < wanted or result.0.any(draw => lot.is_older_than(draw.lot))
-    if is_passed and terms.any(term => allowance.grants(holder, term, date, lot)) {
+    if is_passed and terms.any(term => allowance.is_open_lot(holder, term, date, lot)) {
       drawn_from(lot, result.0) == stock.left_in(lot, date)
     }
   }
@@ -301,7 +301,7 @@ fn draw_oldest_first(
 
     invariant every lot: Lot {
       is_passed = total < wanted or draws.any(draw => lot.is_older_than(draw.lot))
-      if is_passed and terms[..done].any(seen => allowance.grants(holder, seen, date, lot)) {
+      if is_passed and terms[..done].any(seen => allowance.is_open_lot(holder, seen, date, lot)) {
         drawn_from(lot, draws) == stock.left_in(lot, date)
       }
     }
@@ -342,7 +342,7 @@ fn draw_on_term(
 
   claim every lot: Lot {
     is_passed = result.1 < wanted or result.0.any(draw => lot.period < draw.lot.period)
-    if is_passed and allowance.grants(holder, term, date, lot) {
+    if is_passed and allowance.is_open_lot(holder, term, date, lot) {
       drawn_from(lot, result.0) == stock.left_in(lot, date)
     }
   }
@@ -362,7 +362,7 @@ fn draw_on_term(
     invariant every other: Lot {
       is_passed = (total < wanted and other.period < period)
         or draws.any(draw => other.period < draw.lot.period)
-      if is_passed and allowance.grants(holder, term, date, other) {
+      if is_passed and allowance.is_open_lot(holder, term, date, other) {
         drawn_from(other, draws) == stock.left_in(other, date)
       }
     }
@@ -393,7 +393,7 @@ spec fn is_drawn_on(
   term: Term,
   date: Date,
 ) -> Bool {
-  allowance.grants(holder, term, date, draw.lot)
+  allowance.is_open_lot(holder, term, date, draw.lot)
     and draw.lifetime == allowance.lifetime(term, draw.lot.period)
 }
 

@@ -149,19 +149,19 @@ internal spec fn Portion.is_backed(self) -> Bool {
   }
 }
 
-// Whether a portion draws only on lots that the plan gives to a use.
-internal spec fn Portion.is_granted(self, entitlements: Entitlements, use: Use) -> Bool {
-  every draw in @draws { draw.is_granted(entitlements, use) }
+// Whether a portion draws only on lots that a recorded use may have drawn on.
+internal spec fn Portion.may_have_been_drawn(self, entitlements: Entitlements, use: Use) -> Bool {
+  every draw in @draws { draw.may_have_been_drawn(entitlements, use) }
 }
 
-internal spec fn Draw.is_granted(self, entitlements: Entitlements, use: Use) -> Bool {
-  entitlements.grants(use, @lot)
+internal spec fn Draw.may_have_been_drawn(self, entitlements: Entitlements, use: Use) -> Bool {
+  entitlements.may_have_drawn_on(use, @lot)
     and (@lifetime is none or @lifetime == entitlements.lifetime_of(@lot))
 }
 
 // Whether a portion draws only on lots that a new use may draw on, and keeps their lifetimes.
-internal spec fn Portion.is_offered(self, entitlements: Entitlements, use: Use) -> Bool {
+internal spec fn Portion.may_be_drawn(self, entitlements: Entitlements, use: Use) -> Bool {
   every draw in @draws {
-    entitlements.offers(use, draw.lot) and draw.lifetime == entitlements.lifetime_of(draw.lot)
+    entitlements.may_draw_on(use, draw.lot) and draw.lifetime == entitlements.lifetime_of(draw.lot)
   }
 }

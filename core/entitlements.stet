@@ -64,7 +64,7 @@ internal fn Entitlements.term(self, allowance: Allowance, holder: Holder, id: Te
 // cancelling may have left a saved subscription so.
 internal fn Entitlements.fault_in(self, subscription: Subscription) -> SubscriptionError? {
   claim never panics
-  claim (result is none) == @accepts(subscription, @roster.by_id.values())
+  claim (result is none) == @can_add(subscription)
   claim if result is some(fault) { @is_first_fault(fault, subscription) }
 
   if @roster.by_id.has(subscription.id) { return :id_taken }
@@ -80,7 +80,7 @@ internal fn Entitlements.fault_in(self, subscription: Subscription) -> Subscript
 internal fn Entitlements.overlapped_by(self, subscription: Subscription) -> Text? {
   proved require @allowance(subscription.allowance) is some(its) and subscription.suits(its)
   claim never panics
-  claim (result is none) == @has_room_for(subscription)
+  claim (result is none) == @overlaps_no_other(subscription)
   claim if result is some(other) { @is_in_the_way(other, subscription) }
 
   allowance = @allowance(subscription.allowance) else panic("the allowance is known")
@@ -97,7 +97,7 @@ internal fn Entitlements.overlapped_by(self, subscription: Subscription) -> Text
 }
 
 internal fn Entitlements.add(edit self, subscription: Subscription) {
-  proved require @accepts(subscription, @roster.by_id.values())
+  proved require @can_add(subscription)
   claim identical(@plan, old @plan)
   claim @roster.by_id.values() == (old @roster).by_id.values() + [subscription]
   claim every id: Text {
@@ -135,7 +135,7 @@ internal fn Entitlements.cancel(edit self, id: Str, last_day: Date) {
 
 internal fn Entitlements.extend(edit self, id: Str, last_day: Date?) {
   proved require @roster.by_id.get(id) is some(subscription)
-    and @has_room_for(Subscription { ..subscription, last_day })
+    and @overlaps_no_other(Subscription { ..subscription, last_day })
   claim @differs_by_last_day(old self, id, last_day)
 
   @roster.set_last_day(id, last_day)
@@ -153,21 +153,17 @@ internal spec fn Entitlements.differs_by_last_day(
     and @roster.has_same_holders(earlier.roster)
 }
 
-// Whether a subscription could stand beside some others.
-internal spec fn Entitlements.accepts(
-  self,
-  subscription: Subscription,
-  others: [Subscription],
-) -> Bool {
+// Whether a subscription suits its allowance, has a new id and clashes with none that's here.
+internal spec fn Entitlements.can_add(self, subscription: Subscription) -> Bool {
   @allowance(subscription.allowance) is some(allowance)
     and subscription.suits(allowance)
-    and every other in others {
+    and every other in @subscriptions() {
       other.id != subscription.id and not subscription.clashes_with(other, allowance)
     }
 }
 
-// Whether a subscription clashes with none but itself.
-internal spec fn Entitlements.has_room_for(self, subscription: Subscription) -> Bool {
+// Whether a subscription, which may be here already, clashes with none but itself.
+internal spec fn Entitlements.overlaps_no_other(self, subscription: Subscription) -> Bool {
   every id, _ in @roster.by_id { not @is_in_the_way(id, subscription) }
 }
 
@@ -197,8 +193,9 @@ internal spec fn Entitlements.is_first_fault(
     and subscription.clashes_with(other, allowance)
 }
 
-// Whether this very lot is one that a holder has of an allowance, for use on a date.
-internal spec fn Entitlements.gives(
+// Whether this very lot is one that a holder has of an allowance, for use on a date, as the
+// subscriptions are now.
+internal spec fn Entitlements.is_held(
   self,
   allowance: Allowance,
   holder: Holder,
@@ -206,16 +203,24 @@ internal spec fn Entitlements.gives(
   lot: Lot,
 ) -> Bool {
   @term(allowance, holder, lot.subscription) is some(term)
-    and allowance.grants(holder, term, date, lot)
+    and allowance.is_open_lot(holder, term, date, lot)
 }
 
-// Whether the plan gives this very lot to a use's own holder, for use on its date, or would if
-// its subscription had another last day.
-internal spec fn Entitlements.grants(self, use: Use, lot: Lot) -> Bool {
+// Whether a new use may draw on this lot: it's held now, by a holder that the use names.
+internal spec fn Entitlements.may_draw_on(self, use: Use, lot: Lot) -> Bool {
+  @allowance(lot.allowance) is some(allowance)
+    and allowance.is_own(lot.holder, use)
+    and lot.holder != :group("")
+    and @is_held(allowance, lot.holder, use.date, lot)
+}
+
+// Whether a use that's already been recorded may have drawn on this lot. That's looser in two ways:
+// its subscription may have had another last day then, and its holder may be the empty group.
+internal spec fn Entitlements.may_have_drawn_on(self, use: Use, lot: Lot) -> Bool {
   @allowance(lot.allowance) is some(allowance)
     and allowance.is_own(lot.holder, use)
     and @term(allowance, lot.holder, lot.subscription) is some(term)
-    and allowance.grants(lot.holder, term.ending_on(lot.last_day), use.date, lot)
+    and allowance.is_open_lot(lot.holder, term.ending_on(lot.last_day), use.date, lot)
 }
 
 internal spec fn Entitlements.lifetime_of(self, lot: Lot) -> Lifetime? {
@@ -223,16 +228,8 @@ internal spec fn Entitlements.lifetime_of(self, lot: Lot) -> Lifetime? {
   allowance.lifetime(try @term(allowance, lot.holder, lot.subscription), lot.period)
 }
 
-// Whether a new use may draw on this lot. The empty group's are granted only to saved entries.
-internal spec fn Entitlements.offers(self, use: Use, lot: Lot) -> Bool {
-  @allowance(lot.allowance) is some(allowance)
-    and allowance.is_own(lot.holder, use)
-    and lot.holder != :group("")
-    and @gives(allowance, lot.holder, use.date, lot)
-}
-
 // Cancelling and extending leave every entry's lots accounted for.
-internal proof fn still_grants(
+internal proof fn past_draws_stand(
   before: Entitlements,
   after: Entitlements,
   id: Str,
@@ -241,7 +238,7 @@ internal proof fn still_grants(
   require after.differs_by_last_day(before, id, last_day)
   claim every use: Use {
     every lot: Lot {
-      if before.grants(use, lot) { after.grants(use, lot) }
+      if before.may_have_drawn_on(use, lot) { after.may_have_drawn_on(use, lot) }
     }
   }
 }

@@ -63,7 +63,7 @@ internal spec fn outlasting(entries: [Entry], id: Str, day: Date) -> [Text] {
 internal spec fn Entry.is_sound(self, entitlements: Entitlements) -> Bool {
   adds_up(@use, @portions)
     and @is_subscribed(entitlements)
-    and every portion in @portions { portion.is_granted(entitlements, @use) }
+    and every portion in @portions { portion.may_have_been_drawn(entitlements, @use) }
 }
 
 // Whether some entries could stand together under a plan.

@@ -68,7 +68,7 @@ proof fn draws_say_how_long(entitlements: Entitlements) {
   claim every use: Use {
     every draw: Draw {
       is_new = draw.lot.subscription is none or draw.lifetime is not none
-      if is_new and draw.is_granted(entitlements, use) {
+      if is_new and draw.may_have_been_drawn(entitlements, use) {
         every date: Date {
           lets_last(entitlements, draw.lot, date) == match draw.lifetime {
             none => draw.lot.is_usable_on(date)
@@ -94,9 +94,9 @@ internal fn cancel_then_extend(edit ledger: Ledger, id: Str, last_day: Date) {
   claim identical(ledger, old ledger)
 
   subscription = copy (ledger.find_subscription(id) else return)
-  prove ledger.entitlements.has_room_for(subscription)
+  prove ledger.entitlements.overlaps_no_other(subscription)
   ledger.cancel(id, last_day) catch _ { return }
-  prove ledger.entitlements.has_room_for(subscription)
+  prove ledger.entitlements.overlaps_no_other(subscription)
   spec cancelled = ledger.entitlements
   ledger.extend(id, subscription.last_day)
   proof last_day_is_undone((old ledger).entitlements, cancelled, ledger.entitlements, id, last_day)
@@ -116,7 +116,7 @@ internal fn restore_own(
   claim succeeds and every lot: Lot { result.spent_from(lot) == ledger.spent_from(lot) }
   claim succeeds and are_alike(ledger.entitlements, result.entitlements)
 
-  proof accepts_own(ledger.entitlements, plan, subscriptions)
+  proof can_restore_own(ledger.entitlements, plan, subscriptions)
   prove every checked: Entitlements {
     if checked.plan.is_from(plan) and checked.subscriptions() == subscriptions {
       are_alike(ledger.entitlements, checked) and are_sound(checked, entries)
@@ -178,9 +178,9 @@ spec fn are_alike(one: Entitlements, other: Entitlements) -> Bool {
     and every id: Text { one.subscription(id) == other.subscription(id) }
 }
 
-proof fn accepts_own(checked: Entitlements, plan: Plan, subscriptions: [Subscription]) {
+proof fn can_restore_own(checked: Entitlements, plan: Plan, subscriptions: [Subscription]) {
   require checked.plan.is_from(plan) and is_permutation(subscriptions, checked.subscriptions())
-  claim plan.accepts_all(subscriptions)
+  claim plan.can_restore(subscriptions)
 
   prove every it in subscriptions { checked.subscription(it.id) == it }
 }

@@ -8,7 +8,7 @@ import ./coverage {
   Coverage, Portion, Uncovered, adds_up, names_no_stranger, quotes_no_long_list, taken_from,
 }
 import ./entries { AlreadyRecorded, Entry, ReversalError, are_sound, first_are_sound, outlasting }
-import ./entitlements { Entitlements, still_grants }
+import ./entitlements { Entitlements, past_draws_stand }
 import ./lots { Holder, Lot }
 import ./order {
   can_cover, is_right_coverage, is_oldest_first, is_right_refusal, matches, wastes_no_rule,
@@ -30,7 +30,7 @@ pub type Ledger {
 
   // Each use drew only on its own holder's lots, just as the plan gives them on its date.
   claim every _, entry in @entries {
-    every portion in entry.portions { portion.is_granted(@entitlements, entry.use) }
+    every portion in entry.portions { portion.may_have_been_drawn(@entitlements, entry.use) }
   }
 
   // An unreversed use has units from a subscription only if it's that holder's use, dated within
@@ -139,7 +139,7 @@ pub fn Ledger.record(edit self, use: Use) -> Coverage fails AlreadyRecorded | Un
   // The lots that it draws on.
   claim if succeeds {
     every portion in result.portions {
-      portion.is_offered(@entitlements, use)
+      portion.may_be_drawn(@entitlements, use)
         and is_oldest_first(portion, @entitlements, old @stock, use)
     }
   }
@@ -242,15 +242,15 @@ pub fn Ledger.reverse(edit self, id: Str) -> List<Portion> fails ReversalError {
 // Gives a holder an allowance that's by subscription. The first day may be in the past, and uses
 // that were already recorded keep their portions.
 pub fn Ledger.subscribe(edit self, subscription: Subscription) fails SubscriptionError {
-  spec others = (old @entitlements).subscriptions()
-
-  claim succeeds
-    == ((old @entitlements).accepts(subscription, others) and not subscription.is_void())
+  claim succeeds == ((old @entitlements).can_add(subscription) and not subscription.is_void())
   claim if fails fault {
     identical(self, old self) and @entitlements.is_first_fault(fault, subscription)
   }
 
-  claim if succeeds { @entitlements.subscriptions() == others + [subscription] }
+  claim if succeeds {
+    @entitlements.subscriptions() == (old @entitlements).subscriptions() + [subscription]
+  }
+
   claim @has_same_books(old self)
 
   if @entitlements.fault_in(subscription) is some(fault) { fail fault }
@@ -288,7 +288,7 @@ pub fn Ledger.cancel(edit self, id: Str, last_day: Date) fails CancellationError
   uses = @index.uses_after(@entries, id, last_day)
   if not uses.is_empty() { fail :used_later(uses) }
   @entitlements.cancel(id, last_day)
-  proof still_grants(old @entitlements, @entitlements, id, last_day)
+  proof past_draws_stand(old @entitlements, @entitlements, id, last_day)
 }
 
 // Gives a subscription a later last day, or none, as though it had always had it. Entries stay as
@@ -302,7 +302,7 @@ pub fn Ledger.extend(edit self, id: Str, last_day: Date?) fails ExtensionError {
       fails :never_ends
     } else if subscription.last_day is some(last) and last_day is some(wanted) and wanted < last {
       fails :ends_later(day) and day == last
-    } else if (old @entitlements).has_room_for(Subscription { ..subscription, last_day }) {
+    } else if (old @entitlements).overlaps_no_other(Subscription { ..subscription, last_day }) {
       succeeds
     } else {
       fails :overlaps(other)
@@ -326,7 +326,7 @@ pub fn Ledger.extend(edit self, id: Str, last_day: Date?) fails ExtensionError {
   extended = Subscription { ..subscription, last_day }
   if @entitlements.overlapped_by(extended) is some(other) { fail :overlaps(other) }
   @entitlements.extend(id, last_day)
-  proof still_grants(old @entitlements, @entitlements, id, last_day)
+  proof past_draws_stand(old @entitlements, @entitlements, id, last_day)
 }
 
 // Returns the subscription with this id, with its present last day.

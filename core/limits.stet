@@ -18,7 +18,8 @@ pub proof fn one_lot_for_each_period(
   uses: (Use, Use),
   lots: (Lot, Lot),
 ) {
-  require entitlements.grants(uses.0, lots.0) and entitlements.grants(uses.1, lots.1)
+  require entitlements.may_have_drawn_on(uses.0, lots.0)
+    and entitlements.may_have_drawn_on(uses.1, lots.1)
   require lots.0.allowance == lots.1.allowance and lots.0.holder == lots.1.holder
   require lots.0.subscription == lots.1.subscription and lots.0.period == lots.1.period
 
@@ -115,7 +116,7 @@ pub proof fn no_period_is_given_twice(
 
 // Whether a lot is one of a subscription's that a use may have units from.
 spec fn may_hold(entitlements: Entitlements, use: Use, lot: Lot) -> Bool {
-  entitlements.grants(use, lot)
+  entitlements.may_have_drawn_on(use, lot)
     and lot.subscription is some(id)
     and entitlements.subscription(id) is some(subscription)
     and subscription.runs_on(use.date)
@@ -190,7 +191,7 @@ proof fn counts_one_lot(
 ) {
   require entitlements.allowance(allowance.name) == allowance
   require entitlements.term(allowance, holder, term.subscription) == term
-  require every portion in entry.portions { portion.is_granted(entitlements, entry.use) }
+  require every portion in entry.portions { portion.may_have_been_drawn(entitlements, entry.use) }
   require any date: Date { allowance.is_open(term.ending_on(none), period, date) }
 
   spec lot = allowance.lot(holder, term.ending_on(none), period)

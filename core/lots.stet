@@ -359,7 +359,8 @@ internal spec fn Allowance.goes_oldest_first(
     every i in 0..j {
       terms[i].subscription != terms[j].subscription and every one: Lot {
         every other: Lot {
-          if @grants(holder, terms[i], date, one) and @grants(holder, terms[j], date, other) {
+          if @is_open_lot(holder, terms[i], date, one)
+              and @is_open_lot(holder, terms[j], date, other) {
             one.is_older_than(other)
           }
         }
@@ -368,8 +369,14 @@ internal spec fn Allowance.goes_oldest_first(
   }
 }
 
-// Whether this very lot is one that the allowance gives to a holder, for use on a date.
-internal spec fn Allowance.grants(self, holder: Holder, term: Term, date: Date, lot: Lot) -> Bool {
+// Whether this very lot is one that a term gives to a holder, in a period that's open on a date.
+internal spec fn Allowance.is_open_lot(
+  self,
+  holder: Holder,
+  term: Term,
+  date: Date,
+  lot: Lot,
+) -> Bool {
   @is_open(term, lot.period, date) and lot == @lot(holder, term, lot.period)
 }
 

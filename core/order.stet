@@ -213,7 +213,7 @@ internal spec fn is_drained(
 ) -> Bool {
   :allowance(name) = source else return false
   every lot: Lot {
-    if lot.allowance == name and entitlements.offers(use, lot) {
+    if lot.allowance == name and entitlements.may_draw_on(use, lot) {
       taken_from(lot, portions) >= stock.left_in(lot, use.date)
     }
   }
@@ -231,7 +231,7 @@ internal spec fn is_oldest_first(
       and (every earlier in portion.draws[..at] { earlier.lot.is_older_than(draw.lot) })
       and every older: Lot {
         is_older = older.allowance == draw.lot.allowance and older.is_older_than(draw.lot)
-        if is_older and entitlements.offers(use, older) {
+        if is_older and entitlements.may_draw_on(use, older) {
           drawn_from(older, portion.draws) == stock.left_in(older, use.date)
         }
       }

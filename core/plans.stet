@@ -95,8 +95,8 @@ internal fn CheckedPlan.allowance(self, name: Str) -> read Allowance? {
   @allowances.get(name)
 }
 
-// Whether some subscriptions could all stand together.
-internal spec fn Plan.accepts_all(self, subscriptions: [Subscription]) -> Bool {
+// Whether some saved subscriptions could all stand together under this plan.
+internal spec fn Plan.can_restore(self, subscriptions: [Subscription]) -> Bool {
   every at, subscription in subscriptions {
     @allowances.first_where(it => it.name == subscription.allowance) is some(allowance)
       and subscription.suits(allowance)
