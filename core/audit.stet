@@ -49,7 +49,7 @@ internal fn check_subscriptions(plan: Plan, subscriptions: [Subscription]) -> En
     invariant entitlements.plan.is_from(plan)
       and entitlements.subscriptions() == subscriptions[..at]
 
-    if entitlements.fault_in(subscription) is some(fault) {
+    if entitlements.fault_in(subscription, may_be_void: true) is some(fault) {
       fail RestoreError.bad_subscription(subscription.id, fault)
     }
 

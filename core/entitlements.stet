@@ -60,11 +60,15 @@ internal fn Entitlements.term(self, allowance: Allowance, holder: Holder, id: Te
   subscription.term()
 }
 
-// Returns the first reason that a subscription can't be added. Being void isn't one, since
-// cancelling may have left a saved subscription so.
-internal fn Entitlements.fault_in(self, subscription: Subscription) -> SubscriptionError? {
+// Returns the first reason that a subscription can't be added. A new one mustn't be void, but
+// cancelling may have left a saved one so.
+internal fn Entitlements.fault_in(
+  self,
+  subscription: Subscription,
+  may_be_void: Bool,
+) -> SubscriptionError? {
   claim never panics
-  claim (result is none) == @can_add(subscription)
+  claim (result is none) == (@can_add(subscription) and (may_be_void or not subscription.is_void()))
   claim if result is some(fault) { @is_first_fault(fault, subscription) }
 
   if @roster.by_id.has(subscription.id) { return :id_taken }
@@ -73,6 +77,7 @@ internal fn Entitlements.fault_in(self, subscription: Subscription) -> Subscript
   if allowance.by_subscription is none { return :not_by_subscription(name) }
   if not allowance.can_be_held_by(subscription.holder) { return :wrong_holder(name) }
   if not allowance.runs_on(subscription.first_day) { return :starts_outside_allowance(name) }
+  if not may_be_void and subscription.is_void() { return :ends_before_it_starts }
   :overlaps(try @overlapped_by(subscription))
 }
 

@@ -253,10 +253,7 @@ pub fn Ledger.subscribe(edit self, subscription: Subscription) fails Subscriptio
 
   claim @has_same_books(old self)
 
-  if @entitlements.fault_in(subscription) is some(fault) { fail fault }
-
-  // A void subscription overlaps nothing, so this still comes before that fault.
-  if subscription.is_void() { fail :ends_before_it_starts }
+  if @entitlements.fault_in(subscription, may_be_void: false) is some(fault) { fail fault }
   @entitlements.add(subscription)
 }
 
