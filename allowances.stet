@@ -11,6 +11,7 @@ import ./core/entries
 import ./core/ledger
 import ./core/lots
 import ./core/plans
+import ./core/reasons
 import ./core/stock
 import ./core/subscriptions
 import ./core/uses
@@ -44,8 +45,8 @@ pub type ExtensionError = subscriptions.ExtensionError
 pub type Coverage = coverage.Coverage
 pub type Portion = coverage.Portion
 pub type Draw = coverage.Draw
-pub type PassedOver = coverage.PassedOver
-pub type Reason = coverage.Reason
+pub type PassedOver = reasons.PassedOver
+pub type Reason = reasons.Reason
 pub type Uncovered = coverage.Uncovered
 
 pub type Ledger = ledger.Ledger

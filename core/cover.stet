@@ -1,7 +1,7 @@
 // Decides which rules cover a use. Nothing here changes the stock.
 
 import time { Date }
-import ./coverage { Coverage, Draw, PassedOver, Portion, Reason, Uncovered, drawn_from, taken_from }
+import ./coverage { Coverage, Draw, Portion, Uncovered, drawn_from, taken_from }
 import ./entitlements { Entitlements }
 import ./filters { Filter }
 import ./lots { Allowance, Holder, Lot, Term }
@@ -11,8 +11,9 @@ import ./order {
   taken_under, wastes_no_rule,
 }
 import ./plans { Rule }
+import ./reasons { PassedOver, Reason, why_excluded, why_unmet }
 import ./stock { Stock }
-import ./uses { Condition, Units, Use }
+import ./uses { Units, Use }
 
 type Offer = covers(Portion) | passes(Reason)
 
@@ -223,33 +224,7 @@ fn mismatch(rule: Rule, filter: Filter, use: Use) -> Reason? {
   claim (result is none) == matches(rule, use)
 
   if filter.first_unmet(use) is some(at) { return why_unmet(rule.when[at], use) }
-  :excluded(as_quoted(rule.unless[try filter.first_exclusion(use)], use))
-}
-
-// A longer list of kinds or values wouldn't fit on a bill.
-const most_quoted = 10
-
-fn why_unmet(condition: Condition, use: Use) -> Reason {
-  match condition {
-    :account(_) => :unlisted(use.account)
-    :kind(kinds) if kinds.size > most_quoted => :unlisted_kind(use.kind)
-    :attribute(name, values) if values.size > most_quoted =>
-      :unlisted_value(name, use.attributes.get(name) else return :no_attribute(name))
-    else => :unmet(condition)
-  }
-}
-
-// Returns as much of a condition that a use meets as its reason may hold.
-fn as_quoted(condition: Condition, use: Use) -> Condition {
-  proved require condition.is_met_by(use)
-
-  match condition {
-    :account(_) => :account([use.account])
-    :kind(kinds) if kinds.size > most_quoted => :kind([use.kind])
-    :attribute(name, values) if values.size > most_quoted =>
-      :attribute(name, [use.attributes.get(name) else panic("the use has a listed value")])
-    else => condition
-  }
+  why_excluded(rule.unless[try filter.first_exclusion(use)], use)
 }
 
 // Returns draws for as much of what's wanted as the holder has, and their total.

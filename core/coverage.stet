@@ -1,11 +1,11 @@
 // The answer for a use: how much fell under each rule, and why other rules were passed over.
 
 import json { Json }
-import time { Date }
 import ./entitlements { Entitlements }
 import ./lots { Lifetime, Lot }
 import ./plans { Source }
-import ./uses { Condition, Units, Use }
+import ./reasons { PassedOver }
+import ./uses { Units, Use }
 
 pub data Draw {
   lot: Lot,
@@ -23,62 +23,12 @@ pub data Portion {
   draws: List<Draw>,
 }
 
-// Customers read these, so none holds an account other than the use's own, or more than ten kinds
-// or values.
-pub type Reason =
-  // The first of the rule's `when` conditions that the use doesn't meet, if it can be quoted.
-  | unmet(Condition)
-  // That condition is a list of accounts, and the use's account isn't on it.
-  | unlisted(account: Text)
-  // That condition is a list of more than ten kinds, and the use's kind isn't on it.
-  | unlisted_kind(kind: Text)
-  // That condition is a list of more than ten values, and the use has another, or has none.
-  | unlisted_value(attribute: Text, value: Text)
-  | no_attribute(attribute: Text)
-  // The first of the rule's `unless` conditions that the use meets. A list of accounts, or of more
-  // than ten kinds or values, is cut down to the use's own.
-  | excluded(Condition)
-  | not_started(first_day: Date)
-  | expired(last_day: Date)
-  // The allowance is shared by groups, and the attribute that names one is missing or empty.
-  | no_group
-  // The allowance is by subscription, and the use's holder has none on its date.
-  | no_subscription
-  | used_up
-  // The use is indivisible, and is more than the allowance has left.
-  | too_little(left: Units)
-
-pub data PassedOver { rule: Text, reason: Reason }
-
 // Each rule that was tried is in one of these lists, which are both in the plan's order. No rule is
 // tried once the whole use is covered.
 pub data Coverage { portions: List<Portion>, passed_over: List<PassedOver> }
 
 // The rules ran out before the use was covered. The other rules could each have taken part of it.
 pub data Uncovered { shortfall: Units, passed_over: List<PassedOver> }
-
-pub Reason is Shown {
-  fn text(self) -> Text {
-    match self {
-      :unmet(condition) => "it only applies if {condition}"
-      :unlisted(account) => "the account {account} isn't on its list"
-      :unlisted_kind(kind) => "the kind {kind} isn't on its list"
-      :unlisted_value(attribute, value) => "{attribute} {value} isn't on its list"
-      :no_attribute(attribute) => "the use has no {attribute}"
-      :excluded(condition) => "it doesn't apply if {condition}"
-      :not_started(first_day) => "its allowance starts on {first_day}"
-      :expired(last_day) => "its allowance ended on {last_day}"
-      :no_group => "its allowance is shared by groups, and the use names none"
-      :no_subscription => "it needs a subscription on that date"
-      :used_up => "its allowance is used up"
-      :too_little(left) => "its allowance has only {left} left, and the use can't be split"
-    }
-  }
-}
-
-pub PassedOver is Shown {
-  fn text(self) -> Text { "passed over {@rule}: {@reason}" }
-}
 
 pub Portion is Json
 

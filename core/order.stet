@@ -1,10 +1,11 @@
 // The main rule, for claims to use: a use falls under the first matching rules that still have
 // allowance. None of this is built, and it mustn't call cover.stet, which it judges.
 
-import ./coverage { Coverage, PassedOver, Portion, Reason, Uncovered, drawn_from, taken_from }
+import ./coverage { Coverage, Portion, Uncovered, drawn_from, taken_from }
 import ./entitlements { Entitlements }
 import ./lots { Lot }
 import ./plans { Rule, Source }
+import ./reasons { PassedOver, Reason }
 import ./stock { Stock }
 import ./uses { Use }
 
