@@ -12,6 +12,7 @@ import ./core/ledger
 import ./core/lots
 import ./core/plans
 import ./core/reasons
+import ./core/rules
 import ./core/stock
 import ./core/subscriptions
 import ./core/uses
@@ -33,8 +34,8 @@ pub type Lot = lots.Lot
 pub type Lifetime = lots.Lifetime
 
 pub type Plan = plans.Plan
-pub type Rule = plans.Rule
-pub type Source = plans.Source
+pub type Rule = rules.Rule
+pub type Source = rules.Source
 pub type PlanError = plans.PlanError
 
 pub type Subscription = subscriptions.Subscription

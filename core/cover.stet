@@ -3,15 +3,14 @@
 import time { Date }
 import ./coverage { Coverage, Draw, Portion, Uncovered, drawn_from, taken_from }
 import ./entitlements { Entitlements }
-import ./filters { Filter }
 import ./lots { Allowance, Holder, Lot, Term }
 import ./order {
   Pass, are_shares, can_cover, explains, is_drained, is_oldest_first, is_right_coverage,
   is_right_refusal, is_true, left_under, matches, outcome_after, share_of, stays_covered,
   taken_under, wastes_no_rule,
 }
-import ./plans { Rule }
-import ./reasons { PassedOver, Reason, why_excluded, why_unmet }
+import ./reasons { PassedOver, Reason }
+import ./rules { IndexedRule }
 import ./stock { Stock }
 import ./uses { Units, Use }
 
@@ -45,7 +44,7 @@ internal fn cover(entitlements: Entitlements, stock: Stock, use: Use) -> Coverag
   }
 
   claim if any rule in entitlements.plan.rules {
-    rule.draws_on is :unlimited and matches(rule, use)
+    rule.draws_on is :unlimited and matches(rule.as_written(), use)
   } {
     succeeds
   }
@@ -86,7 +85,7 @@ internal fn cover(entitlements: Entitlements, stock: Stock, use: Use) -> Coverag
 
     invariant if wanted > 0 and not use.is_indivisible {
       every tried in entitlements.plan.rules[..at] {
-        if matches(tried, use) {
+        if matches(tried.as_written(), use) {
           is_drained(tried.draws_on, portions, entitlements, stock, use)
         }
       }
@@ -105,7 +104,7 @@ internal fn cover(entitlements: Entitlements, stock: Stock, use: Use) -> Coverag
     }
 
     invariant every tried in entitlements.plan.rules[..at] {
-      if tried.draws_on is :unlimited and matches(tried, use) { wanted == 0 }
+      if tried.draws_on is :unlimited and matches(tried.as_written(), use) { wanted == 0 }
     }
 
     if wanted == 0 {
@@ -113,15 +112,7 @@ internal fn cover(entitlements: Entitlements, stock: Stock, use: Use) -> Coverag
       break
     }
 
-    match take offer(
-      entitlements,
-      stock,
-      use,
-      rule,
-      entitlements.plan.filters[at],
-      wanted,
-      emptied,
-    ) {
+    match take offer(entitlements, stock, use, rule, wanted, emptied) {
       :passes(reason) => passed_over.push(PassedOver { rule: rule.name, reason })
       :covers(portion) => {
         if portion.source is :allowance(name) { emptied.add(name) }
@@ -140,26 +131,24 @@ fn offer(
   entitlements: Entitlements,
   stock: Stock,
   use: Use,
-  rule: Rule,
-  filter: Filter,
+  rule: IndexedRule,
   wanted: Units,
   emptied: Set<Text>,
 ) -> Offer {
   require wanted > 0
-  proved require filter.is_for(rule)
   proved require if rule.draws_on is :allowance(name) { entitlements.allowance(name) is not none }
   proved require if use.is_indivisible { wanted == use.quantity }
   spec is_emptied = rule.draws_on is :allowance(name) and emptied.has(name)
   spec left = if is_emptied { 0 } else { left_under(rule.draws_on, entitlements, stock, use) }
 
   claim match result {
-    :covers(portion) => portion.quantity == share_of(wanted, rule, left, use)
-    :passes(reason) => share_of(wanted, rule, left, use) == 0
-      and is_true(reason, Pass { rule, left }, entitlements, use)
+    :covers(portion) => portion.quantity == share_of(wanted, rule.as_written(), left, use)
+    :passes(reason) => share_of(wanted, rule.as_written(), left, use) == 0
+      and is_true(reason, Pass { rule: rule.as_written(), left }, entitlements, use)
   }
 
   claim if result is :covers(portion) {
-    matches(rule, use)
+    matches(rule.as_written(), use)
       and portion.rule == rule.name
       and portion.source == rule.draws_on
       and portion.is_backed()
@@ -177,7 +166,7 @@ fn offer(
     }
   }
 
-  claim if matches(rule, use) and not use.is_indivisible and not is_emptied {
+  claim if matches(rule.as_written(), use) and not use.is_indivisible and not is_emptied {
     match result {
       :covers(portion) =>
         portion.quantity == wanted or is_drained(rule.draws_on, [portion], entitlements, stock, use)
@@ -185,9 +174,9 @@ fn offer(
     }
   }
 
-  claim if rule.draws_on is :unlimited and matches(rule, use) { result is :covers(_) }
+  claim if rule.draws_on is :unlimited and matches(rule.as_written(), use) { result is :covers(_) }
 
-  if mismatch(rule, filter, use) is some(reason) { return :passes(reason) }
+  if rule.mismatch(use) is some(reason) { return :passes(reason) }
   :allowance(name) = rule.draws_on else return :covers(Portion {
     rule: rule.name,
     source: :unlimited,
@@ -217,14 +206,6 @@ fn offer(
   if quantity == 0 { return :passes(:used_up) }
   if use.is_indivisible and quantity < wanted { return :passes(:too_little(quantity)) }
   :covers(Portion { rule: rule.name, source: rule.draws_on, quantity, draws })
-}
-
-fn mismatch(rule: Rule, filter: Filter, use: Use) -> Reason? {
-  proved require filter.is_for(rule)
-  claim (result is none) == matches(rule, use)
-
-  if filter.first_unmet(use) is some(at) { return why_unmet(rule.when[at], use) }
-  why_excluded(rule.unless[try filter.first_exclusion(use)], use)
 }
 
 // Returns draws for as much of what's wanted as the holder has, and their total.
@@ -373,8 +354,10 @@ spec fn is_drawn_on(
 }
 
 // Whether a portion has some units, and falls under a rule that matches the use.
-internal spec fn is_allowed(portion: Portion, rules: [Rule], use: Use) -> Bool {
+internal spec fn is_allowed(portion: Portion, rules: [IndexedRule], use: Use) -> Bool {
   portion.quantity > 0 and portion.is_backed() and any rule in rules {
-    rule.name == portion.rule and rule.draws_on == portion.source and matches(rule, use)
+    rule.name == portion.rule
+      and rule.draws_on == portion.source
+      and matches(rule.as_written(), use)
   }
 }

@@ -1,6 +1,7 @@
 import ./helpers { day, split }
 import ./lots { Renewal, Rollover }
 import ./plans { CheckedPlan, Plan }
+import ./rules { Rule }
 
 fn pack(name: Str, units: Units) -> Allowance {
   Allowance { name, units, first_day: day("2027-01-01") }

@@ -3,8 +3,8 @@
 import json { Json }
 import ./entitlements { Entitlements }
 import ./lots { Lifetime, Lot }
-import ./plans { Source }
 import ./reasons { PassedOver }
+import ./rules { Source }
 import ./uses { Units, Use }
 
 pub data Draw {

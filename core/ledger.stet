@@ -180,7 +180,7 @@ pub fn Ledger.record(edit self, use: Use) -> Coverage fails AlreadyRecorded | Un
 
   // No new use is refused if an unlimited rule matches it.
   claim if any rule in @entitlements.plan.rules {
-    rule.draws_on is :unlimited and matches(rule, use)
+    rule.draws_on is :unlimited and matches(rule.as_written(), use)
   } {
     (old @entries).has(use.id) or succeeds
   }

@@ -4,8 +4,8 @@
 import ./coverage { Coverage, Portion, Uncovered, drawn_from, taken_from }
 import ./entitlements { Entitlements }
 import ./lots { Lot }
-import ./plans { Rule, Source }
 import ./reasons { PassedOver, Reason }
+import ./rules { Rule, Source }
 import ./stock { Stock }
 import ./uses { Use }
 
@@ -31,7 +31,7 @@ internal spec fn outcome_after(
   so_far = outcome_after(count - 1, entitlements, stock, use)
   if so_far.wanted == 0 or count > entitlements.plan.rules.size { return so_far }
 
-  rule = entitlements.plan.rules[count - 1]
+  rule = entitlements.plan.rules[count - 1].as_written()
   left =
     left_under(rule.draws_on, entitlements, stock, use) - taken_under(rule.draws_on, so_far.shares)
   units = share_of(so_far.wanted, rule, left, use)
@@ -196,7 +196,7 @@ internal spec fn wastes_no_rule(
   every at, later in entitlements.plan.rules {
     if portions.any(portion => portion.rule == later.name) {
       every earlier in entitlements.plan.rules[..at] {
-        if matches(earlier, use) {
+        if matches(earlier.as_written(), use) {
           is_drained(earlier.draws_on, portions, entitlements, stock, use)
         }
       }

@@ -1,21 +1,9 @@
 // A plan as its author writes it, and the checks that it has to pass.
 
 import json { Json }
-import ./filters { Filter }
 import ./lots { Allowance }
+import ./rules { IndexedRule, Rule }
 import ./subscriptions { Subscription }
-import ./uses { Condition }
-
-pub type Source = allowance(name: Text) | unlimited
-
-pub data Rule {
-  name: Text,
-  // The rule matches a use that meets all of `when` and none of `unless`.
-  when: List<Condition> = [],
-  unless: List<Condition> = [],
-  // This has no default, so that leaving it out can't give units away.
-  draws_on: Source,
-}
 
 // The rules are tried in order. Several of them may draw on one allowance.
 pub data Plan { allowances: List<Allowance>, rules: List<Rule> }
@@ -39,11 +27,9 @@ pub PlanError is Shown {
 }
 
 internal type CheckedPlan {
-  internal readonly rules: List<Rule>,
-  internal readonly filters: List<Filter>,
+  internal readonly rules: List<IndexedRule>,
   allowances: Map<Text, Allowance>,
 }
-  claim @filters.size == @rules.size and every at, rule in @rules { @filters[at].is_for(rule) }
   claim every name, allowance in @allowances { allowance.name == name }
   claim every rule in @rules {
     if rule.draws_on is :allowance(name) { @allowances.has(name) }
@@ -85,8 +71,7 @@ internal fn CheckedPlan.new(plan: Plan) -> CheckedPlan fails PlanError {
     }
   }
 
-  filters = plan.rules.map(rule => Filter.of(rule))
-  CheckedPlan { rules: plan.rules, filters, allowances }
+  CheckedPlan { rules: plan.rules.map(rule => IndexedRule.of(rule)), allowances }
 }
 
 internal fn CheckedPlan.allowance(self, name: Str) -> read Allowance? {
@@ -108,7 +93,7 @@ internal spec fn Plan.can_restore(self, subscriptions: [Subscription]) -> Bool {
 
 // Whether this has just the rules and the allowances that a plan's author wrote.
 internal spec fn CheckedPlan.is_from(self, plan: Plan) -> Bool {
-  @rules == plan.rules and every name: Text {
+  @rules.map(rule => rule.as_written()) == plan.rules and every name: Text {
     @allowance(name) == plan.allowances.first_where(it => it.name == name)
   }
 }
