@@ -121,7 +121,8 @@ fn matches_plan(entitlements: Entitlements, use: Use, draw: Draw) -> Bool {
   periods = allowance.periods_on(term, use.date)
   periods.start <= lot.period < periods.end
     and lot == allowance.lot(holder, term, lot.period)
-    and (draw.lifetime is none or draw.lifetime == allowance.lifetime(present, lot.period))
+    and (draw.predates_lifetimes()
+      or draw.lifetime == allowance.lifetime_to_save(present, lot.period))
 }
 
 // Whether the subscription that a lot names is there, if it names one.

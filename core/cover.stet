@@ -332,7 +332,7 @@ fn draw_on_term(
     lot = allowance.lot(holder, term, period)
     units = min(stock.left_in(lot, date), wanted - total)
     if units > 0 {
-      draws.push(Draw { lot, units, lifetime: allowance.lifetime(term, period) })
+      draws.push(Draw { lot, units, lifetime: allowance.lifetime_to_save(term, period) })
     }
 
     total += units
@@ -350,7 +350,7 @@ spec fn is_drawn_on(
   date: Date,
 ) -> Bool {
   allowance.is_open_lot(holder, term, date, draw.lot)
-    and draw.lifetime == allowance.lifetime(term, draw.lot.period)
+    and draw.lifetime == allowance.lifetime_to_save(term, draw.lot.period)
 }
 
 // Whether a portion has some units, and falls under a rule that matches the use.

@@ -10,9 +10,13 @@ import ./uses { Units, Use }
 pub data Draw {
   lot: Lot,
   units: Units,
-  // A subscription may hide the day on which the plan ends its lot, so this keeps it for restoring
-  // to check. It's none for other lots, and in entries that an earlier version recorded.
+  // When the plan ends a subscription's lot, for restoring to check. lot_ends.stet says why.
   lifetime: Lifetime? = none,
+}
+
+// Whether an earlier version saved this draw, without the lifetime that it would have today.
+internal fn Draw.predates_lifetimes(self) -> Bool {
+  @lot.subscription is not none and @lifetime is none
 }
 
 pub data Portion {
@@ -106,12 +110,13 @@ internal spec fn Portion.may_have_been_drawn(self, entitlements: Entitlements, u
 
 internal spec fn Draw.may_have_been_drawn(self, entitlements: Entitlements, use: Use) -> Bool {
   entitlements.may_have_drawn_on(use, @lot)
-    and (@lifetime is none or @lifetime == entitlements.lifetime_of(@lot))
+    and (@lifetime is none or @lifetime == entitlements.lifetime_to_save(@lot))
 }
 
 // Whether a portion draws only on lots that a new use may draw on, and keeps their lifetimes.
 internal spec fn Portion.may_be_drawn(self, entitlements: Entitlements, use: Use) -> Bool {
   every draw in @draws {
-    entitlements.may_draw_on(use, draw.lot) and draw.lifetime == entitlements.lifetime_of(draw.lot)
+    entitlements.may_draw_on(use, draw.lot)
+      and draw.lifetime == entitlements.lifetime_to_save(draw.lot)
   }
 }

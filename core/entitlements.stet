@@ -228,9 +228,9 @@ internal spec fn Entitlements.may_have_drawn_on(self, use: Use, lot: Lot) -> Boo
     and allowance.is_open_lot(lot.holder, term.ending_on(lot.last_day), use.date, lot)
 }
 
-internal spec fn Entitlements.lifetime_of(self, lot: Lot) -> Lifetime? {
+internal spec fn Entitlements.lifetime_to_save(self, lot: Lot) -> Lifetime? {
   allowance = try @allowance(lot.allowance)
-  allowance.lifetime(try @term(allowance, lot.holder, lot.subscription), lot.period)
+  allowance.lifetime_to_save(try @term(allowance, lot.holder, lot.subscription), lot.period)
 }
 
 // Cancelling and extending leave every entry's lots accounted for.

@@ -1,5 +1,8 @@
 // Allowances, and the lots that they grant. A lot is one period's units for one holder. It's worked
 // out from the allowance and the date, so nothing has to be done when a period ends.
+// lot_ends.stet explains when a lot ends.
+
+part lot_ends
 
 import time { Date }
 import ./uses { Units, Use }
@@ -57,14 +60,7 @@ internal const all_time = Term {
 
 const end_of_calendar = Date { year: 9999, month: 12, day: 31 }
 
-internal fn Term.includes(self, date: Date) -> Bool {
-  @first_day <= date and not (@last_day is some(last) and date > last)
-}
-
-// Returns the term as it would be with another last day. Only a subscription's can be moved.
-internal fn Term.ending_on(self, last_day: Date?) -> Term {
-  if @subscription is none { self } else { Term { ..self, last_day } }
-}
+internal fn Term.includes(self, date: Date) -> Bool { is_within(date, @first_day, @last_day) }
 
 // A holder's terms are ordered by their first days, and then by their subscriptions' ids.
 internal fn Term.precedes(self, other: Term) -> Bool {
@@ -90,18 +86,7 @@ pub data Lot {
   last_day: Date?,
 }
 
-// How long the plan itself lets a lot last. Its subscription may end it sooner.
-pub type Lifetime = until(last_day: Date) | for_good
-
-pub fn Lot.is_usable_on(self, date: Date) -> Bool {
-  @first_day <= date and not (@last_day is some(last) and date > last)
-}
-
-// Cancelling and extending move the last day of a subscription's lots, and entries keep the one
-// that they were given. So what's spent from such a lot is counted under this, which has none.
-internal fn Lot.key(self) -> Lot {
-  if @subscription is none { self } else { Lot { ..self, last_day: none } }
-}
+pub fn Lot.is_usable_on(self, date: Date) -> Bool { is_within(date, @first_day, @last_day) }
 
 internal fn Lot.has_rolled_over_by(self, date: Date) -> Bool {
   @renews_on is some(next) and date >= next
@@ -143,9 +128,7 @@ internal fn Allowance.can_be_held_by(self, holder: Holder) -> Bool {
   }
 }
 
-internal fn Allowance.runs_on(self, date: Date) -> Bool {
-  @first_day <= date and not (@last_day is some(last) and date > last)
-}
+internal fn Allowance.runs_on(self, date: Date) -> Bool { is_within(date, @first_day, @last_day) }
 
 // The periods from `start` up to, but not including, `end`.
 internal data Periods { start: Size, end: Size }
@@ -211,7 +194,7 @@ internal fn Allowance.lot(self, holder: Holder, term: Term, period: Size) -> Lot
     first_day: max(origin, term.first_day),
     renews_on: none,
     rollover_limit: 0,
-    last_day: sooner(@last_day, term.last_day),
+    last_day: sooner(@planned_end(term, period), term.last_day),
   }
 
   renewal = @renewal else return lot
@@ -234,15 +217,7 @@ internal fn Allowance.lot(self, holder: Holder, term: Term, period: Size) -> Lot
   }
 
   if renewal.rollover is some(rollover) { lot.rollover_limit = rollover.limit else @units }
-  lot.last_day = sooner(lot.last_day, renewal.lapses_after(origin, period))
   lot
-}
-
-// Returns none for a lot that isn't a subscription's, whose own last day says as much.
-internal fn Allowance.lifetime(self, term: Term, period: Size) -> Lifetime? {
-  if term.subscription is none { return none }
-  lapse = @renewal?.lapses_after(@origin(term), period)
-  if sooner(@last_day, lapse) is some(last) { :until(last) } else { :for_good }
 }
 
 // Whether one holder can't have both of two terms. Packs never overlap in this sense.
@@ -266,9 +241,6 @@ fn Allowance.counts_on(self, term: Term, date: Date) -> Bool {
   last >= term.first_day
     and period_of(renewal.interval, origin, date) <= period_of(renewal.interval, origin, last)
 }
-
-// Returns the earlier of two last days, where none is no end at all.
-fn sooner(one: Date?, other: Date?) -> Date? { min(one else return other, other else return one) }
 
 // Returns the share of a period's units for someone who joins partway through it, rounded down.
 fn prorate(units: Units, start: Date, joined: Date, renews_on: Date?) -> Units {
