@@ -5,7 +5,7 @@ import time { Date }
 import ./coverage { Draw, Portion, adds_up, drawn_from, taken_from }
 import ./entries { AlreadyRecorded, Entry }
 import ./entitlements { Entitlements }
-import ./lots { Lot }
+import ./lots { Lot, LotKey }
 import ./plans { CheckedPlan, Plan, PlanError }
 import ./spending { fits_in }
 import ./stock { Stock }
@@ -139,18 +139,18 @@ fn has_ended(entitlements: Entitlements, lot: Lot, date: Date) -> Bool {
 fn has_room(stock: Stock, portions: [Portion], date: Date) -> Bool {
   claim result == fits_in(stock, portions, date)
 
-  var taken = Map<Lot, Units>()
+  var taken = Map<LotKey, Units>()
   for at, portion in portions {
     for done, draw in portion.draws {
       invariant every lot: Lot {
         counted = taken_from(lot, portions[..at]) + drawn_from(lot, portion.draws[..done])
-        counted == (taken.get(lot.key()) else 0) and counted <= stock.left_in(lot.key(), date)
+        counted == (taken.get(lot.key()) else 0) and counted <= stock.unspent_in(lot, date)
       }
 
       key = draw.lot.key()
       so_far = taken.get(key) else 0
       prove so_far + draw.units <= taken_from(draw.lot, portions)
-      if draw.units > stock.left_in(key, date) - so_far { return false }
+      if draw.units > stock.unspent_in(draw.lot, date) - so_far { return false }
       taken[key] = so_far + draw.units
     }
   }

@@ -39,7 +39,7 @@ internal fn cover(entitlements: Entitlements, stock: Stock, use: Use) -> Coverag
 
   claim if succeeds {
     every lot: Lot {
-      taken_from(lot, result.portions) <= stock.left_in(lot.key(), use.date)
+      taken_from(lot, result.portions) <= stock.unspent_in(lot, use.date)
     }
   }
 
@@ -100,7 +100,7 @@ internal fn cover(entitlements: Entitlements, stock: Stock, use: Use) -> Coverag
     invariant if use.is_indivisible { wanted == 0 or wanted == use.quantity }
     invariant every lot: Lot {
       taken_from(lot, portions)
-        <= if emptied.has(lot.allowance) { stock.left_in(lot.key(), use.date) } else { 0 }
+        <= if emptied.has(lot.allowance) { stock.unspent_in(lot, use.date) } else { 0 }
     }
 
     invariant every tried in entitlements.plan.rules[..at] {
@@ -162,7 +162,7 @@ fn offer(
     every lot: Lot {
       is_open =
         rule.draws_on is :allowance(name) and name == lot.allowance and not emptied.has(name)
-      drawn_from(lot, portion.draws) <= if is_open { stock.left_in(lot.key(), use.date) } else { 0 }
+      drawn_from(lot, portion.draws) <= if is_open { stock.unspent_in(lot, use.date) } else { 0 }
     }
   }
 
@@ -235,7 +235,7 @@ fn draw_oldest_first(
 
   claim every lot: Lot {
     drawn_from(lot, result.0)
-      <= if lot.allowance == allowance.name { stock.left_in(lot.key(), date) } else { 0 }
+      <= if lot.allowance == allowance.name { stock.unspent_in(lot, date) } else { 0 }
   }
 
   var draws = List<Draw>()
@@ -265,7 +265,7 @@ fn draw_oldest_first(
     invariant every lot: Lot {
       is_seen = lot.allowance == allowance.name
         and terms[..done].any(seen => seen.subscription == lot.subscription)
-      drawn_from(lot, draws) <= if is_seen { stock.left_in(lot.key(), date) } else { 0 }
+      drawn_from(lot, draws) <= if is_seen { stock.unspent_in(lot, date) } else { 0 }
     }
 
     if total == wanted { break }
@@ -305,7 +305,7 @@ fn draw_on_term(
 
   claim every lot: Lot {
     drawn_from(lot, result.0)
-      <= if lot.allowance == allowance.name { stock.left_in(lot.key(), date) } else { 0 }
+      <= if lot.allowance == allowance.name { stock.unspent_in(lot, date) } else { 0 }
   }
 
   var draws = List<Draw>()
@@ -325,7 +325,7 @@ fn draw_on_term(
 
     invariant every other: Lot {
       is_seen = other.allowance == allowance.name and other.period < period
-      drawn_from(other, draws) <= if is_seen { stock.left_in(other.key(), date) } else { 0 }
+      drawn_from(other, draws) <= if is_seen { stock.unspent_in(other, date) } else { 0 }
     }
 
     if total == wanted { break }

@@ -149,9 +149,8 @@ pub fn Ledger.record(edit self, use: Use) -> Coverage fails AlreadyRecorded | Un
   claim identical(@entitlements, old @entitlements)
   claim if succeeds {
     every lot: Lot {
-      taken = taken_from(lot, result.portions)
-      @stock.spent_from(lot).total == (old @stock).spent_from(lot).total + taken
-        and (lot.key().is_usable_on(use.date) or taken == 0)
+      @stock.spent_from(lot).total
+        == (old @stock).spent_from(lot).total + taken_from(lot, result.portions)
     }
   }
 
@@ -183,6 +182,13 @@ pub fn Ledger.record(edit self, use: Use) -> Coverage fails AlreadyRecorded | Un
     rule.draws_on is :unlimited and matches(rule.as_written(), use)
   } {
     (old @entries).has(use.id) or succeeds
+  }
+
+  // No unit is spent before its period begins, or after it expires.
+  claim if succeeds {
+    every portion in result.portions {
+      every draw in portion.draws { draw.lot.is_usable_on(use.date) }
+    }
   }
 
   // No group loses units to a stranger.

@@ -24,6 +24,7 @@ pub proof fn one_lot_for_each_period(
   require lots.0.subscription == lots.1.subscription and lots.0.period == lots.1.period
 
   claim lots.0.key() == lots.1.key()
+  claim if lots.0.subscription is none { lots.0 == lots.1 }
 }
 
 // A holder's uses take at most a period's units, and at most its rollover limit once it's over.

@@ -39,8 +39,29 @@ internal fn Term.ending_on(self, last_day: Date?) -> Term {
   if @subscription is none { self } else { Term { ..self, last_day } }
 }
 
-internal fn Lot.key(self) -> Lot {
-  if @subscription is none { self } else { Lot { ..self, last_day: none } }
+// All of a lot but its last day. It says which lot is meant, and can't say if it's still usable.
+internal data LotKey {
+  allowance: Text,
+  holder: Holder,
+  subscription: Text?,
+  period: Size,
+  units: Units,
+  first_day: Date,
+  renews_on: Date?,
+  rollover_limit: Units,
+}
+
+internal fn Lot.key(self) -> LotKey {
+  LotKey {
+    allowance: @allowance,
+    holder: @holder,
+    subscription: @subscription,
+    period: @period,
+    units: @units,
+    first_day: @first_day,
+    renews_on: @renews_on,
+    rollover_limit: @rollover_limit,
+  }
 }
 
 // Both days are included, and none is no end at all.

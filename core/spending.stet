@@ -59,9 +59,9 @@ internal fn give_back(edit stock: Stock, portions: [Portion], date: Date) {
   }
 }
 
-// Whether some portions, used on a date, take no more from any lot than it has left.
+// Whether some portions, used on a date, take no more from any lot than is unspent.
 internal spec fn fits_in(stock: Stock, portions: [Portion], date: Date) -> Bool {
-  every lot: Lot { taken_from(lot, portions) <= stock.left_in(lot.key(), date) }
+  every lot: Lot { taken_from(lot, portions) <= stock.unspent_in(lot, date) }
 }
 
 // Whether what's spent from a lot went up by `units`, which were used on a date.

@@ -6,7 +6,7 @@
 // be reversed in any order.
 
 import time { Date }
-import ./lots { Allowance, Count, Holder, Lot, Term }
+import ./lots { Allowance, Count, Holder, Lot, LotKey, Term }
 import ./uses { Units }
 
 internal data Spent { total: Units = 0, rolled_over: Units = 0 }
@@ -14,10 +14,10 @@ internal data Spent { total: Units = 0, rolled_over: Units = 0 }
 // Some units, and the last day on which they can be used, or none if they never expire.
 pub data Expiry { units: Units, last_day: Date? }
 
-// The counts are by each lot's key. A lot that has never been drawn on has no entry.
-internal type Stock { spent: Map<Lot, Spent> }
-  claim every lot, spent in @spent {
-    spent.total <= lot.units and spent.rolled_over <= lot.rollover_limit
+// A lot that has never been drawn on has no entry.
+internal type Stock { spent: Map<LotKey, Spent> }
+  claim every key, spent in @spent {
+    spent.total <= key.units and spent.rolled_over <= key.rollover_limit
   }
 
 internal fn Stock.new() -> Stock {
@@ -29,8 +29,6 @@ internal fn Stock.new() -> Stock {
 internal fn Stock.spent_from(self, lot: Lot) -> Spent {
   claim result.total <= lot.units and result.rolled_over <= lot.rollover_limit
 
-  // A lot that's its own key needn't be copied.
-  if lot.subscription is none { return @spent.get(lot) else Spent {} }
   @spent.get(lot.key()) else Spent {}
 }
 
@@ -38,7 +36,11 @@ internal fn Stock.spent_from(self, lot: Lot) -> Spent {
 internal fn Stock.left_in(self, lot: Lot, date: Date) -> Units {
   claim every units: Count { (units <= result) == @has_room_for(units, lot, date) }
 
-  if not lot.is_usable_on(date) { return 0 }
+  if lot.is_usable_on(date) { @unspent_in(lot, date) } else { 0 }
+}
+
+// The same, whether or not the lot is usable then. So it's equal for all lots that have one key.
+internal fn Stock.unspent_in(self, lot: Lot, date: Date) -> Units {
   spent = @spent_from(lot)
   unspent = lot.units - spent.total
   if lot.has_rolled_over_by(date) {
@@ -74,7 +76,7 @@ internal fn Stock.expiries(self, lot: Lot, date: Date) -> List<Expiry> {
 }
 
 internal fn Stock.spend(edit self, lot: Lot, date: Date, units: Units) {
-  proved require units <= @left_in(lot.key(), date)
+  proved require units <= @unspent_in(lot, date)
   claim has_moved(old self, self, lot, date, units)
 
   var spent = @spent_from(lot)
