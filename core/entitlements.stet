@@ -11,12 +11,12 @@ import ./uses { Use }
 
 internal type Entitlements { internal readonly plan: CheckedPlan, roster: Roster }
   claim every _, subscription in @roster.by_id {
-    @allowance(subscription.allowance) is some(allowance) and subscription.suits(allowance)
+    @plan.allowance(subscription.allowance) is some(allowance) and subscription.suits(allowance)
   }
 
   claim every id, one in @roster.by_id {
     every other_id, other in @roster.by_id {
-      if id != other_id and @allowance(one.allowance) is some(allowance) {
+      if id != other_id and @plan.allowance(one.allowance) is some(allowance) {
         not one.clashes_with(other, allowance)
       }
     }
@@ -121,12 +121,12 @@ internal fn Entitlements.cancel(edit self, id: Str, last_day: Date) {
   @roster.set_last_day(id, last_day)
   prove every one_id, one in @roster.by_id {
     every other_id, other in @roster.by_id {
-      if one_id != other_id and @allowance(one.allowance) is some(allowance) {
+      if one_id != other_id and @plan.allowance(one.allowance) is some(allowance) {
         not one.clashes_with(other, allowance)
       }
     }
   } by {
-    if @allowance(one.allowance) is some(allowance) {
+    if @plan.allowance(one.allowance) is some(allowance) {
       shorter_ones_clash_less(
         (old @roster).by_id[one_id],
         (old @roster).by_id[other_id],
