@@ -1,4 +1,5 @@
-// A plan, its subscriptions, and the uses that have been recorded under it.
+// A plan, its subscriptions, and the uses that have been recorded under it. Each call that a
+// program can make is here, with what's claimed of it, and hands its work to another module.
 
 import time { Date }
 import ./audit { RestoreError, check_entry, check_subscriptions }
@@ -199,7 +200,7 @@ pub fn Ledger.record(edit self, use: Use) -> Coverage fails AlreadyRecorded | Un
     }
   }
 
-  // No reason gives away another account, or is too long for a bill.
+  // No reason gives away another account, or quotes a long list of kinds or values.
   claim if succeeds {
     names_no_stranger(result.passed_over, use) and quotes_no_long_list(result.passed_over)
   }

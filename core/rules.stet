@@ -1,6 +1,7 @@
 // A rule as its author writes it, and with its lists indexed, so that a long list costs a use no
 // more than a short one.
 
+import ./order { matches }
 import ./reasons { Reason, why_excluded, why_unmet }
 import ./uses { Condition, Use }
 
@@ -35,6 +36,8 @@ internal fn IndexedRule.of(rule: Rule) -> IndexedRule {
 
 // Returns a reason from the first condition that's in a use's way, or none if the rule matches it.
 internal fn IndexedRule.mismatch(self, use: Use) -> Reason? {
+  claim (result is none) == matches(@as_written(), use)
+
   if @when.first_where(condition => not condition.matcher.is_met_by(use)) is some(unmet) {
     return why_unmet(unmet.written, use)
   }
