@@ -14,7 +14,7 @@ test "a customer has the old allowance until the eve of her renewal, and the new
   expect stdout.out.utf8_lossy() == "2027-03-14: 60 under small\n2027-03-15: 60 under large\n"
 }
 
-// Replaces a plan's one allowance from March, as README.md says to.
+// Replaces a plan's one allowance from March, as docs/recipes.md says to.
 fn replaced(ledger: Ledger, plan: Plan, units: Units) -> Ledger {
   both = with_replacement(plan, units)
   var restored = Ledger.restore(both, ledger.history(), ledger.subscriptions())
