@@ -1,7 +1,17 @@
 // From March, 100 units a month become 200. Ann renews on the 15th, so that's when she moves.
 import allowances { Allowance, CancellationError, Ledger, Plan, Renewal, Rule, Subscription, Use }
 import time { Date }
-import ./changing_plan { change_plan }
+
+// Ends a subscription on the day before another starts. If either call is refused, nothing changes.
+fn change_plan(edit ledger: Ledger, id: Str, next: Subscription) {
+  eve = next.first_day.plus_days(-1) else panic("there's an earlier date")
+  last_day = ledger.find_subscription(id)?.last_day
+  ledger.cancel(id, eve)
+  ledger.subscribe(next) catch refusal {
+    ledger.extend(id, last_day)
+    fail refusal
+  }
+}
 
 // Moves a subscription to a new allowance, at its first renewal on or after that one's first day.
 // Packs stay as they are, and so do subscriptions that end before then or are to other allowances.
