@@ -18,7 +18,7 @@
 
 ## Plans
 - **A rule** matches a use that meets all of its `when` conditions and none of its `unless`. They are `:kind`, `:account`, `:attribute`, `:weekday`, `:on_or_after`, `:on_or_before`, `:at_least` and `:at_most`. It draws on an allowance, which other rules may draw on too, or is `:unlimited`.
-- **A reason** for a rule that doesn't match gives the first condition that stood in the way. One for an `:account` condition holds only the use's own account: it's `:unlisted("eve")` for a `when` list, and `:excluded(:account(["cy"]))` for an `unless` list. A list of up to ten kinds or values is quoted whole, so don't list any that a customer shouldn't read. With more than ten as written, the reason holds only the use's own: it's `:unlisted_kind("text")`, `:unlisted_value("zone", "mars")` or `:no_attribute("zone")` for a `when` list, and an `unless` list is cut down as for accounts.
+- **A reason** for a rule that doesn't match gives the first condition that stood in the way. One for an `:account` condition holds only the use's own account: it's `:unlisted("eve")` for a `when` list, and `:excluded(:account(["cy"]))` for an `unless` list. A list of up to ten kinds or values is quoted whole, so don't list any that a customer shouldn't read. With more than ten as written, counting repeats, the reason holds only the use's own: it's `:unlisted_kind("text")`, `:unlisted_value("zone", "mars")` or `:no_attribute("zone")` for a `when` list, and an `unless` list is cut down as for accounts.
 - **An allowance** gives its `units` once, or in each period of so many `:days` or `:months`. It runs from its `first_day` through its `last_day`, if it has one, which also ends what had rolled over. Its `sharing` is `:per_account`, `:everyone`, or `:per_group("family")` for uses that have the same value of that attribute. A use whose attribute is missing or empty names no group, and passes over that allowance's rules.
 - **A lot** is one period's units for one holder. With a `Rollover`, what's unused lasts for further `periods` (`none` is for good), and `limit` is the most that each lot carries forward. The rest expires with its own period, before the lot's `last_day`. The oldest lot is spent first, and each portion lists the lots that it drew on.
 - **Quantities** are whole numbers from 0 up, so count in your smallest unit. `Units.of(n)` checks a number from outside.
