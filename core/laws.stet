@@ -1,6 +1,7 @@
 // Rules about several calls. This file is only here for its proofs.
 
 import time { Date }
+import ./audit { check_subscriptions }
 import ./coverage { Coverage, Draw, Uncovered }
 import ./entries { AlreadyRecorded, Entry, are_sound }
 import ./entitlements { Entitlements, last_day_is_undone }
@@ -94,7 +95,6 @@ internal fn cancel_then_extend(edit ledger: Ledger, id: Str, last_day: Date) {
   claim identical(ledger, old ledger)
 
   subscription = copy (ledger.find_subscription(id) else return)
-  prove ledger.entitlements.overlaps_no_other(subscription)
   ledger.cancel(id, last_day) catch _ { return }
   prove ledger.entitlements.overlaps_no_other(subscription)
   spec cancelled = ledger.entitlements
@@ -126,6 +126,8 @@ internal fn restore_own(
     sound_alike(ledger.entitlements, checked, entries)
   }
 
+  // This is just what `restore` asks of them, if it's to succeed.
+  prove if check_subscriptions(plan, subscriptions) returns checked { are_sound(checked, entries) }
   Ledger.restore(plan, entries, subscriptions)
 }
 
@@ -181,8 +183,6 @@ spec fn are_alike(one: Entitlements, other: Entitlements) -> Bool {
 proof fn can_restore_own(checked: Entitlements, plan: Plan, subscriptions: [Subscription]) {
   require checked.plan.is_from(plan) and is_permutation(subscriptions, checked.subscriptions())
   claim plan.can_restore(subscriptions)
-
-  prove every it in subscriptions { checked.subscription(it.id) == it }
 }
 
 proof fn same_subscriptions(one: Entitlements, other: Entitlements) {

@@ -109,9 +109,9 @@ pub proof fn no_period_is_given_twice(
       and entitlements.subscription(other_id) is some(other)
       and entitlements.allowance(lots.0.allowance) is some(allowance) {
     prove not one.clashes_with(other, allowance)
-    prove one.allowance == other.allowance and one.holder == other.holder
+
+    // The later one counts on its lot's first day, so the earlier one can't.
     prove allowance.is_counted(other.term(), lots.1.first_day)
-    prove not allowance.is_counted(one.term(), lots.1.first_day)
   }
 }
 
